@@ -1,0 +1,19 @@
+# Notes
+
+## Open questions
+- **Do priorities carry over?** If A > B and B > C are on separate lines, nobody has stated A > C, so
+  A against C is still reported. `A > B > C` on one line states all three.
+- **Is an overlap a conflict if both clauses name the same parent?** Taken as no: nobody would argue.
+- **Do limits count nights that are gaps or conflicts?** Time apart is reported if such nights could
+  take it over the limit. A short stay is reported only if both of its handovers are certain, since
+  almost any open night could be made into one.
+- **Is a pair that both collides and leaves a gap reported once, or once for each?** Once for each,
+  since they need different mends.
+
+## Rules that must always hold
+1. Every night, each child is in exactly one home, or we're told that it's a gap or a conflict.
+2. Neither of us loses a night that a clause gives us, except by a priority that we stated.
+3. Swapping our names throughout changes nothing else in the findings.
+4. We hear of each troublesome pair of clauses once, with all the dates affected.
+5. Every stretch that breaks one of our limits is reported, and none that's sure to keep it.
+6. A plan is never called clear if a line of it wasn't understood, or a school calendar ran out.
