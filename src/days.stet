@@ -1,0 +1,57 @@
+// Calendar arithmetic. A night goes by the day on whose evening it begins.
+import time { Date, Month, Year }
+
+// Days since 1970-01-01. A clause may reach past the years that a Date can hold.
+pub type Day = Int
+
+pub type Weekday = monday | tuesday | wednesday | thursday | friday | saturday | sunday
+
+// The nights from `first` through `last`, of which there's at least one.
+pub data Stretch { first: Day, last: Day } where first <= last
+
+pub fn Stretch.size(self) -> Int { @last - @first + 1 }
+
+pub fn Stretch.has(self, day: Day) -> Bool { @first <= day <= @last }
+
+pub fn Stretch.overlap(self, other: Stretch) -> Stretch? {
+  first = max(@first, other.first)
+  last = min(@last, other.last)
+  if first <= last { Stretch { first, last } } else { none }
+}
+
+pub fn date(day: Day) -> Date { Date.from_day_number(day) }
+
+// Day 0 was a Thursday.
+pub fn weekday(day: Day) -> Weekday { Weekday.all[(day + 3).floor_mod(7)] }
+
+pub fn on_or_after(day: Day, wanted: Weekday) -> Day {
+  day + (Int(wanted) - Int(weekday(day))).floor_mod(7)
+}
+
+pub fn on_or_before(day: Day, wanted: Weekday) -> Day { on_or_after(day - 6, wanted) }
+
+// Which of a month's Mondays, say, is meant.
+pub type Ordinal = first | second | third | fourth | fifth | last
+
+// Returns none for a fifth that the month doesn't have.
+pub fn weekday_of_month(ordinal: Ordinal, wanted: Weekday, year: Year, month: Month) -> Day? {
+  first = Date { year, month, day: 1 }.day_number()
+  last = first + time.days_in_month(year, month) - 1
+  if ordinal == :last { return on_or_before(last, wanted) }
+  day = on_or_after(first, wanted) + 7 * Int(ordinal)
+  if day <= last { day } else { none }
+}
+
+// Western Easter Sunday: the Sunday after the church's first full moon of spring.
+pub fn easter(year: Year) -> Day {
+  golden_number = year % 19 + 1
+  century = year / 100 + 1
+  dropped_leap_days = 3 * century / 4 - 12
+  moon_correction = (8 * century + 5) / 25 - 5
+  var epact = (11 * golden_number + 20 + moon_correction - dropped_leap_days).floor_mod(30)
+  if epact == 24 or (epact == 25 and golden_number > 11) { epact += 1 }
+
+  equinox = Date { year, month: 3, day: 21 }.day_number()
+  full_moon = equinox + (23 - epact).floor_mod(30)
+  on_or_after(full_moon + 1, :sunday)
+}

@@ -1,0 +1,24 @@
+import ./dates
+
+test "weekdays agree with the library's" (day: time.DayNumber) {
+  expect Int(weekday(day)) + 1 == date(day).weekday()
+}
+
+test "a month's weekdays are those found by counting" (
+  ordinal: Ordinal,
+  wanted: Weekday,
+  year: Year,
+  month: Month,
+) {
+  first = Date { year, month, day: 1 }
+  found = first.through(first.with_day(31))
+    .filter(candidate => candidate.weekday() == Int(wanted) + 1)
+    .map(candidate => Int(candidate.day_number()))
+  expected = if ordinal == :last { found.last() } else { found.get(Int(ordinal)) }
+  expect weekday_of_month(ordinal, wanted, year, month) == expected
+}
+
+test "Easter, with its earliest and latest dates and the years that need the epact's exceptions" {
+  known = each("2027-03-28", "2028-04-16", "2285-03-22", "2038-04-25", "2049-04-18", "2076-04-19")
+  expect easter(date(dates.day(known)).year) == dates.day(known)
+}
