@@ -1,0 +1,183 @@
+// Recurring runs of nights, such as "the fourth Thursday of November until Monday", and how they
+// unroll into dates.
+import time { Date, Month, Year }
+import ./days { Day, Ordinal, Stretch, Weekday }
+
+// A number of nights, days or weeks. The bound is the number of days that have a Date.
+pub type Count = Int where 1 <= it <= 3_652_425
+
+// One line of a school calendar, such as one year's spring break.
+pub data Period { name: Text, nights: Stretch }
+
+// A day that comes once, or again and again.
+pub type Landmark =
+  | once(Day)
+  | yearly(month: Month, day: time.Day)
+  | yearly_weekday(Ordinal, Weekday, Month)
+  | monthly(Ordinal, Weekday)
+  | weekly(Weekday)
+  | easter
+  | first_day_of(period: Text)
+  | last_day_of(period: Text)
+
+pub type Shift = by_days(Int) | weekday_after(Count, Weekday) | weekday_before(Count, Weekday)
+
+pub data DayRule { landmark: Landmark, shift: Shift = :by_days(0) }
+
+pub type Part = whole | first_half | second_half
+
+pub type Span =
+  | lasting(start: DayRule, nights: Count)
+  | through(start: DayRule, last_night: DayRule)
+  | until(start: DayRule, handover: DayRule)
+  | period(Text, Part)
+
+// One time that a span comes round. `year` is that of the holiday or period that it starts from, so
+// that all of a winter break belongs to one year.
+pub data Occurrence { nights: Stretch, year: Year }
+
+// `doubtful_starts` has the first night of each occurrence whose end is missing or came too early.
+pub data Unrolled { occurrences: List<Occurrence>, doubtful_starts: List<Day> = [] }
+
+data DayInYear { day: Day, year: Year }
+
+// Returns the occurrences that have a night in `checked`, without cutting them short.
+pub fn Span.unroll(self, checked: Stretch, periods: [Period]) -> Unrolled {
+  var unrolled = match self {
+    :lasting(start, nights) => {
+      starts = start.days(years_around(checked, start.reach() + nights), periods)
+      Unrolled { occurrences: starts.map(first => first.through(first.day + nights - 1)) }
+    }
+    :through(start, end) => pair_up(start, end, 0, checked, periods)
+    :until(start, end) => pair_up(start, end, 1, checked, periods)
+    :period(name, part) => Unrolled {
+      occurrences: named(periods, name)
+        .map(period => Occurrence { nights: part.of(period.nights), year: period.year() }),
+    }
+  }
+
+  unrolled.occurrences.retain(occurrence => occurrence.nights.overlap(checked) is not none)
+  unrolled
+}
+
+// Ends each occurrence at the first end that gives it a night. Its last night is `days_short` days
+// before that end.
+fn pair_up(
+  start: DayRule,
+  end: DayRule,
+  days_short: Int,
+  checked: Stretch,
+  periods: [Period],
+) -> Unrolled {
+  years = years_around(checked, start.reach() + end.reach())
+  last_nights = end.days(years, periods).map(found => found.day - days_short).sorted()
+  var occurrences = List<Occurrence>(), endless = List<Day>()
+  for first in start.days(years, periods) {
+    if last_nights.get(last_nights.partition_point(last => last < first.day)) is some(last) {
+      occurrences.push(first.through(last))
+    } else if first.day <= checked.last {
+      endless.push(first.day)
+    }
+  }
+
+  doubtful_starts = endless + overrunning_starts(occurrences, checked)
+  Unrolled { occurrences, doubtful_starts }
+}
+
+// "Summer break through June 15" runs for a year if school ends on June 17. That shows as an
+// occurrence that's over half a year longer than another.
+fn overrunning_starts(occurrences: [Occurrence], checked: Stretch) -> List<Day> {
+  stretches = occurrences.map(occurrence => occurrence.nights)
+  shortest = stretches.map(nights => nights.size()).min() else return []
+  stretches
+    .filter(nights => nights.size() - shortest > 365 / 2 and nights.overlap(checked) is not none)
+    .map(nights => nights.first)
+}
+
+fn DayInYear.through(self, last: Day) -> Occurrence {
+  Occurrence { nights: Stretch { first: @day, last }, year: @year }
+}
+
+// The middle night of an odd period is in both halves. To give it to one would settle an ambiguity
+// that the parents haven't.
+fn Part.of(self, nights: Stretch) -> Stretch {
+  half = nights.size().ceil_div(2)
+  match self {
+    :whole => nights
+    :first_half => Stretch { first: nights.first, last: nights.first + half - 1 }
+    :second_half => Stretch { first: nights.last - half + 1, last: nights.last }
+  }
+}
+
+fn named(periods: [Period], name: Str) -> List<Period> {
+  periods.filter(period => period.name == name)
+}
+
+fn Period.year(self) -> Year { days.date(@nights.first).year }
+
+// The years whose landmarks can matter: those within `reach` days of `checked`, and enough more for
+// a yearly start to meet its end.
+fn years_around(checked: Stretch, reach: Int) -> List<Year> {
+  margin = 2 + reach.ceil_div(365)
+  first = max(days.date(checked.first).year - margin, 0)
+  last = min(days.date(checked.last).year + margin, 9999)
+  List.filled_by(last - first + 1, offset => Year(first + offset))
+}
+
+// The most days by which the rule's day can differ from its landmark.
+fn DayRule.reach(self) -> Int {
+  match @shift {
+    :by_days(count) => count.abs()
+    :weekday_after(count, _) | :weekday_before(count, _) => 7 * count
+  }
+}
+
+fn DayRule.days(self, years: [Year], periods: [Period]) -> List<DayInYear> {
+  @landmark.days(years, periods).map(found => DayInYear { ..found, day: @shift.apply(found.day) })
+}
+
+fn Shift.apply(self, day: Day) -> Day {
+  match self {
+    :by_days(count) => day + count
+    :weekday_after(count, weekday) => days.on_or_after(day + 1, weekday) + 7 * (count - 1)
+    :weekday_before(count, weekday) => days.on_or_before(day - 1, weekday) - 7 * (count - 1)
+  }
+}
+
+// A landmark that recurs by a rule is listed for `years`, and any other in full.
+fn Landmark.days(self, years: [Year], periods: [Period]) -> List<DayInYear> {
+  match self {
+    :once(day) => [DayInYear { day, year: days.date(day).year }]
+    :yearly(month, day) => each_year(years, 1, (year, _) => Date.of(year, month, day)?.day_number())
+    :yearly_weekday(ordinal, weekday, month) =>
+      each_year(years, 1, (year, _) => days.weekday_of_month(ordinal, weekday, year, month))
+    :monthly(ordinal, weekday) => each_year(
+      years,
+      12,
+      (year, index) => days.weekday_of_month(ordinal, weekday, year, index + 1),
+    )
+    :weekly(weekday) => each_year(years, 53, (year, index) => weekday_of_year(index, weekday, year))
+    :easter => each_year(years, 1, (year, _) => days.easter(year))
+    :first_day_of(name) => named(periods, name)
+      .map(period => DayInYear { day: period.nights.first, year: period.year() })
+    :last_day_of(name) =>
+      named(periods, name).map(period => DayInYear { day: period.nights.last, year: period.year() })
+  }
+}
+
+// Asks `find` for up to `times` days of each year.
+fn each_year(years: [Year], times: Int, find: fn(Year, Int) -> Day?) -> List<DayInYear> {
+  var found = List<DayInYear>()
+  for year in years {
+    for index in 0..times {
+      if find(year, index) is some(day) { found.push(DayInYear { day, year }) }
+    }
+  }
+
+  found
+}
+
+fn weekday_of_year(index: Int, weekday: Weekday, year: Year) -> Day? {
+  day = days.on_or_after(Date { year, month: 1, day: 1 }.day_number(), weekday) + 7 * index
+  if day <= (Date { year, month: 12, day: 31 }).day_number() { day } else { none }
+}

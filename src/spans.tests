@@ -1,0 +1,68 @@
+import ./dates
+
+fn rule(landmark: Landmark, shift: Shift = :by_days(0)) -> DayRule { DayRule { landmark, shift } }
+
+fn unroll_2027(span: Span) -> Unrolled {
+  span.unroll(dates.stretch("2027-01-01", "2027-12-31"), [
+    Period { name: "summer", nights: dates.stretch("2027-06-17", "2027-08-22") },
+    Period { name: "summer", nights: dates.stretch("2026-06-10", "2026-08-23") },
+    Period { name: "winter", nights: dates.stretch("2026-12-26", "2027-01-09") },
+  ])
+}
+
+fn in_2027(span: Span) -> List<Text> {
+  unroll_2027(span).occurrences.map(found => {
+    "{days.date(found.nights.first)} {days.date(found.nights.last)} of {found.year}"
+  })
+}
+
+test "`through` includes the night of its end, and `until` doesn't" {
+  thanksgiving = rule(:yearly_weekday(:fourth, :thursday, 11))
+  expect in_2027(:through(thanksgiving, rule(:weekly(:sunday))))
+    == ["2027-11-25 2027-11-28 of 2027"]
+  expect in_2027(:until(thanksgiving, rule(:weekly(:sunday)))) == ["2027-11-25 2027-11-27 of 2027"]
+  expect in_2027(:through(thanksgiving, rule(:weekly(:thursday))))
+    == ["2027-11-25 2027-11-25 of 2027"]
+  expect in_2027(:until(thanksgiving, rule(:weekly(:thursday))))
+    == ["2027-11-25 2027-12-01 of 2027"]
+}
+
+test "a stay that began before the dates checked is found, and keeps its year" {
+  expect in_2027(:lasting(rule(:yearly(12, 31)), 2))
+    == ["2026-12-31 2027-01-01 of 2026", "2027-12-31 2028-01-01 of 2027"]
+  expect in_2027(:lasting(rule(:yearly(1, 1), :by_days(3653)), 1))
+    == ["2027-01-02 2027-01-02 of 2017"]
+  expect in_2027(:lasting(rule(:last_day_of("winter")), 1)) == ["2027-01-09 2027-01-09 of 2026"]
+}
+
+test "a stay that ended long ago isn't" {
+  expect in_2027(:through(rule(:once(dates.day("2001-01-01"))), rule(:yearly(12, 31)))) == []
+}
+
+test "a weekday before or after a day is never that day" {
+  expect in_2027(:lasting(rule(:easter, :weekday_before(1, :sunday)), 1))
+    == ["2027-03-21 2027-03-21 of 2027"]
+  expect in_2027(:lasting(rule(:easter, :weekday_after(2, :sunday)), 1))
+    == ["2027-04-11 2027-04-11 of 2027"]
+}
+
+test "days come only as often as the calendar has them" {
+  expect in_2027(:lasting(rule(:yearly(2, 29)), 1)) == []
+  expect in_2027(:lasting(rule(:monthly(:fifth, :friday)), 1)).size == 5
+  expect in_2027(:lasting(rule(:weekly(:friday)), 1)).size == 53
+  expect in_2027(:lasting(rule(:weekly(:saturday)), 1)).size == 52
+}
+
+test "halves share the middle night of an odd period, and none of an even one" {
+  expect in_2027(:period("winter", :first_half)) == ["2026-12-26 2027-01-02 of 2026"]
+  expect in_2027(:period("winter", :second_half)) == ["2027-01-02 2027-01-09 of 2026"]
+  expect Part.first_half.of(Stretch { first: 1, last: 4 }) == Stretch { first: 1, last: 2 }
+  expect Part.second_half.of(Stretch { first: 1, last: 4 }) == Stretch { first: 3, last: 4 }
+}
+
+test "an end that's missing, or that came before the start this year, is doubtful" {
+  summer = rule(:first_day_of("summer"))
+  expect unroll_2027(:through(summer, rule(:yearly(6, 30)))).doubtful_starts == []
+  end = each(rule(:yearly(6, 15)), rule(:first_day_of("winter")))
+  expect unroll_2027(:through(summer, end)).doubtful_starts == [dates.day("2027-06-17")]
+}
