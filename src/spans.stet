@@ -3,6 +3,8 @@
 import time { Date, Month, Year }
 import ./days { Day, Ordinal, Stretch, Weekday }
 
+const half_a_year = 182
+
 // A number of nights, days or weeks. The bound is the number of days that have a Date.
 pub type Count = Int where 1 <= it <= 3_652_425
 
@@ -71,11 +73,14 @@ fn pair_up(
 ) -> Unrolled {
   years = years_around(checked, start.reach() + end.reach())
   last_nights = end.days(years, periods).map(found => found.day - days_short).sorted()
+  starts = start.days(years, periods).sorted_by(found => found.day)
   var occurrences = List<Occurrence>(), endless = List<Day>()
-  for first in start.days(years, periods) {
-    if last_nights.get(last_nights.partition_point(last => last < first.day)) is some(last) {
+  for first in starts {
+    last_night = last_nights.get(last_nights.partition_point(last => last < first.day))
+    next_start = starts.get(starts.partition_point(other => other.day <= first.day))?.day
+    if last_night is some(last) and is_own_end(first.day, last, next_start) {
       occurrences.push(first.through(last))
-    } else if first.day <= checked.last {
+    } else if checked.has(first.day) {
       endless.push(first.day)
     }
   }
@@ -84,13 +89,22 @@ fn pair_up(
   Unrolled { occurrences, doubtful_starts }
 }
 
+// In a year that no calendar lists, "March 20 through spring break" would run to a later year's
+// break. Starts that are close together, such as two days off in one week, do share their end.
+fn is_own_end(first_night: Day, last_night: Day, next_start: Day?) -> Bool {
+  next = next_start else return true
+  last_night < next or last_night - first_night <= half_a_year
+}
+
 // "Summer break through June 15" runs for a year if school ends on June 17. That shows as an
 // occurrence that's over half a year longer than another.
 fn overrunning_starts(occurrences: [Occurrence], checked: Stretch) -> List<Day> {
   stretches = occurrences.map(occurrence => occurrence.nights)
   shortest = stretches.map(nights => nights.size()).min() else return []
   stretches
-    .filter(nights => nights.size() - shortest > 365 / 2 and nights.overlap(checked) is not none)
+    .filter(
+      nights => nights.size() - shortest > half_a_year and nights.overlap(checked) is not none
+    )
     .map(nights => nights.first)
 }
 

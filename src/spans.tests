@@ -66,3 +66,16 @@ test "an end that's missing, or that came before the start this year, is doubtfu
   end = each(rule(:yearly(6, 15)), rule(:first_day_of("winter")))
   expect unroll_2027(:through(summer, end)).doubtful_starts == [dates.day("2027-06-17")]
 }
+
+test "a start from before the calendar begins doesn't run on to its first period" {
+  expect in_2027(:through(rule(:yearly(12, 20)), rule(:last_day_of("winter"))))
+    == ["2026-12-20 2027-01-09 of 2026"]
+}
+
+test "two days off in one week can both run until Monday" {
+  days_off =
+    ["2027-03-04", "2027-03-05"].map(day => Period { name: "off", nights: dates.stretch(day, day) })
+  span = Span.until(rule(:first_day_of("off")), rule(:weekly(:monday)))
+  found = span.unroll(dates.stretch("2027-01-01", "2027-12-31"), days_off).occurrences
+  expect found.map(occurrence => occurrence.nights.size()) == [4, 3]
+}

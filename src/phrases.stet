@@ -1,0 +1,174 @@
+// Reads the English phrases that name days and spans of nights.
+import time { Date, Month }
+import unicode
+import ./days { Day, Ordinal, Stretch, Weekday }
+import ./spans { Count, DayRule, Landmark, Span }
+
+pub data BadPhrase { message: Text }
+
+// The form in which names and phrases are compared, which ignores case and spacing.
+pub fn key(text: Str) -> Text { unicode.name_key(text).words().list().join(" ") }
+
+// `periods` has the keys of the names that the school calendars list.
+pub fn span(text: Str, periods: Set<Text>) -> Span {
+  phrase = key(text)
+  if periods.has(phrase) { return :period(phrase, :whole) }
+  if phrase.strip_prefix("first half of ") is some(name) and periods.has(name) {
+    return :period(name, :first_half)
+  }
+
+  if phrase.strip_prefix("second half of ") is some(name) and periods.has(name) {
+    return :period(name, :second_half)
+  }
+
+  words = phrase.words().list()
+  if day_rule(words, periods) is some(day) { return :lasting(day, 1) }
+
+  // A period's name may have a joining word in it, so each one is tried.
+  for at, word in words {
+    if is_joining_word(word) and day_rule(words[..at], periods) is some(start) {
+      return span_from(start, words[at..], periods)
+    }
+  }
+
+  fail not_a_day(words[..words.find_where(word => is_joining_word(word)) else words.size])
+}
+
+fn is_joining_word(word: Str) -> Bool { word is "for" | "through" | "until" | "to" }
+
+fn not_a_day(words: [Str]) -> BadPhrase {
+  BadPhrase {
+    message: "expected a day, such as \"July 4\", \"last Monday of May\" or a name from a school "
+      + "calendar, but found \"{words.join(" ")}\"",
+  }
+}
+
+fn span_from(start: DayRule, rest: [Str], periods: Set<Text>) -> Span {
+  match rest {
+    ["for", number, "night" | "nights"] => :lasting(start, count(number))
+    ["through", ..] if periods.has(rest[1..].join(" ")) => {
+      end = DayRule { landmark: :last_day_of(rest[1..].join(" ")) }
+      check_end(start, end)
+      :through(start, end)
+    }
+    ["through" | "until", ..] => {
+      end = day_rule(rest[1..], periods) else fail not_a_day(rest[1..])
+      check_end(start, end)
+      if rest[0] == "through" { :through(start, end) } else { :until(start, end) }
+    }
+    else => fail BadPhrase {
+      message: "\"{rest.join(" ")}\" is unclear: write \"through\" the last night, \"until\" the "
+        + "day of the handover, or \"for 3 nights\"",
+    }
+  }
+}
+
+// Refuses an end that doesn't come after each start, since the span would run on to a later one.
+fn check_end(start: DayRule, end: DayRule) {
+  if end.landmark is :yearly(2, 29) | :yearly_weekday(:fifth, _, _) | :monthly(:fifth, _) {
+    fail BadPhrase { message: "the nights can't end on a day that doesn't always come" }
+  }
+
+  if times_a_year(end.landmark) < times_a_year(start.landmark) {
+    fail BadPhrase {
+      message: "the nights start more often than they end: to keep them to some dates, use \"only:\"",
+    }
+  }
+}
+
+fn times_a_year(landmark: Landmark) -> Int {
+  match landmark {
+    :once(_) => 0
+    :yearly(_, _) | :yearly_weekday(_, _, _) | :easter | :first_day_of(_) | :last_day_of(_) => 1
+    :monthly(_, _) => 12
+    :weekly(_) => 52
+  }
+}
+
+fn day_rule(words: [Str], periods: Set<Text>) -> DayRule? {
+  if landmark(words, periods) is some(found) { return DayRule { landmark: found } }
+
+  at = try words.find_where(word => word is "before" | "after")
+  is_after = words[at] == "after"
+  name = words[at + 1..].join(" ")
+  from: Landmark = if is_after and periods.has(name) {
+    :last_day_of(name)
+  } else {
+    try landmark(words[at + 1..], periods)
+  }
+
+  DayRule { landmark: from, shift: try shift(words[..at], is_after) }
+}
+
+fn shift(words: [Str], is_after: Bool) -> spans.Shift? {
+  sign = if is_after { 1 } else { -1 }
+  (place, name) = match words {
+    [number, "day" | "days"] => return :by_days(sign * (try count_or_none(number)))
+    [number, "week" | "weeks"] => return :by_days(sign * 7 * (try count_or_none(number)))
+    [day] => (1, day)
+    [ordinal, day] if ordinal != "last" => (Int(try Ordinal.from_name(ordinal)) + 1, day)
+    else => return none
+  }
+
+  weekday = try Weekday.from_name(name)
+  if is_after { :weekday_after(place, weekday) } else { :weekday_before(place, weekday) }
+}
+
+fn landmark(words: [Str], periods: Set<Text>) -> Landmark? {
+  if periods.has(words.join(" ")) { return :first_day_of(words.join(" ")) }
+  match words {
+    ["first" | "last", "day", "of", ..] => {
+      name = words[3..].join(" ")
+      if not periods.has(name) { return none }
+      if words[0] == "first" { :first_day_of(name) } else { :last_day_of(name) }
+    }
+    ["easter"] | ["easter", "sunday"] => :easter
+    [word] if Date.parse(word) is some(found) => :once(found.day_number())
+    [day] | ["every", day] => :weekly(try Weekday.from_name(day))
+    [left, right] => day_of_month(left, right) else day_of_month(right, left)
+    [ordinal, day, "of", "every", "month"] =>
+      :monthly(try Ordinal.from_name(ordinal), try Weekday.from_name(day))
+    [ordinal, day, "of" | "in", name] =>
+      :yearly_weekday(try Ordinal.from_name(ordinal), try Weekday.from_name(day), try month(name))
+    else => none
+  }
+}
+
+fn day_of_month(month_name: Str, number: Str) -> Landmark? {
+  leap_year = 2000
+  found = try Date.of(leap_year, try month(month_name), try number.to_int())
+  :yearly(found.month, found.day)
+}
+
+fn month(word: Str) -> Month? {
+  (try time.month_names.find_where(name => name.equals_no_case_ascii(word))) + 1
+}
+
+fn count_or_none(word: Str) -> Count? { Count.of(try word.to_int()) }
+
+pub fn count(word: Str) -> Count {
+  count_or_none(word)
+    else fail BadPhrase { message: "expected a number from 1 to 3652425, but found \"{word}\"" }
+}
+
+pub fn date(word: Str) -> Day {
+  found = Date.parse(word)
+    else fail BadPhrase { message: "expected a date, such as 2027-03-31, but found \"{word}\"" }
+  found.day_number()
+}
+
+pub fn stretch(text: Str) -> Stretch {
+  phrase = key(text)
+  (first, last) = match phrase.words().list() {
+    [only] => (date(only), date(only))
+    [start, "through", end] => (date(start), date(end))
+    [start, "until", end] => (date(start), date(end) - 1)
+    else => fail BadPhrase { message: "expected dates, such as \"2027-03-27 through 2027-04-04\"" }
+  }
+
+  if last < first {
+    fail BadPhrase { message: "these dates end before their first night" }
+  }
+
+  Stretch { first, last }
+}
