@@ -2,6 +2,7 @@
 import time { Date, Month }
 import unicode
 import ./days { Day, Ordinal, Stretch, Weekday }
+import ./plan { Turn }
 import ./spans { Count, DayRule, Landmark, Span }
 
 pub data BadPhrase { message: Text }
@@ -171,4 +172,17 @@ pub fn stretch(text: Str) -> Stretch {
   }
 
   Stretch { first, last }
+}
+
+pub fn turn(text: Str) -> Turn {
+  phrase = key(text)
+  match phrase.words().list() {
+    ["in", "odd", "years"] => :odd_years
+    ["in", "even", "years"] => :even_years
+    ["every", "other", "week", "from", start] => :weeks(2, date(start))
+    ["every", number, "weeks", "from", start] => :weeks(count(number), date(start))
+    else => fail BadPhrase {
+      message: "expected \"in odd years\", \"in even years\" or \"every other week from\" a date",
+    }
+  }
 }

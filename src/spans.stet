@@ -43,6 +43,13 @@ pub data Unrolled { occurrences: List<Occurrence>, doubtful_starts: List<Day> = 
 
 data DayInYear { day: Day, year: Year }
 
+pub fn Span.is_weekly(self) -> Bool {
+  match self {
+    :lasting(start, _) | :through(start, _) | :until(start, _) => start.landmark is :weekly(_)
+    :period(_, _) => false
+  }
+}
+
 // Returns the occurrences that have a night in `checked`, without cutting them short.
 pub fn Span.unroll(self, checked: Stretch, periods: [Period]) -> Unrolled {
   var unrolled = match self {

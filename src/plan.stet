@@ -1,0 +1,35 @@
+// What the parents have agreed.
+import ./days { Day, Stretch }
+import ./ruling { Parent }
+import ./spans { Count, Occurrence, Span }
+
+// A child's place on the plan's `children` line.
+pub type ChildId = Size
+
+pub data Plan { parents: [Text; 2], children: List<Text>, checked: Stretch, clauses: List<Clause> }
+
+// A clause covers the nights that are in any of `nights`, in any of `only` if it has some, and in
+// none of `except`.
+pub data Clause {
+  name: Text,
+  children: List<ChildId>,
+  nights: List<Span>,
+  only: List<Span>,
+  except: List<Span>,
+  shares: List<Share>,
+}
+
+pub data Share { parent: Parent, turn: Turn }
+
+// Which occurrences of a clause go to a parent.
+pub type Turn = always | odd_years | even_years | weeks(apart: Count, from: Day)
+
+pub fn Turn.includes(self, occurrence: Occurrence) -> Bool {
+  start = occurrence.nights.first
+  match self {
+    :always => true
+    :odd_years => occurrence.year % 2 == 1
+    :even_years => occurrence.year % 2 == 0
+    :weeks(apart, from) => start >= from and ((start - from) / 7) % apart == 0
+  }
+}

@@ -1,0 +1,116 @@
+// Reads the text of a plan. Any line that isn't understood is a Mistake, and none is skipped.
+import unicode
+import ./outline { Line, Mistake, Section }
+import ./phrases
+import ./plan { Clause, Plan, Share }
+import ./ruling { Parent }
+import ./spans { Span }
+
+pub fn read_plan(text: Str) -> Plan {
+  sections = outline.sections(text)
+  for section in sections {
+    section.heading.check_key(["parents", "children", "check", "clause"])
+  }
+
+  parents_line = single_line(sections, "parents")
+  parents = Names.listed_on(parents_line, "parent")
+  [first, second] =
+    parents.names else fail parents_line.mistake("expected two names, with a comma between")
+  children = Names.listed_on(single_line(sections, "children"), "child")
+  checked = single_line(sections, "check").parse(phrases.stretch)
+
+  vocabulary = Vocabulary { parents, children, periods: Set() }
+  var clause_names = Names { kind: "clause" }, clauses = List<Clause>()
+  for section in headed(sections, "clause") {
+    clause_names.add(section.heading.value, section.heading)
+    clauses.push(read_clause(section, vocabulary))
+  }
+
+  Plan { parents: [first, second], children: children.names, checked, clauses }
+}
+
+fn headed(sections: [Section], key: Str) -> List<Section> {
+  sections.filter(section => section.heading.key == key)
+}
+
+fn single_line(sections: [Section], key: Str) -> Line {
+  match headed(sections, key) {
+    [] => fail Mistake { line: none, message: "the plan needs a \"{key}:\" line" }
+    [section] => {
+      section.check_details([])
+      section.heading
+    }
+    [_, again, ..] => fail again.heading.mistake("the plan already has a \"{key}:\" line")
+  }
+}
+
+// The names that a clause can refer to.
+data Vocabulary { parents: Names, children: Names, periods: Set<Text> }
+
+fn read_clause(section: Section, vocabulary: Vocabulary) -> Clause {
+  section.check_details(["nights", "with", "for", "only", "except"])
+  nights = read_spans(section.required_lines("nights"), vocabulary.periods)
+  Clause {
+    name: section.heading.value,
+    children: vocabulary.children.chosen_by(section.lines("for")),
+    only: read_spans(section.lines("only"), vocabulary.periods),
+    except: read_spans(section.lines("except"), vocabulary.periods),
+    shares: section.required_lines("with")
+      .map(line => read_share(line, nights, vocabulary.parents)),
+    nights,
+  }
+}
+
+fn read_spans(lines: [Line], periods: Set<Text>) -> List<Span> {
+  lines.map(line => line.parse(text => phrases.span(text, periods)))
+}
+
+fn read_share(line: Line, nights: [Span], parents: Names) -> Share {
+  (name, rest) = line.value.cut(',')
+  parent = Parent.all[parents.find(name, line)]
+  phrase = rest else return Share { parent, turn: :always }
+  turn = line.parse(_ => phrases.turn(phrase))
+  if turn is :weeks(_, _) and not nights.all(span => span.is_weekly()) {
+    fail line.mistake("weeks can only alternate if the nights are weekly, as \"every Friday\" is")
+  }
+
+  Share { parent, turn }
+}
+
+// The names of the parents, the children or the clauses, as they were first written.
+data Names { kind: Text, names: List<Text> = [], places: Map<Text, Size> = Map() }
+
+fn Names.listed_on(line: Line, kind: Str) -> Names {
+  var names = Names { kind }
+  for name in line.value.split(',') { names.add(unicode.trim(name), line) }
+  names
+}
+
+fn Names.add(edit self, name: Str, line: Line) {
+  if name.is_empty() or name.has(',') or name.has('>') {
+    fail line.mistake("a {@kind}'s name can't be empty, or have \",\" or \">\" in it")
+  }
+
+  key = phrases.key(name)
+  if @places.has(key) {
+    fail line.mistake("there's already a {@kind} named \"{name}\"")
+  }
+
+  @places[key] = @names.size
+  @names.push(name)
+}
+
+fn Names.find(self, name: Str, line: Line) -> Size {
+  @places.get(phrases.key(name))
+    else fail line.mistake("there's no {@kind} named \"{unicode.trim(name)}\"")
+}
+
+fn Names.find_each(self, list: Str, line: Line) -> List<Size> {
+  list.split(',').map(name => @find(name, line))
+}
+
+// The places of the names on these lines, or of every name if there are no lines.
+fn Names.chosen_by(self, lines: [Line]) -> List<Size> {
+  named = lines.flat_map(line => @find_each(line.value, line))
+  @places.values().filter(place => lines.is_empty() or named.has(place))
+}
