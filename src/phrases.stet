@@ -35,6 +35,8 @@ pub fn span(text: Str, periods: Set<Text>) -> Span {
   fail not_a_day(words[..words.find_where(word => is_joining_word(word)) else words.size])
 }
 
+pub fn is_day(phrase: Str) -> Bool { day_rule(phrase.words().list(), Set()) is not none }
+
 fn is_joining_word(word: Str) -> Bool { word is "for" | "through" | "until" | "to" }
 
 fn not_a_day(words: [Str]) -> BadPhrase {

@@ -1,12 +1,22 @@
 // What the parents have agreed.
 import ./days { Day, Stretch }
-import ./ruling { Parent }
-import ./spans { Count, Occurrence, Span }
+import ./ruling { Parent, Priority }
+import ./spans { Count, Occurrence, Period, Span }
 
 // A child's place on the plan's `children` line.
 pub type ChildId = Size
 
-pub data Plan { parents: [Text; 2], children: List<Text>, checked: Stretch, clauses: List<Clause> }
+pub data Plan {
+  parents: [Text; 2],
+  children: List<Text>,
+  checked: Stretch,
+  clauses: List<Clause>,
+  priorities: Set<Priority>,
+  calendars: List<Calendar>,
+}
+
+// `covers` has the dates for which the calendar is known.
+pub data Calendar { children: List<ChildId>, covers: List<Stretch>, periods: List<Period> }
 
 // A clause covers the nights that are in any of `nights`, in any of `only` if it has some, and in
 // none of `except`.

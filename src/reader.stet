@@ -1,15 +1,16 @@
 // Reads the text of a plan. Any line that isn't understood is a Mistake, and none is skipped.
+import graph
 import unicode
 import ./outline { Line, Mistake, Section }
 import ./phrases
-import ./plan { Clause, Plan, Share }
-import ./ruling { Parent }
-import ./spans { Span }
+import ./plan { Calendar, Clause, Plan, Share }
+import ./ruling { Parent, Priority }
+import ./spans { Period, Span }
 
 pub fn read_plan(text: Str) -> Plan {
   sections = outline.sections(text)
   for section in sections {
-    section.heading.check_key(["parents", "children", "check", "clause"])
+    section.heading.check_key(["parents", "children", "check", "calendar", "clause", "priority"])
   }
 
   parents_line = single_line(sections, "parents")
@@ -19,14 +20,25 @@ pub fn read_plan(text: Str) -> Plan {
   children = Names.listed_on(single_line(sections, "children"), "child")
   checked = single_line(sections, "check").parse(phrases.stretch)
 
-  vocabulary = Vocabulary { parents, children, periods: Set() }
+  calendars = headed(sections, "calendar").map(section => read_calendar(section, children))
+  periods = calendars.flat_map(calendar => calendar.periods.map(period => period.name))
+
+  vocabulary = Vocabulary { parents, children, periods: Set.of(periods) }
   var clause_names = Names { kind: "clause" }, clauses = List<Clause>()
   for section in headed(sections, "clause") {
     clause_names.add(section.heading.value, section.heading)
     clauses.push(read_clause(section, vocabulary))
   }
 
-  Plan { parents: [first, second], children: children.names, checked, clauses }
+  priorities = read_priorities(headed(sections, "priority"), clause_names)
+  Plan {
+    parents: [first, second],
+    children: children.names,
+    checked,
+    clauses,
+    priorities,
+    calendars,
+  }
 }
 
 fn headed(sections: [Section], key: Str) -> List<Section> {
@@ -42,6 +54,22 @@ fn single_line(sections: [Section], key: Str) -> Line {
     }
     [_, again, ..] => fail again.heading.mistake("the plan already has a \"{key}:\" line")
   }
+}
+
+fn read_calendar(section: Section, children: Names) -> Calendar {
+  Calendar {
+    children: children.chosen_by(section.lines("for")),
+    covers: section.required_lines("covers").map(line => line.parse(phrases.stretch)),
+    periods: section.details.filter(line => line.key is not "for" | "covers").map(read_period),
+  }
+}
+
+fn read_period(line: Line) -> Period {
+  if phrases.is_day(line.key) {
+    fail line.mistake("\"{line.key}\" already means a day: try \"{line.key} break\"")
+  }
+
+  Period { name: line.key, nights: line.parse(phrases.stretch) }
 }
 
 // The names that a clause can refer to.
@@ -75,6 +103,33 @@ fn read_share(line: Line, nights: [Span], parents: Names) -> Share {
   }
 
   Share { parent, turn }
+}
+
+// On a line such as `A, B > C > D`, each clause has priority over all that follow a later `>`.
+fn read_priorities(sections: [Section], clauses: Names) -> Set<Priority> {
+  var stated = List<(Int, Int)>()
+  for section in sections {
+    section.check_details([])
+    line = section.heading
+    if not line.value.has('>') {
+      fail line.mistake("expected \">\", as in \"Holidays > Weekends\"")
+    }
+
+    var above = List<Size>()
+    for names in line.value.split('>') {
+      rank = clauses.find_each(names, line)
+      for higher in above { stated.extend(rank.map(lower => (Int(higher), Int(lower)))) }
+      above.extend(rank)
+    }
+
+    if graph.dependency_order(List.filled_by(clauses.names.size, id => Int(id)), stated)
+        is :cycle(circle) {
+      names = (circle + [circle[0]]).map(id => clauses.names[id]).join(" > ")
+      fail line.mistake("the priorities contradict each other: {names}")
+    }
+  }
+
+  Set.of(stated.map(((higher, lower)) => Priority { higher, lower }))
 }
 
 // The names of the parents, the children or the clauses, as they were first written.

@@ -49,3 +49,45 @@ test "a clause that's incomplete, repeated or about strangers is refused" {
   expect mistake_after_opening("{clause} with: Ann, every other week from 2027-01-01")
     .starts_with("6: weeks can only alternate")
 }
+
+// The lines given start at line 13.
+fn after_three_clauses(lines: Str) -> Text {
+  clauses = ["A", "B", "C"].map(name => "clause: {name}\n nights: July 4\n with: Ann\n")
+  opening + clauses.join("") + lines
+}
+
+fn priorities_from(lines: Str) -> Text {
+  stated = read_plan(after_three_clauses(lines)).priorities
+  stated.map(priority => "{priority.higher}>{priority.lower}").join(" ")
+}
+
+test priorities_from {
+  "priority: A > B > C"              => "0>1 0>2 1>2"
+  "priority: C, A > B"               => "2>1 0>1"
+  "priority: A > B\npriority: B > C" => "0>1 1>2"
+}
+
+test "priorities that are malformed or contradictory are refused" {
+  (lines, expected) = each(
+    ("priority: A over B", `13: expected ">", as in "Holidays > Weekends"`),
+    ("priority: A > D", `13: there's no clause named "D"`),
+    ("priority: A > A", "13: the priorities contradict each other: A > A"),
+    ("priority: A > B\npriority: B > A", "14: the priorities contradict each other: A > B > A"),
+  )
+  expect mistake_in(after_three_clauses(lines)) == expected
+}
+
+test "a clause can use a calendar that comes after it" {
+  clause = "clause: A\n nights: Fall Break\n with: Ann\n"
+  calendar =
+    "calendar: Oak\n for: Lou\n covers: 2027-01-01 until 2028-01-01\n fall break: 2027-10-11"
+  agreed = read_plan(opening + clause + calendar)
+  expect agreed.clauses[0].nights == [:period("fall break", :whole)]
+  expect agreed.calendars[0].children == [1]
+}
+
+test "a calendar says what it covers, and can't redefine a day" {
+  expect mistake_after_opening("calendar: Oak") == `4: this calendar needs a "covers:" line`
+  expect mistake_after_opening("calendar: Oak\n covers: 2027-01-01\n Easter: 2027-03-29")
+    == `6: "easter" already means a day: try "easter break"`
+}
