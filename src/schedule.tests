@@ -1,0 +1,76 @@
+import ./reader
+
+// The fortnight starts on a Monday.
+fn fortnight(sections: Str) -> List<Schedule> {
+  opening = "parents: Ann, Bo\nchildren: Kit, Lou\ncheck: 2027-12-27 through 2028-01-09\n"
+  for_each_child(reader.read_plan(opening + sections))
+}
+
+// A letter for each night of each child: A or B for a home, _ for a gap and X for a conflict.
+fn letters(sections: Str) -> List<Text> {
+  fortnight(sections).map(child => child.rulings.map(night => letter(night.outcome)).join(""))
+}
+
+table letter(outcome: ruling.Outcome) -> Str {
+  :home(:first)  => "A"
+  :home(:second) => "B"
+  :gap           => "_"
+  :conflict      => "X"
+}
+
+test "weeks alternate from the date given, and not before it" {
+  expect letters("""
+    clause: Weekends
+      nights: every Friday until Monday
+      with: Ann, every other week from 2027-12-17
+      with: Bo, every other week from 2027-12-24
+    clause: Midweek
+      nights: every Tuesday
+      with: Bo, every other week from 2028-01-11
+    """)[0]
+    == "____AAA____BBB"
+}
+
+test "a holiday doesn't change hands at New Year" {
+  expect letters("""
+    clause: New Year
+      nights: December 30 through January 2
+      with: Ann, in odd years
+      with: Bo, in even years
+    """)[0]
+    == "___AAAA_______"
+}
+
+test "`only`, `except` and `for` narrow a clause" {
+  expect letters("""
+    clause: Most nights
+      nights: every Monday for 7 nights
+      only: 2027-12-28 through 2028-01-02
+      only: Saturday
+      except: Thursday
+      for: Lou
+      with: Bo
+    """)
+    == ["______________", "_BB_BBB_____B_"]
+}
+
+test "each child follows their own school's calendar" {
+  sections = """
+    calendar: Oak
+      for: Kit
+      covers: 2027-09-01 through 2028-08-31
+      winter break: 2027-12-20 through 2027-12-29
+    calendar: Elm
+      for: Lou
+      covers: 2027-09-01 through 2028-08-31
+      winter break: 2027-12-20 through 2028-01-04
+    clause: Usual
+      nights: every Monday for 7 nights
+      with: Ann
+    clause: Winter
+      nights: winter break
+      with: Bo
+    """
+  expect letters(sections) == ["XXXAAAAAAAAAAA", "XXXXXXXXXAAAAA"]
+  expect letters("{sections}\npriority: Winter > Usual") == ["BBBAAAAAAAAAAA", "BBBBBBBBBAAAAA"]
+}
