@@ -1,7 +1,7 @@
 // Unrolls a plan into a ruling on each night of each child.
 import ./days { Day, Stretch }
 import ./plan { ChildId, Clause, Plan }
-import ./ruling { Bid, ClauseId, Priority, Ruling }
+import ./ruling { Bid, ClauseId, Outcome, Priority, Ruling }
 import ./spans { Occurrence, Period, Span }
 
 // A night's place among those that are checked.
@@ -9,6 +9,10 @@ pub type Night = Size
 
 // One child's nights, with a ruling for each Night.
 pub data Schedule { rulings: List<Ruling> }
+
+pub fn Schedule.count(self, outcome: Outcome) -> Int {
+  @rulings.count(night => night.outcome == outcome)
+}
 
 // A bid, with a flag for each Night that says whether it's made then.
 data Grant { bid: Bid, applies: List<Bool> }

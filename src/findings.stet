@@ -1,0 +1,93 @@
+// Gathers the conflicts and the gaps of all the children, under the pairs of clauses at fault.
+import ./ruling { Bid, ClauseId, Ruling }
+import ./schedule { Schedule }
+import ./tally { ChildNight, Tally }
+
+// Two clauses, in the plan's order. They're the same if a clause is at odds with itself.
+pub data Pair { earlier: ClauseId, later: ClauseId } where earlier <= later
+
+pub fn Pair.new(one: ClauseId, another: ClauseId) -> Pair {
+  Pair { earlier: min(one, another), later: max(one, another) }
+}
+
+// Whether both clauses are in force that night, for different parents.
+pub spec fn collides(pair: Pair, night: Ruling) -> Bool {
+  any one in night.in_force {
+    any another in night.in_force {
+      one.parent != another.parent and one.clause == pair.earlier and another.clause == pair.later
+    }
+  }
+}
+
+fn colliding_pairs(night: Ruling) -> List<Pair> {
+  claim every pair: Pair { result.has(pair) == collides(pair, night) }
+  claim result.is_empty() == (night.outcome != :conflict)
+
+  for_first = night.in_force.filter(bid => bid.parent == :first)
+  for_second = night.in_force.filter(bid => bid.parent == :second)
+  pairs_across(for_first, for_second)
+}
+
+// Pairs each clause on one side with each on the other.
+fn pairs_across(left: [Bid], right: [Bid]) -> List<Pair> {
+  claim every pair: Pair {
+    result.has(pair) == any one in left {
+      any another in right { pair == Pair(one.clause, another.clause) }
+    }
+  }
+
+  claim result.is_empty() == (left.is_empty() or right.is_empty())
+
+  var pairs = List<Pair>()
+  for done, one in left {
+    invariant pairs.is_empty() == (done == 0 or right.is_empty())
+
+    for paired, another in right {
+      invariant pairs.is_empty() == ((done == 0 and paired == 0) or right.is_empty())
+
+      pairs.push_unique(Pair(one.clause, another.clause))
+    }
+  }
+
+  pairs
+}
+
+spec fn collides_at(pair: Pair, schedules: [Schedule], at: ChildNight) -> Bool {
+  at.child < schedules.size
+    and at.night < schedules[at.child].rulings.size
+    and collides(pair, schedules[at.child].rulings[at.night])
+}
+
+pub fn conflicts(schedules: [Schedule]) -> Tally<Pair> {
+  claim every pair: Pair {
+    every at: ChildNight { result.lists(pair, at) == collides_at(pair, schedules, at) }
+  }
+
+  var found = Tally<Pair>()
+  for child, nights in schedules {
+    invariant lists_conflicts_before(found, schedules, child, 0)
+
+    for night, decided in nights.rulings {
+      invariant lists_conflicts_before(found, schedules, child, night)
+
+      found.add(colliding_pairs(decided), ChildNight { child, night })
+    }
+  }
+
+  found
+}
+
+spec fn lists_conflicts_before(
+  found: Tally<Pair>,
+  schedules: [Schedule],
+  child: Int,
+  night: Int,
+) -> Bool {
+  every pair: Pair {
+    every at: ChildNight {
+      found.lists(pair, at)
+        == (collides_at(pair, schedules, at)
+          and (at.child < child or (at.child == child and at.night < night)))
+    }
+  }
+}

@@ -1,0 +1,50 @@
+import server/scenarios { CommandResult, run_command }
+
+const one_week = """
+  parents: Ann, Bo
+  children: Kit
+  check: 2027-03-01 through 2027-03-07
+  clause: Weekdays
+    nights: every Monday until Friday
+    with: Ann
+  clause: Weekends
+    nights: every Friday until Monday
+    with: Bo
+  """
+
+fn with_plan(text: Str, scene: fn()) {
+  scenarios.run(main, autostart: false, files: [("plan", text)], scene)
+}
+
+test "a plan with no findings exits with 0" with scenarios {
+  with_plan(one_week, () => {
+    expect run_command("plan") == CommandResult {
+      stdout: """
+        Checked the nights of Mon 2027-03-01 through Sun 2027-03-07.
+          Kit: 4 with Ann, 3 with Bo, 0 unassigned, 0 in conflict
+        No findings.
+
+        """,
+    }
+  })
+}
+
+test "a plan with findings exits with 1" with scenarios {
+  with_plan(one_week.replace("until Friday", "through Friday"), () => {
+    ran = run_command("plan")
+    expect ran.exit_code == 1
+    expect ran.stdout.ends_with("4 with Ann, 2 with Bo, 0 unassigned, 1 in conflict\n1 finding.\n")
+  })
+}
+
+test "a plan that can't be read exits with 2, and gets no verdict" with scenarios {
+  with_plan(one_week.replace("with: Bo", "with: Cy"), () => {
+    expect run_command("plan") == CommandResult {
+      exit_code: 2,
+      stderr: "plan-gaps: line 9: there's no parent named \"Cy\"\n",
+    }
+
+    expect run_command("x")
+      == CommandResult { exit_code: 2, stderr: "plan-gaps: \"x\": no such file or folder\n" }
+  })
+}

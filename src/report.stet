@@ -1,0 +1,62 @@
+// Puts the findings into words. Nothing here is ordered or laid out by a parent or their name.
+import ./findings { Pair }
+import ./plan { Plan }
+import ./ruling
+import ./runs { Run }
+import ./schedule { Night, Schedule }
+import ./tally { ChildNight }
+import ./wording
+
+// Returns a paragraph for each finding.
+pub fn paragraphs(agreed: Plan, schedules: [Schedule]) -> List<Text> {
+  findings.conflicts(schedules).by_cause.map((pair, nights) => conflict(agreed, pair, nights))
+}
+
+pub fn text(agreed: Plan, schedules: [Schedule], found: [Text]) -> Text {
+  all_nights = wording.dates(agreed, Run { start: 0, end: agreed.checked.size() })
+  var summary = "Checked the nights of {all_nights}.\n"
+  for child, nights in schedules {
+    summary.add("  {agreed.children[child]}: {totals(agreed, nights)}\n")
+  }
+
+  verdict = if found.is_empty() { "No findings." } else { "{found.size.with_noun("finding")}." }
+  (found + ["{summary}{verdict}\n"]).join("\n")
+}
+
+fn totals(agreed: Plan, nights: Schedule) -> Text {
+  homes = ruling.Parent.all.map(
+    parent => "{nights.count(:home(parent))} with {agreed.parents[Int(parent)]}"
+  )
+  "{homes.join(", ")}, {nights.count(:gap)} unassigned, {nights.count(:conflict)} in conflict"
+}
+
+fn conflict(agreed: Plan, pair: Pair, nights: [ChildNight]) -> Text {
+  earlier = wording.clause(agreed, pair.earlier)
+  heading = if pair.earlier == pair.later {
+    "CONFLICT within {earlier}\n  It gives these nights to both homes.\n"
+  } else {
+    "CONFLICT between {earlier} and {wording.clause(agreed, pair.later)}\n"
+      + "  They give these nights to different homes, and neither has priority.\n"
+  }
+
+  heading + dates_by_child(agreed, nights)
+}
+
+// Children who are affected on just the same nights share one list.
+fn dates_by_child(agreed: Plan, affected: [ChildNight]) -> Text {
+  var names_by_nights = Map<List<Night>, List<Text>>()
+  for child, own in affected.group_by(at => at.child) {
+    names_by_nights.get_or_insert(own.map(at => at.night), []).push(agreed.children[child])
+  }
+
+  var lists = ""
+  for nights, names in names_by_nights {
+    var is_affected = List.filled(agreed.checked.size(), false)
+    for night in nights { is_affected[night] = true }
+    count = is_affected.count(flag => flag)
+    lists.add("  {wording.listed(names)}, {count.with_noun("night")}:\n")
+    lists.add(wording.filled_lines(runs.of(is_affected).map(run => wording.dates(agreed, run))))
+  }
+
+  lists
+}

@@ -1,0 +1,43 @@
+import ./reader
+
+// March 2027 starts on a Monday.
+fn findings_in_march(sections: Str) -> Text {
+  opening = "parents: Ann, Bo\nchildren: Kit, Lou\ncheck: 2027-03-01 through 2027-03-31\n"
+  agreed = reader.read_plan(opening + sections)
+  paragraphs(agreed, schedule.for_each_child(agreed)).join("").trim_end()
+}
+
+const usually_with_ann = "clause: Usual\n nights: every Monday for 7 nights\n with: Ann\n"
+
+test "a pair of clauses is reported once, with all its dates, whoever has which side" {
+  expect findings_in_march("""
+    clause: Weeks
+      nights: every Monday for 7 nights
+      with: Ann, every other week from 2027-03-01
+      with: Bo, every other week from 2027-03-08
+    clause: Dinners
+      nights: every Tuesday until Thursday
+      only: March 1 through March 9
+      with: Bo, every other week from 2027-03-01
+      with: Ann, every other week from 2027-03-08
+    """)
+    == """
+      CONFLICT between "Weeks" and "Dinners"
+        They give these nights to different homes, and neither has priority.
+        Kit and Lou, 3 nights:
+          Tue 2027-03-02 through Wed 2027-03-03, Tue 2027-03-09
+      """
+}
+
+test "a clause can conflict with itself" {
+  expect findings_in_march(
+    usually_with_ann + """
+        with: Bo, every 9 weeks from 2027-03-08
+      """
+  ) == """
+    CONFLICT within "Usual"
+      It gives these nights to both homes.
+      Kit and Lou, 7 nights:
+        Mon 2027-03-08 through Sun 2027-03-14
+    """
+}

@@ -1,0 +1,33 @@
+// Collects affected nights under their causes, so that each cause is reported once.
+import ./plan { ChildId }
+import ./schedule { Night }
+
+pub data ChildNight { child: ChildId, night: Night }
+
+pub type Tally<Cause: Key + Copy + Owned> { pub readonly by_cause: Map<Cause, List<ChildNight>> }
+
+pub spec fn Tally.lists(self, cause: Cause, at: ChildNight) -> Bool {
+  @by_cause.get(cause) is some(nights) and nights.has(at)
+}
+
+pub fn Tally.new() -> Tally<Cause> { Tally { by_cause: Map() } }
+
+pub fn Tally.add(edit self, causes: [Cause], at: ChildNight) {
+  claim every other: Cause {
+    every night: ChildNight {
+      @lists(other, night)
+        == ((old self).lists(other, night) or (causes.has(other) and night == at))
+    }
+  }
+
+  for done, cause in causes {
+    invariant every other: Cause {
+      every night: ChildNight {
+        @lists(other, night)
+          == ((old self).lists(other, night) or (causes[..done].has(other) and night == at))
+      }
+    }
+
+    @by_cause.get_or_insert(cause, []).push(at)
+  }
+}

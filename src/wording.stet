@@ -1,0 +1,44 @@
+// How dates, names and lists are written for the parents.
+import ./days
+import ./plan { Plan }
+import ./ruling { ClauseId }
+import ./runs { Run }
+import ./schedule { Night }
+
+const page_width = 80
+const weekday_names: [Str; 7] = ["Mon", "Tue", "Wed", "Thu", "Fri", "Sat", "Sun"]
+
+fn date(agreed: Plan, night: Night) -> Text {
+  day = agreed.checked.first + night
+  "{weekday_names[Int(days.weekday(day))]} {days.date(day)}"
+}
+
+pub fn dates(agreed: Plan, run: Run) -> Text {
+  first = date(agreed, run.start)
+  if run.size() == 1 { first } else { "{first} through {date(agreed, run.end - 1)}" }
+}
+
+pub fn clause(agreed: Plan, id: ClauseId) -> Text { "\"{agreed.clauses[id].name}\"" }
+
+pub fn listed(names: [Text]) -> Text {
+  if names.size < 2 { return names.join("") }
+  "{names[..names.size - 1].join(", ")} and {names[names.size - 1]}"
+}
+
+// Fills indented lines with the items, leaving room for a comma after each.
+pub fn filled_lines(items: [Text]) -> Text {
+  var lines = List<Text>()
+  for item in items {
+    if lines.last() is some(line) and "{line}, {item},".size <= page_width {
+      lines[lines.size - 1].add(", {item}")
+    } else {
+      lines.push("    {item}")
+    }
+  }
+
+  "{lines.join(",\n")}\n"
+}
+
+expect listed(["Kit"]) == "Kit"
+expect listed(["Kit", "Lou", "Max"]) == "Kit, Lou and Max"
+expect filled_lines(["a".repeat(72), "b", "c"]) == "    {"a".repeat(72)}, b,\n    c\n"
