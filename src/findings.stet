@@ -1,5 +1,7 @@
 // Gathers the conflicts and the gaps of all the children, under the pairs of clauses at fault.
+import ./plan { ChildId }
 import ./ruling { Bid, ClauseId, Ruling }
+import ./runs { Run }
 import ./schedule { Schedule }
 import ./tally { ChildNight, Tally }
 
@@ -90,4 +92,57 @@ spec fn lists_conflicts_before(
           and (at.child < child or (at.child == child and at.night < night)))
     }
   }
+}
+
+spec fn is_gap_at(schedules: [Schedule], at: ChildNight) -> Bool {
+  at.child < schedules.size
+    and at.night < schedules[at.child].rulings.size
+    and schedules[at.child].rulings[at.night].outcome == :gap
+}
+
+// Lists each gap under the clauses on either side of it, or under none if it has no neighbor.
+pub fn gaps(schedules: [Schedule]) -> Tally<Pair?> {
+  claim every at: ChildNight { result.mentions(at) == is_gap_at(schedules, at) }
+
+  var found = Tally<Pair?>()
+  for child, nights in schedules {
+    invariant every at: ChildNight {
+      found.mentions(at) == (is_gap_at(schedules, at) and at.child < child)
+    }
+
+    add_gaps(edit found, child, nights, nights.runs_of(:gap))
+  }
+
+  found
+}
+
+fn add_gaps(edit found: Tally<Pair?>, child: ChildId, nights: Schedule, unassigned: [Run]) {
+  claim every at: ChildNight {
+    found.mentions(at)
+      == ((old found).mentions(at) or (at.child == child and runs.include(unassigned, at.night)))
+  }
+
+  for done, gap in unassigned {
+    invariant every at: ChildNight {
+      found.mentions(at)
+        == ((old found).mentions(at)
+          or (at.child == child and runs.include(unassigned[..done], at.night)))
+    }
+
+    found.add_run(neighbors(gap, nights.rulings), child, gap)
+  }
+}
+
+// A gap at either end of the dates checked has one side, whose clauses are paired with themselves.
+fn neighbors(gap: Run, rulings: [Ruling]) -> List<Pair?> {
+  claim not result.is_empty()
+
+  before: List<Bid> = rulings.get(gap.start - 1)?.in_force else []
+  after: List<Bid> = rulings.get(gap.end)?.in_force else []
+  if before.is_empty() and after.is_empty() { return [none] }
+  if before.is_empty() or after.is_empty() {
+    return (before + after).map(bid => some(Pair(bid.clause, bid.clause)))
+  }
+
+  pairs_across(before, after).map(pair => some(pair))
 }

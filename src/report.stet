@@ -10,6 +10,7 @@ import ./wording
 // Returns a paragraph for each finding.
 pub fn paragraphs(agreed: Plan, schedules: [Schedule]) -> List<Text> {
   findings.conflicts(schedules).by_cause.map((pair, nights) => conflict(agreed, pair, nights))
+    + findings.gaps(schedules).by_cause.map((pair, nights) => gap(agreed, pair, nights))
 }
 
 pub fn text(agreed: Plan, schedules: [Schedule], found: [Text]) -> Text {
@@ -31,15 +32,28 @@ fn totals(agreed: Plan, nights: Schedule) -> Text {
 }
 
 fn conflict(agreed: Plan, pair: Pair, nights: [ChildNight]) -> Text {
-  earlier = wording.clause(agreed, pair.earlier)
   heading = if pair.earlier == pair.later {
-    "CONFLICT within {earlier}\n  It gives these nights to both homes.\n"
+    "CONFLICT within {wording.clause(agreed, pair.earlier)}\n  It gives these nights to both homes.\n"
   } else {
-    "CONFLICT between {earlier} and {wording.clause(agreed, pair.later)}\n"
+    "CONFLICT between {both(agreed, pair)}\n"
       + "  They give these nights to different homes, and neither has priority.\n"
   }
 
   heading + dates_by_child(agreed, nights)
+}
+
+fn gap(agreed: Plan, neighbors: Pair?, nights: [ChildNight]) -> Text {
+  place = match neighbors {
+    none => "throughout"
+    some(pair) if pair.earlier == pair.later => "next to {wording.clause(agreed, pair.earlier)}"
+    some(pair) => "between {both(agreed, pair)}"
+  }
+
+  "GAP {place}\n  No clause gives these nights a home.\n{dates_by_child(agreed, nights)}"
+}
+
+fn both(agreed: Plan, pair: Pair) -> Text {
+  "{wording.clause(agreed, pair.earlier)} and {wording.clause(agreed, pair.later)}"
 }
 
 // Children who are affected on just the same nights share one list.

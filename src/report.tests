@@ -41,3 +41,39 @@ test "a clause can conflict with itself" {
         Mon 2027-03-08 through Sun 2027-03-14
     """
 }
+
+test "a gap is reported under the clauses on either side of it" {
+  expect findings_in_march("""
+    clause: Weekdays
+      nights: every Monday through Thursday
+      with: Ann
+    clause: Weekends
+      nights: every Friday until Sunday
+      with: Bo
+    clause: Swimming
+      nights: March 14
+      for: Lou
+      with: Bo
+    """)
+    == """
+      GAP between "Weekdays" and "Weekends"
+        No clause gives these nights a home.
+        Kit, 4 nights:
+          Sun 2027-03-07, Sun 2027-03-14, Sun 2027-03-21, Sun 2027-03-28
+        Lou, 3 nights:
+          Sun 2027-03-07, Sun 2027-03-21, Sun 2027-03-28
+      """
+}
+
+test "gaps at the ends of the dates checked, and a child who was forgotten" {
+  expect findings_in_march("{usually_with_ann} for: Kit\n only: March 2 through March 30") == """
+    GAP next to "Usual"
+      No clause gives these nights a home.
+      Kit, 2 nights:
+        Mon 2027-03-01, Wed 2027-03-31
+    GAP throughout
+      No clause gives these nights a home.
+      Lou, 31 nights:
+        Mon 2027-03-01 through Wed 2027-03-31
+    """
+}

@@ -13,12 +13,14 @@ pub spec fn is_whole_run(run: Run, flags: [Bool]) -> Bool {
     and (run.end == flags.size or not flags[run.end])
 }
 
+pub spec fn include(found: [Run], at: Int) -> Bool {
+  any run in found { run.start <= at < run.end }
+}
+
 pub fn of(flags: [Bool]) -> List<Run> {
   claim every run: Run { result.has(run) == is_whole_run(run, flags) }
   claim every at in 0..flags.size {
-    if flags[at] {
-      any run in result { run.start <= at < run.end }
-    }
+    if flags[at] { include(result, at) }
   }
 
   var found = List<Run>(), start = 0
@@ -30,9 +32,7 @@ pub fn of(flags: [Bool]) -> List<Run> {
     }
 
     invariant every done in 0..start {
-      if flags[done] {
-        any run in found { run.start <= done < run.end }
-      }
+      if flags[done] { include(found, done) }
     }
 
     if not is_flagged {

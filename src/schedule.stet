@@ -2,6 +2,7 @@
 import ./days { Day, Stretch }
 import ./plan { ChildId, Clause, Plan }
 import ./ruling { Bid, ClauseId, Outcome, Priority, Ruling }
+import ./runs { Run }
 import ./spans { Occurrence, Period, Span }
 
 // A night's place among those that are checked.
@@ -12,6 +13,14 @@ pub data Schedule { rulings: List<Ruling> }
 
 pub fn Schedule.count(self, outcome: Outcome) -> Int {
   @rulings.count(night => night.outcome == outcome)
+}
+
+pub fn Schedule.runs_of(self, outcome: Outcome) -> List<Run> {
+  claim every night: Night {
+    runs.include(result, night) == (night < @rulings.size and @rulings[night].outcome == outcome)
+  }
+
+  runs.of(@rulings.map(night => night.outcome == outcome))
 }
 
 // A bid, with a flag for each Night that says whether it's made then.

@@ -1,5 +1,6 @@
 // Collects affected nights under their causes, so that each cause is reported once.
 import ./plan { ChildId }
+import ./runs { Run }
 import ./schedule { Night }
 
 pub data ChildNight { child: ChildId, night: Night }
@@ -8,6 +9,10 @@ pub type Tally<Cause: Key + Copy + Owned> { pub readonly by_cause: Map<Cause, Li
 
 pub spec fn Tally.lists(self, cause: Cause, at: ChildNight) -> Bool {
   @by_cause.get(cause) is some(nights) and nights.has(at)
+}
+
+pub spec fn Tally.mentions(self, at: ChildNight) -> Bool {
+  any cause: Cause { @lists(cause, at) }
 }
 
 pub fn Tally.new() -> Tally<Cause> { Tally { by_cause: Map() } }
@@ -29,5 +34,24 @@ pub fn Tally.add(edit self, causes: [Cause], at: ChildNight) {
     }
 
     @by_cause.get_or_insert(cause, []).push(at)
+  }
+}
+
+pub fn Tally.add_run(edit self, causes: [Cause], child: ChildId, run: Run) {
+  require not causes.is_empty()
+
+  claim every at: ChildNight {
+    @mentions(at)
+      == ((old self).mentions(at) or (at.child == child and run.start <= at.night < run.end))
+  }
+
+  for night in run.start..run.end {
+    invariant every at: ChildNight {
+      @mentions(at)
+        == ((old self).mentions(at) or (at.child == child and run.start <= at.night < night))
+    }
+
+    @add(causes, ChildNight { child, night })
+    prove @lists(causes[0], ChildNight { child, night })
   }
 }
