@@ -15,6 +15,14 @@ pub data Plan {
   calendars: List<Calendar>,
 }
 
+pub fn Plan.calendars_of(self, child: ChildId) -> List<Calendar> {
+  @calendars.filter(calendar => calendar.children.has(child))
+}
+
+pub fn Plan.periods_of(self, child: ChildId) -> List<Period> {
+  @calendars_of(child).flat_map(calendar => calendar.periods)
+}
+
 // `covers` has the dates for which the calendar is known.
 pub data Calendar { children: List<ChildId>, covers: List<Stretch>, periods: List<Period> }
 
@@ -28,6 +36,8 @@ pub data Clause {
   except: List<Span>,
   shares: List<Share>,
 }
+
+pub fn Clause.spans(self) -> List<Span> { @nights + @only + @except }
 
 pub data Share { parent: Parent, turn: Turn }
 

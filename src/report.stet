@@ -1,4 +1,5 @@
 // Puts the findings into words. Nothing here is ordered or laid out by a parent or their name.
+import ./doubts { Doubt }
 import ./findings { Pair }
 import ./plan { Plan }
 import ./ruling
@@ -9,7 +10,8 @@ import ./wording
 
 // Returns a paragraph for each finding.
 pub fn paragraphs(agreed: Plan, schedules: [Schedule]) -> List<Text> {
-  findings.conflicts(schedules).by_cause.map((pair, nights) => conflict(agreed, pair, nights))
+  doubts.find(agreed).by_cause.map((cause, nights) => doubt(agreed, cause, nights))
+    + findings.conflicts(schedules).by_cause.map((pair, nights) => conflict(agreed, pair, nights))
     + findings.gaps(schedules).by_cause.map((pair, nights) => gap(agreed, pair, nights))
 }
 
@@ -29,6 +31,17 @@ fn totals(agreed: Plan, nights: Schedule) -> Text {
     parent => "{nights.count(:home(parent))} with {agreed.parents[Int(parent)]}"
   )
   "{homes.join(", ")}, {nights.count(:gap)} unassigned, {nights.count(:conflict)} in conflict"
+}
+
+fn doubt(agreed: Plan, cause: Doubt, nights: [ChildNight]) -> Text {
+  heading = match cause {
+    :no_calendar(period) => "NO CALENDAR for \"{period}\"\n"
+      + "  No calendar that lists it covers these nights, so they were checked without it.\n"
+    :unclear_end(clause) => "UNCLEAR END in {wording.clause(agreed, clause)}\n"
+      + "  From these nights on, its end is missing, or came before its start.\n"
+  }
+
+  heading + dates_by_child(agreed, nights)
 }
 
 fn conflict(agreed: Plan, pair: Pair, nights: [ChildNight]) -> Text {

@@ -77,3 +77,30 @@ test "gaps at the ends of the dates checked, and a child who was forgotten" {
         Mon 2027-03-01 through Wed 2027-03-31
     """
 }
+
+const short_calendar =
+  "calendar: Oak\n for: Kit\n covers: 2026-09-01 through 2027-03-29\n fall break: 2026-10-12\n"
+
+test "a calendar that runs out, or that a child lacks, is a finding if a clause needs it" {
+  expect findings_in_march(short_calendar + usually_with_ann) == ""
+
+  use = each("except: fall break", "nights: 1 day after fall break until Monday")
+  expect findings_in_march("{short_calendar}{usually_with_ann} {use}") == """
+    NO CALENDAR for "fall break"
+      No calendar that lists it covers these nights, so they were checked without it.
+      Kit, 2 nights:
+        Tue 2027-03-30 through Wed 2027-03-31
+      Lou, 31 nights:
+        Mon 2027-03-01 through Wed 2027-03-31
+    """
+}
+
+test "a stay with no end is a finding, even if it began before the dates checked" {
+  start = each("2027-03-01", "2026-12-01")
+  expect findings_in_march("{usually_with_ann} nights: {start} through 2026-03-05") == """
+    UNCLEAR END in "Usual"
+      From these nights on, its end is missing, or came before its start.
+      Kit and Lou, 1 night:
+        Mon 2027-03-01
+    """
+}

@@ -38,8 +38,7 @@ pub fn for_each_child(agreed: Plan) -> List<Schedule> {
 fn for_child(agreed: Plan, child: ChildId) -> Schedule {
   claim result.rulings.size == agreed.checked.last - agreed.checked.first + 1
 
-  calendars = agreed.calendars.filter(calendar => calendar.children.has(child))
-  periods = calendars.flat_map(calendar => calendar.periods)
+  periods = agreed.periods_of(child)
   var grants = List<Grant>()
   for id, clause in agreed.clauses {
     if not clause.children.has(child) { continue }

@@ -50,6 +50,18 @@ pub fn Span.is_weekly(self) -> Bool {
   }
 }
 
+pub fn Span.period_names(self) -> List<Text> {
+  match self {
+    :lasting(start, _) => start.period_names()
+    :through(start, end) | :until(start, end) => start.period_names() + end.period_names()
+    :period(name, _) => [name]
+  }
+}
+
+fn DayRule.period_names(self) -> List<Text> {
+  if @landmark is :first_day_of(name) | :last_day_of(name) { [name] } else { [] }
+}
+
 // Returns the occurrences that have a night in `checked`, without cutting them short.
 pub fn Span.unroll(self, checked: Stretch, periods: [Period]) -> Unrolled {
   var unrolled = match self {
@@ -85,15 +97,20 @@ fn pair_up(
   for first in starts {
     last_night = last_nights.get(last_nights.partition_point(last => last < first.day))
     next_start = starts.get(starts.partition_point(other => other.day <= first.day))?.day
+    is_left_open = last_night is none and is_latest_start_by(checked.first, first.day, next_start)
     if last_night is some(last) and is_own_end(first.day, last, next_start) {
       occurrences.push(first.through(last))
-    } else if checked.has(first.day) {
+    } else if checked.has(first.day) or is_left_open {
       endless.push(first.day)
     }
   }
 
   doubtful_starts = endless + overrunning_starts(occurrences, checked)
   Unrolled { occurrences, doubtful_starts }
+}
+
+fn is_latest_start_by(day: Day, start: Day, next_start: Day?) -> Bool {
+  start <= day and not (next_start is some(next) and next <= day)
 }
 
 // In a year that no calendar lists, "March 20 through spring break" would run to a later year's
