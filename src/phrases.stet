@@ -2,7 +2,7 @@
 import time { Date, Month }
 import unicode
 import ./days { Day, Ordinal, Stretch, Weekday }
-import ./plan { Turn }
+import ./plan { Rule, Turn }
 import ./spans { Count, DayRule, Landmark, Span }
 
 pub data BadPhrase { message: Text }
@@ -185,6 +185,19 @@ pub fn turn(text: Str) -> Turn {
     ["every", number, "weeks", "from", start] => :weeks(count(number), date(start))
     else => fail BadPhrase {
       message: "expected \"in odd years\", \"in even years\" or \"every other week from\" a date",
+    }
+  }
+}
+
+pub fn limit_rule(text: Str) -> Rule {
+  phrase = key(text)
+  match phrase.words().list() {
+    ["at", "most", number, "night" | "nights", "apart"] => :most_nights_apart(count(number))
+    ["at", "least", number, "night" | "nights", "between", "handovers"] =>
+      :least_nights_between_handovers(count(number))
+    else => fail BadPhrase {
+      message: "expected a limit, such as \"at most 7 nights apart\" or "
+        + "\"at least 2 nights between handovers\"",
     }
   }
 }

@@ -13,6 +13,7 @@ pub data Plan {
   clauses: List<Clause>,
   priorities: Set<Priority>,
   calendars: List<Calendar>,
+  limits: List<Limit>,
 }
 
 pub fn Plan.calendars_of(self, child: ChildId) -> List<Calendar> {
@@ -53,3 +54,8 @@ pub fn Turn.includes(self, occurrence: Occurrence) -> Bool {
     :weeks(apart, from) => start >= from and ((start - from) / 7) % apart == 0
   }
 }
+
+// A stretch that lies wholly inside `except` doesn't break the limit.
+pub data Limit { rule: Rule, children: List<ChildId>, parents: List<Parent>, except: List<Span> }
+
+pub type Rule = most_nights_apart(Count) | least_nights_between_handovers(Count)

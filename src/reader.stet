@@ -3,15 +3,15 @@ import graph
 import unicode
 import ./outline { Line, Mistake, Section }
 import ./phrases
-import ./plan { Calendar, Clause, Plan, Share }
+import ./plan { Calendar, Clause, Limit, Plan, Share }
 import ./ruling { Parent, Priority }
 import ./spans { Period, Span }
 
+const headings: [Str] = ["parents", "children", "check", "calendar", "clause", "priority", "limit"]
+
 pub fn read_plan(text: Str) -> Plan {
   sections = outline.sections(text)
-  for section in sections {
-    section.heading.check_key(["parents", "children", "check", "calendar", "clause", "priority"])
-  }
+  for section in sections { section.heading.check_key(headings) }
 
   parents_line = single_line(sections, "parents")
   parents = Names.listed_on(parents_line, "parent")
@@ -31,6 +31,7 @@ pub fn read_plan(text: Str) -> Plan {
   }
 
   priorities = read_priorities(headed(sections, "priority"), clause_names)
+  limits = headed(sections, "limit").map(section => read_limit(section, vocabulary))
   Plan {
     parents: [first, second],
     children: children.names,
@@ -38,6 +39,7 @@ pub fn read_plan(text: Str) -> Plan {
     clauses,
     priorities,
     calendars,
+    limits,
   }
 }
 
@@ -72,7 +74,7 @@ fn read_period(line: Line) -> Period {
   Period { name: line.key, nights: line.parse(phrases.stretch) }
 }
 
-// The names that a clause can refer to.
+// The names that a clause or a limit can refer to.
 data Vocabulary { parents: Names, children: Names, periods: Set<Text> }
 
 fn read_clause(section: Section, vocabulary: Vocabulary) -> Clause {
@@ -103,6 +105,21 @@ fn read_share(line: Line, nights: [Span], parents: Names) -> Share {
   }
 
   Share { parent, turn }
+}
+
+fn read_limit(section: Section, vocabulary: Vocabulary) -> Limit {
+  rule = section.heading.parse(phrases.limit_rule)
+  match rule {
+    :most_nights_apart(_) => section.check_details(["for", "except", "from"])
+    :least_nights_between_handovers(_) => section.check_details(["for", "except"])
+  }
+
+  Limit {
+    rule,
+    children: vocabulary.children.chosen_by(section.lines("for")),
+    parents: vocabulary.parents.chosen_by(section.lines("from")).map(place => Parent.all[place]),
+    except: read_spans(section.lines("except"), vocabulary.periods),
+  }
 }
 
 // On a line such as `A, B > C > D`, each clause has priority over all that follow a later `>`.

@@ -91,3 +91,9 @@ test "a calendar says what it covers, and can't redefine a day" {
   expect mistake_after_opening("calendar: Oak\n covers: 2027-01-01\n Easter: 2027-03-29")
     == `6: "easter" already means a day: try "easter break"`
 }
+
+test "a limit that isn't understood is refused" {
+  expect mistake_after_opening("limit: a week apart").starts_with("4: expected a limit")
+  expect mistake_after_opening("limit: at least 2 nights between handovers\n from: Ann")
+    == `5: "from" doesn't belong here: expected one of for, except`
+}

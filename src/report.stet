@@ -1,7 +1,8 @@
 // Puts the findings into words. Nothing here is ordered or laid out by a parent or their name.
+import ./breaches { Breach }
 import ./doubts { Doubt }
 import ./findings { Pair }
-import ./plan { Plan }
+import ./plan { ChildId, Limit, Plan, Rule }
 import ./ruling
 import ./runs { Run }
 import ./schedule { Night, Schedule }
@@ -13,6 +14,7 @@ pub fn paragraphs(agreed: Plan, schedules: [Schedule]) -> List<Text> {
   doubts.find(agreed).by_cause.map((cause, nights) => doubt(agreed, cause, nights))
     + findings.conflicts(schedules).by_cause.map((pair, nights) => conflict(agreed, pair, nights))
     + findings.gaps(schedules).by_cause.map((pair, nights) => gap(agreed, pair, nights))
+    + agreed.limits.filter_map(limit => broken_limit(agreed, schedules, limit))
 }
 
 pub fn text(agreed: Plan, schedules: [Schedule], found: [Text]) -> Text {
@@ -28,7 +30,7 @@ pub fn text(agreed: Plan, schedules: [Schedule], found: [Text]) -> Text {
 
 fn totals(agreed: Plan, nights: Schedule) -> Text {
   homes = ruling.Parent.all.map(
-    parent => "{nights.count(:home(parent))} with {agreed.parents[Int(parent)]}"
+    parent => "{nights.count(:home(parent))} with {wording.parent(agreed, parent)}"
   )
   "{homes.join(", ")}, {nights.count(:gap)} unassigned, {nights.count(:conflict)} in conflict"
 }
@@ -65,8 +67,44 @@ fn gap(agreed: Plan, neighbors: Pair?, nights: [ChildNight]) -> Text {
   "GAP {place}\n  No clause gives these nights a home.\n{dates_by_child(agreed, nights)}"
 }
 
-fn both(agreed: Plan, pair: Pair) -> Text {
-  "{wording.clause(agreed, pair.earlier)} and {wording.clause(agreed, pair.later)}"
+fn both(agreed: Plan, pair: Pair) -> Text { wording.clauses(agreed, [pair.earlier, pair.later]) }
+
+fn broken_limit(agreed: Plan, schedules: [Schedule], limit: Limit) -> Text? {
+  found = breaches.find(agreed, schedules, limit)
+  if found.is_empty() { return none }
+
+  var paragraph = match limit.rule {
+    :most_nights_apart(most) => "TOO LONG APART: more than {most.with_noun("night")}\n"
+    :least_nights_between_handovers(least) =>
+      "CLOSE HANDOVERS: fewer than {least.with_noun("night")} between them\n"
+  }
+
+  for clauses, entries in found.entry_list().group_by(entry => entry.key.clauses) {
+    paragraph.add("  Under {wording.clauses(agreed, clauses)}:\n")
+    for entry in entries {
+      paragraph.add(breach_line(agreed, limit.rule, entry.key, entry.value))
+    }
+  }
+
+  paragraph
+}
+
+fn breach_line(agreed: Plan, rule: Rule, breach: Breach, children: [ChildId]) -> Text {
+  who = wording.listed(children.map(child => agreed.children[child]))
+  at_least = if breach.certain_nights < breach.run.size() {
+    "{breach.certain_nights.with_commas()} to "
+  } else {
+    ""
+  }
+
+  length = at_least + breach.run.size().with_noun("night")
+  parent = wording.parent(agreed, breach.parent)
+  relation = match rule {
+    :most_nights_apart(_) => "away from"
+    :least_nights_between_handovers(_) => "with"
+  }
+
+  "    {wording.dates(agreed, breach.run)}: {who}, {length} {relation} {parent}\n"
 }
 
 // Children who are affected on just the same nights share one list.

@@ -104,3 +104,37 @@ test "a stay with no end is a finding, even if it began before the dates checked
         Mon 2027-03-01
     """
 }
+
+const visit_to_bo = "clause: Visit\n nights: March 10\n with: Bo\npriority: Visit > Usual\n"
+
+test "a broken limit names its stretches, and the clauses that make them" {
+  expect findings_in_march(
+    usually_with_ann + visit_to_bo + """
+      limit: at most 8 nights apart
+      limit: at least 2 nights between handovers
+        for: Lou
+      """
+  ) == """
+    TOO LONG APART: more than 8 nights
+      Under "Usual":
+        Mon 2027-03-01 through Tue 2027-03-09: Kit and Lou, 9 nights away from Bo
+        Thu 2027-03-11 through Wed 2027-03-31: Kit and Lou, 21 nights away from Bo
+    CLOSE HANDOVERS: fewer than 2 nights between them
+      Under "Usual" and "Visit":
+        Wed 2027-03-10: Lou, 1 night with Bo
+    """
+}
+
+test "a limit can be for one parent, and can exempt a stretch that's wholly inside some dates" {
+  sections = "{usually_with_ann}{visit_to_bo}limit: at most 9 nights apart\n"
+  expect findings_in_march(sections + each(" from: Ann", " except: March 11 through March 31"))
+    == ""
+  expect findings_in_march(sections + each(" from: Bo", " except: March 12 through March 31"))
+    .ends_with("21 nights away from Bo")
+}
+
+test "time apart that depends on an open night is given as a range" {
+  disputed = "{usually_with_ann}clause: Visit\n nights: March 10\n with: Bo\n"
+  expect findings_in_march("{disputed}limit: at most 25 nights apart")
+    .ends_with("Kit and Lou, 21 to 31 nights away from Bo")
+}

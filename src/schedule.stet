@@ -78,7 +78,7 @@ fn unroll(listed: [Span], checked: Stretch, periods: [Period]) -> List<Occurrenc
 }
 
 // Says for each Night whether it's in one of the stretches.
-fn flags(stretches: [Stretch], checked: Stretch) -> List<Bool> {
+pub fn flags(stretches: [Stretch], checked: Stretch) -> List<Bool> {
   var is_inside = List.filled(checked.size(), false)
   for stretch in stretches {
     inside = stretch.overlap(checked) else continue

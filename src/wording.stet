@@ -1,7 +1,7 @@
 // How dates, names and lists are written for the parents.
 import ./days
 import ./plan { Plan }
-import ./ruling { ClauseId }
+import ./ruling { ClauseId, Parent }
 import ./runs { Run }
 import ./schedule { Night }
 
@@ -19,6 +19,10 @@ pub fn dates(agreed: Plan, run: Run) -> Text {
 }
 
 pub fn clause(agreed: Plan, id: ClauseId) -> Text { "\"{agreed.clauses[id].name}\"" }
+
+pub fn clauses(agreed: Plan, ids: [ClauseId]) -> Text { listed(ids.map(id => clause(agreed, id))) }
+
+pub fn parent(agreed: Plan, which: Parent) -> Str { agreed.parents[Int(which)] }
 
 pub fn listed(names: [Text]) -> Text {
   if names.size < 2 { return names.join("") }
