@@ -1,6 +1,7 @@
 import cli
 import io
 import system
+import ./listing
 import ./reader
 import ./report
 import ./schedule
@@ -10,6 +11,7 @@ import ./schedule
 // plan can't be read. README.md says how to write a plan.
 data Options {
   plan: cli.File,  // the file that holds the plan
+  nights: Bool,    // also list where each child spends every night
 }
 
 Options is cli.Cli { plan as "PLAN" }
@@ -24,7 +26,8 @@ fn main() -> u8 {
 
   schedules = schedule.for_each_child(agreed)
   found = report.paragraphs(agreed, schedules)
-  output = report.text(agreed, schedules, found)
+  nights = if options.nights { listing.text(agreed, schedules) } else { "" }
+  output = nights + report.text(agreed, schedules, found)
   io.write_stdout(output) catch e { return io.report(3, "plan-gaps: output was lost: {e}") }
 
   if found.is_empty() { 0 } else { 1 }

@@ -48,3 +48,19 @@ test "a plan that can't be read exits with 2, and gets no verdict" with scenario
       == CommandResult { exit_code: 2, stderr: "plan-gaps: \"x\": no such file or folder\n" }
   })
 }
+
+test "--nights lists every night before the findings" with scenarios {
+  flawed =
+    one_week.replace("until Friday", "through Friday").replace("until Monday", "until Sunday")
+  with_plan(flawed, () => {
+    expect run_command("plan --nights").stdout == """
+      Nights of Kit
+        Mon 2027-03-01 through Thu 2027-03-04  with Ann, by "Weekdays"
+        Fri 2027-03-05                         CONFLICT of "Weekdays" and "Weekends"
+        Sat 2027-03-06                         with Bo, by "Weekends"
+        Sun 2027-03-07                         GAP
+
+      {run_command("plan").stdout}
+      """
+  })
+}
