@@ -1,8 +1,10 @@
 // Calendar arithmetic. A night goes by the day on whose evening it begins.
-import time { Date, Month, Year }
+import time { Date, Month }
 
 // Days since 1970-01-01. A clause may reach past the years that a Date can hold.
 pub type Day = Int
+
+pub type Year = Int
 
 pub type Weekday = monday | tuesday | wednesday | thursday | friday | saturday | sunday
 
@@ -21,6 +23,17 @@ pub fn Stretch.overlap(self, other: Stretch) -> Stretch? {
 
 pub fn date(day: Day) -> Date { Date.from_day_number(day) }
 
+// The calendar repeats every 400 years, so this also works for years that have no Date.
+pub fn first_of_month(year: Year, month: Month) -> Day {
+  days_in_400_years = 146_097
+  within_cycle = Date { year: year.floor_mod(400), month, day: 1 }
+  within_cycle.day_number() + days_in_400_years * year.floor_div(400)
+}
+
+pub fn day_of_month(year: Year, month: Month, day: time.Day) -> Day? {
+  if day <= time.days_in_month(year, month) { first_of_month(year, month) + day - 1 } else { none }
+}
+
 // Day 0 was a Thursday.
 pub fn weekday(day: Day) -> Weekday { Weekday.all[(day + 3).floor_mod(7)] }
 
@@ -35,7 +48,7 @@ pub type Ordinal = first | second | third | fourth | fifth | last
 
 // Returns none for a fifth that the month doesn't have.
 pub fn weekday_of_month(ordinal: Ordinal, wanted: Weekday, year: Year, month: Month) -> Day? {
-  first = Date { year, month, day: 1 }.day_number()
+  first = first_of_month(year, month)
   last = first + time.days_in_month(year, month) - 1
   if ordinal == :last { return on_or_before(last, wanted) }
   day = on_or_after(first, wanted) + 7 * Int(ordinal)
@@ -44,14 +57,14 @@ pub fn weekday_of_month(ordinal: Ordinal, wanted: Weekday, year: Year, month: Mo
 
 // Western Easter Sunday: the Sunday after the church's first full moon of spring.
 pub fn easter(year: Year) -> Day {
-  golden_number = year % 19 + 1
-  century = year / 100 + 1
-  dropped_leap_days = 3 * century / 4 - 12
-  moon_correction = (8 * century + 5) / 25 - 5
+  golden_number = year.floor_mod(19) + 1
+  century = year.floor_div(100) + 1
+  dropped_leap_days = (3 * century).floor_div(4) - 12
+  moon_correction = (8 * century + 5).floor_div(25) - 5
   var epact = (11 * golden_number + 20 + moon_correction - dropped_leap_days).floor_mod(30)
   if epact == 24 or (epact == 25 and golden_number > 11) { epact += 1 }
 
-  equinox = Date { year, month: 3, day: 21 }.day_number()
+  equinox = first_of_month(year, 3) + 20
   full_moon = equinox + (23 - epact).floor_mod(30)
   on_or_after(full_moon + 1, :sunday)
 }

@@ -7,7 +7,7 @@ test "weekdays agree with the library's" (day: time.DayNumber) {
 test "a month's weekdays are those found by counting" (
   ordinal: Ordinal,
   wanted: Weekday,
-  year: Year,
+  year: time.Year,
   month: Month,
 ) {
   first = Date { year, month, day: 1 }

@@ -27,7 +27,9 @@ fn colliding_pairs(night: Ruling) -> List<Pair> {
 
   for_first = night.in_force.filter(bid => bid.parent == :first)
   for_second = night.in_force.filter(bid => bid.parent == :second)
-  pairs_across(for_first, for_second)
+
+  // Unsorted, the order of the findings would depend on which parent is listed first.
+  pairs_across(for_first, for_second).sorted_by(pair => (pair.earlier, pair.later))
 }
 
 // Pairs each clause on one side with each on the other.

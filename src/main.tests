@@ -64,3 +64,17 @@ test "--nights lists every night before the findings" with scenarios {
       """
   })
 }
+
+const draft_plan: Str = embed "../examples/draft.plan"
+const draft_findings: Str = embed "../examples/draft.findings"
+const agreed_plan: Str = embed "../examples/agreed.plan"
+
+test "the example draft has the findings shown beside it" with scenarios {
+  with_plan(draft_plan, () => {
+    expect run_command("plan") == CommandResult { exit_code: 1, stdout: draft_findings }
+  })
+}
+
+test "the mended example has none" with scenarios {
+  with_plan(agreed_plan, () => { expect run_command("plan").exit_code == 0 })
+}

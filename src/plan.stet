@@ -49,7 +49,7 @@ pub fn Turn.includes(self, occurrence: Occurrence) -> Bool {
   start = occurrence.nights.first
   match self {
     :always => true
-    :odd_years => occurrence.year % 2 == 1
+    :odd_years => occurrence.year % 2 != 0
     :even_years => occurrence.year % 2 == 0
     :weeks(apart, from) => start >= from and ((start - from) / 7) % apart == 0
   }

@@ -1,3 +1,6 @@
+import time { Date }
+import ./drafts
+import ./model
 import ./reader
 
 // March 2027 starts on a Monday.
@@ -137,4 +140,63 @@ test "time apart that depends on an open night is given as a range" {
   disputed = "{usually_with_ann}clause: Visit\n nights: March 10\n with: Bo\n"
   expect findings_in_march("{disputed}limit: at most 25 nights apart")
     .ends_with("Kit and Lou, 21 to 31 nights away from Bo")
+}
+
+fn findings_of(parents: Str, sections: Str) -> List<Text> {
+  agreed = reader.read_plan("parents: {parents}\n{sections}")
+  paragraphs(agreed, schedule.for_each_child(agreed))
+}
+
+// Reads "Mon 2027-03-01", or two of those with "through" between them.
+fn dates_in(run: Str) -> List<Date> {
+  ends = run.words().filter_map(word => Date.parse(word))
+  if ends is [first, last] { first.through(last) } else { ends }
+}
+
+// Reads a finding back, in the form of the model's facts.
+fn facts_in(paragraph: Str) -> List<Text> {
+  lines = paragraph.lines()
+  var facts = List<Text>(), children = List<Str>()
+  for line in lines {
+    named = drafts.children.filter(child => line.contains(child))
+    if not named.is_empty() { children = named }
+    if not line.starts_with("    ") { continue }
+
+    (listed, breach) = line.cut(':')
+    trouble: Text = if breach is none {
+      lines[0]
+    } else {
+      line.words().list().last_items(2).join(" ")
+    }
+
+    for date in listed.split(',').list().flat_map(run => dates_in(run)) {
+      facts.extend(children.map(child => "{trouble}, {child}, {date}"))
+    }
+  }
+
+  facts
+}
+
+test "the findings say just what a plain model does, and say it once" (seed: u64) {
+  draft = drafts.generate(seed)
+  found = findings_of("Ann, Bo", draft.sections(["Ann", "Bo"]))
+  expect found.flat_map(paragraph => facts_in(paragraph)).sorted()
+    == model.facts(draft, ["Ann", "Bo"]).keys().sorted()
+  expect Set.of(found.map(paragraph => paragraph.cut('\n').0)).size == found.size
+}
+
+test "swapping the parents' names changes nothing else in the findings" (seed: u64) {
+  draft = drafts.generate(seed)
+  found = findings_of("Ann, Bo", draft.sections(["Ann", "Bo"]))
+  expected =
+    found.map(paragraph => paragraph.replace("Ann", "@").replace("Bo", "Ann").replace("@", "Bo"))
+  expect findings_of("Bo, Ann", draft.sections(["Bo", "Ann"])) == expected
+
+  // Nor does it matter who's listed first.
+  expect findings_of("Ann, Bo", draft.sections(["Bo", "Ann"])) == expected
+}
+
+test "conflicts that begin on one night come in the same order, whoever is listed first" {
+  sections = drafts.generate(15524655912553637391).sections(["Ann", "Bo"])
+  expect findings_of("Ann, Bo", sections) == findings_of("Bo, Ann", sections)
 }

@@ -1,7 +1,7 @@
 // Recurring runs of nights, such as "the fourth Thursday of November until Monday", and how they
 // unroll into dates.
-import time { Date, Month, Year }
-import ./days { Day, Ordinal, Stretch, Weekday }
+import time { Month }
+import ./days { Day, Ordinal, Stretch, Weekday, Year }
 
 const half_a_year = 182
 
@@ -157,9 +157,9 @@ fn Period.year(self) -> Year { days.date(@nights.first).year }
 // a yearly start to meet its end.
 fn years_around(checked: Stretch, reach: Int) -> List<Year> {
   margin = 2 + reach.ceil_div(365)
-  first = max(days.date(checked.first).year - margin, 0)
-  last = min(days.date(checked.last).year + margin, 9999)
-  List.filled_by(last - first + 1, offset => Year(first + offset))
+  first = days.date(checked.first).year - margin
+  last = days.date(checked.last).year + margin
+  List.filled_by(last - first + 1, offset => first + offset)
 }
 
 // The most days by which the rule's day can differ from its landmark.
@@ -186,7 +186,7 @@ fn Shift.apply(self, day: Day) -> Day {
 fn Landmark.days(self, years: [Year], periods: [Period]) -> List<DayInYear> {
   match self {
     :once(day) => [DayInYear { day, year: days.date(day).year }]
-    :yearly(month, day) => each_year(years, 1, (year, _) => Date.of(year, month, day)?.day_number())
+    :yearly(month, day) => each_year(years, 1, (year, _) => days.day_of_month(year, month, day))
     :yearly_weekday(ordinal, weekday, month) =>
       each_year(years, 1, (year, _) => days.weekday_of_month(ordinal, weekday, year, month))
     :monthly(ordinal, weekday) => each_year(
@@ -216,6 +216,6 @@ fn each_year(years: [Year], times: Int, find: fn(Year, Int) -> Day?) -> List<Day
 }
 
 fn weekday_of_year(index: Int, weekday: Weekday, year: Year) -> Day? {
-  day = days.on_or_after(Date { year, month: 1, day: 1 }.day_number(), weekday) + 7 * index
-  if day <= (Date { year, month: 12, day: 31 }).day_number() { day } else { none }
+  day = days.on_or_after(days.first_of_month(year, 1), weekday) + 7 * index
+  if day < days.first_of_month(year + 1, 1) { day } else { none }
 }

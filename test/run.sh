@@ -1,0 +1,43 @@
+#!/bin/sh
+# Runs the built program on the longest plan that it accepts, and on one that it can't read.
+set -eu
+
+expect_exit() {
+  expected=$1
+  shift
+  code=0
+  "$PROGRAM" "$@" > out 2> err || code=$?
+  [ "$code" = "$expected" ] || { echo "$*: exited with $code, not $expected: $(cat err)"; exit 1; }
+}
+
+expect_text() {
+  grep -qF -- "$2" "$1" || { echo "expected '$2' in $1, which ends: $(tail -n 5 "$1")"; exit 1; }
+}
+
+cat > longest.plan <<'PLAN'
+parents: Ann, Bo
+children: Kit
+check: 0000-01-01 through 9999-12-31
+clause: Usual
+  nights: every Monday until Sunday
+  with: Ann
+clause: Thanksgiving
+  nights: fourth Thursday of November
+  with: Bo, in odd years
+clause: Good Friday
+  nights: 2 days before Easter
+  with: Bo
+priority: Good Friday > Usual
+limit: at most 365 nights apart
+limit: at least 2 nights between handovers
+PLAN
+
+# The gaps are the 521,775 Sundays. The weeks that are cut off at each end leave none.
+expect_exit 1 longest.plan --nights
+expect_text out 'Kit: 3115650 with Ann, 10000 with Bo, 521775 unassigned, 5000 in conflict'
+[ "$(grep -c '^CONFLICT' out)" = 1 ]
+[ "$(grep -c '1 night with Bo$' out)" = 10000 ]
+
+printf 'parents: \377\n' > damaged.plan
+expect_exit 2 damaged.plan
+expect_text err 'UTF-8'
