@@ -6,7 +6,15 @@ pub type Day = Int
 
 pub type Year = Int
 
-pub type Weekday = monday | tuesday | wednesday | thursday | friday | saturday | sunday
+pub table Weekday | title: Str {
+  monday          | "Monday"
+  tuesday         | "Tuesday"
+  wednesday       | "Wednesday"
+  thursday        | "Thursday"
+  friday          | "Friday"
+  saturday        | "Saturday"
+  sunday          | "Sunday"
+}
 
 // The nights from `first` through `last`, of which there's at least one.
 pub data Stretch { first: Day, last: Day } where first <= last

@@ -13,12 +13,23 @@ pub table Nights | phrase: Str {
   late_winter    | "second half of winter break"
 }
 
-pub table Turn | phrase: Str {
-  always       | ""
-  odd_years    | ", in odd years"
-  even_years   | ", in even years"
-  week_one     | ", every other week from 2027-11-01"
-  week_two     | ", every other week from 2027-11-08"
+// Week one begins on Monday 2027-11-01.
+pub type Turn = always | odd_years | even_years | week_one | week_two
+
+fn Turn.phrase(self, nights: Nights) -> Text {
+  first_start = match nights {
+    :long_weeks => 3
+    :weekends => 5
+    else => 1
+  }
+
+  match self {
+    :always => ""
+    :odd_years => ", in odd years"
+    :even_years => ", in even years"
+    :week_one => ", every other week from 2027-11-{first_start.zero_pad(2)}"
+    :week_two => ", every other week from 2027-11-{(first_start + 7).zero_pad(2)}"
+  }
 }
 
 // Parents are 0 and 1, and so are children.
@@ -80,7 +91,10 @@ pub fn Draft.sections(self, names: [Str; 2]) -> Text {
 
   for id, clause in @clauses {
     text.add("clause: {id}\n nights: {clause.nights.phrase}\n")
-    for (parent, turn) in clause.shares { text.add(" with: {names[parent]}{turn.phrase}\n") }
+    for (parent, turn) in clause.shares {
+      text.add(" with: {names[parent]}{turn.phrase(clause.nights)}\n")
+    }
+
     if clause.except is some(nights) { text.add(" except: {nights.phrase}\n") }
     if clause.only_child is some(child) { text.add(" for: {children[child]}\n") }
   }

@@ -1,6 +1,7 @@
 // Reads the text of a plan. Any line that isn't understood is a Mistake, and none is skipped.
 import graph
 import unicode
+import ./days
 import ./outline { Line, Mistake, Section }
 import ./phrases
 import ./plan { Calendar, Clause, Limit, Plan, Share }
@@ -100,11 +101,23 @@ fn read_share(line: Line, nights: [Span], parents: Names) -> Share {
   parent = Parent.all[parents.find(name, line)]
   phrase = rest else return Share { parent, turn: :always }
   turn = line.parse(_ => phrases.turn(phrase))
-  if turn is :weeks(_, _) and not nights.all(span => span.is_weekly()) {
+  if turn is :weeks(_, from) { check_first_turn(line, from, nights) }
+  Share { parent, turn }
+}
+
+// "From" a Saturday could mean the weekend that it's in, or the next one.
+fn check_first_turn(line: Line, from: days.Day, nights: [Span]) {
+  starts = nights.filter_map(span => span.weekly_start())
+  if starts.size < nights.size {
     fail line.mistake("weeks can only alternate if the nights are weekly, as \"every Friday\" is")
   }
 
-  Share { parent, turn }
+  weekday = days.weekday(from)
+  if not starts.has(weekday) {
+    fail line.mistake(
+      "{days.date(from)} is a {weekday.title}, but the nights start on a {starts[0].title}"
+    )
+  }
 }
 
 fn read_limit(section: Section, vocabulary: Vocabulary) -> Limit {

@@ -97,3 +97,10 @@ test "a limit that isn't understood is refused" {
   expect mistake_after_opening("limit: at least 2 nights between handovers\n from: Ann")
     == `5: "from" doesn't belong here: expected one of for, except`
 }
+
+test "alternate weeks are counted from a day on which the nights start" {
+  clause = "clause: A\n nights: every Friday until Monday\n with: Ann, every other week from"
+  expect mistake_after_opening("{clause} 2027-01-01") == "none"
+  expect mistake_after_opening("{clause} 2027-01-02")
+    == "6: 2027-01-02 is a Saturday, but the nights start on a Friday"
+}

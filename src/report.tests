@@ -21,8 +21,8 @@ test "a pair of clauses is reported once, with all its dates, whoever has which 
     clause: Dinners
       nights: every Tuesday until Thursday
       only: March 1 through March 9
-      with: Bo, every other week from 2027-03-01
-      with: Ann, every other week from 2027-03-08
+      with: Bo, every other week from 2027-03-02
+      with: Ann, every other week from 2027-03-09
     """)
     == """
       CONFLICT between "Weeks" and "Dinners"

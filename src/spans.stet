@@ -43,11 +43,15 @@ pub data Unrolled { occurrences: List<Occurrence>, doubtful_starts: List<Day> = 
 
 data DayInYear { day: Day, year: Year }
 
-pub fn Span.is_weekly(self) -> Bool {
-  match self {
-    :lasting(start, _) | :through(start, _) | :until(start, _) => start.landmark is :weekly(_)
-    :period(_, _) => false
+// Returns none unless the span comes every week.
+pub fn Span.weekly_start(self) -> Weekday? {
+  start = match self {
+    :lasting(rule, _) | :through(rule, _) | :until(rule, _) => rule
+    :period(_, _) => return none
   }
+
+  :weekly(weekday) = start.landmark else return none
+  days.weekday(start.shift.apply(days.on_or_after(0, weekday)))
 }
 
 pub fn Span.period_names(self) -> List<Text> {

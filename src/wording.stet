@@ -6,11 +6,10 @@ import ./runs { Run }
 import ./schedule { Night }
 
 const page_width = 80
-const weekday_names: [Str; 7] = ["Mon", "Tue", "Wed", "Thu", "Fri", "Sat", "Sun"]
 
 fn date(agreed: Plan, night: Night) -> Text {
   day = agreed.checked.first + night
-  "{weekday_names[Int(days.weekday(day))]} {days.date(day)}"
+  "{days.weekday(day).title.first_bytes(3)} {days.date(day)}"
 }
 
 pub fn dates(agreed: Plan, run: Run) -> Text {
