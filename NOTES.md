@@ -17,3 +17,20 @@
 4. We hear of each troublesome pair of clauses once, with all the dates affected.
 5. Every stretch that breaks one of our limits is reported, and none that's sure to keep it.
 6. A plan is never called clear if a line of it wasn't understood, or a school calendar ran out.
+
+## Other rules
+- A priority only sets a clause aside in favor of one that names the other parent. A clause that's
+  set aside on a night is no party to that night's conflicts.
+- Priorities that run in a circle, however long, are refused as a contradiction.
+- Alternate weeks give no nights before their `from` date, which has to fall on a weekday on which
+  the clause's nights start.
+- A stay that began before the dates checked still counts inside them, but limits see only the
+  nights that are checked.
+- February 29 and a month's fifth Friday are skipped when they don't come, and can't end a stay.
+- A stay whose end is missing gives no nights. One that's over half a year longer than the same
+  line's shortest is taken as written. Both are reported as an unclear end.
+- Inside the dates that it covers, a calendar is trusted to list every one of the breaks it names.
+- A gap with several clauses beside it is listed under each pair of them.
+- Limits aren't tested for a child who has no settled night at all.
+- Names and phrases ignore case and spacing. The name of a parent, a child or a clause can't have a
+  comma or a `>` in it. Reading stops at the first mistake.
