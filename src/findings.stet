@@ -43,14 +43,8 @@ fn pairs_across(left: [Bid], right: [Bid]) -> List<Pair> {
   claim result.is_empty() == (left.is_empty() or right.is_empty())
 
   var pairs = List<Pair>()
-  for done, one in left {
-    invariant pairs.is_empty() == (done == 0 or right.is_empty())
-
-    for paired, another in right {
-      invariant pairs.is_empty() == ((done == 0 and paired == 0) or right.is_empty())
-
-      pairs.push_unique(Pair(one.clause, another.clause))
-    }
+  for one in left {
+    for another in right { pairs.push_unique(Pair(one.clause, another.clause)) }
   }
 
   pairs
@@ -69,8 +63,6 @@ pub fn conflicts(schedules: [Schedule]) -> Tally<Pair> {
 
   var found = Tally<Pair>()
   for child, nights in schedules {
-    invariant lists_conflicts_before(found, schedules, child, 0)
-
     for night, decided in nights.rulings {
       invariant lists_conflicts_before(found, schedules, child, night)
 
@@ -107,13 +99,7 @@ pub fn gaps(schedules: [Schedule]) -> Tally<Pair?> {
   claim every at: ChildNight { result.mentions(at) == is_gap_at(schedules, at) }
 
   var found = Tally<Pair?>()
-  for child, nights in schedules {
-    invariant every at: ChildNight {
-      found.mentions(at) == (is_gap_at(schedules, at) and at.child < child)
-    }
-
-    add_gaps(edit found, child, nights, nights.runs_of(:gap))
-  }
+  for child, nights in schedules { add_gaps(edit found, child, nights, nights.runs_of(:gap)) }
 
   found
 }
@@ -124,15 +110,7 @@ fn add_gaps(edit found: Tally<Pair?>, child: ChildId, nights: Schedule, unassign
       == ((old found).mentions(at) or (at.child == child and runs.include(unassigned, at.night)))
   }
 
-  for done, gap in unassigned {
-    invariant every at: ChildNight {
-      found.mentions(at)
-        == ((old found).mentions(at)
-          or (at.child == child and runs.include(unassigned[..done], at.night)))
-    }
-
-    found.add_run(neighbors(gap, nights.rulings), child, gap)
-  }
+  for gap in unassigned { found.add_run(neighbors(gap, nights.rulings), child, gap) }
 }
 
 // A gap at either end of the dates checked has one side, whose clauses are paired with themselves.

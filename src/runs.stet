@@ -31,10 +31,6 @@ pub fn of(flags: [Bool]) -> List<Run> {
       found.has(run) == (is_whole_run(run, flags) and run.end < at)
     }
 
-    invariant every done in 0..start {
-      if flags[done] { include(found, done) }
-    }
-
     if not is_flagged {
       if start < at { found.push(Run { start, end: at }) }
       start = at + 1

@@ -46,11 +46,6 @@ pub fn Tally.add_run(edit self, causes: [Cause], child: ChildId, run: Run) {
   }
 
   for night in run.start..run.end {
-    invariant every at: ChildNight {
-      @mentions(at)
-        == ((old self).mentions(at) or (at.child == child and run.start <= at.night < night))
-    }
-
     @add(causes, ChildNight { child, night })
     prove @lists(causes[0], ChildNight { child, night })
   }
