@@ -9,6 +9,11 @@
   almost any open night could be made into one.
 - **Is a pair that both collides and leaves a gap reported once, or once for each?** Once for each,
   since they need different mends.
+- **When has an end come before its start, and when is the stay just long?** `September 1 through
+  June 15` is a school year, so only a near miss counts: a stay of over half a year that begins
+  under five weeks after one of the line's ends, or of over three weeks that begins under a week
+  after one. So `every Friday until Friday` is a week. A long stay that's meant can be written with
+  `except:`, or with fixed dates (see below).
 
 ## Rules that must always hold
 1. Every night, each child is in exactly one home, or we're told that it's a gap or a conflict.
@@ -27,8 +32,11 @@
 - A stay that began before the dates checked still counts inside them, but limits see only the
   nights that are checked.
 - February 29 and a month's fifth Friday are skipped when they don't come, and can't end a stay.
-- A stay whose end is missing gives no nights. One that's over half a year longer than the same
-  line's shortest is taken as written. Both are reported as an unclear end.
+- A stay whose end is missing gives no nights. One that just missed its end, or is over half a year
+  longer than the same line's shortest, is taken as written. All are reported as an unclear end.
+- No end is missed between fixed dates in different months (`August 1 through June 30`), in a whole
+  year (`August 15 through August 14`), or from a month's first weekday to its fourth or last.
+- In a limit's `except:`, a stay whose end is unclear lets off nothing, and isn't itself reported.
 - Inside the dates that it covers, a calendar is trusted to list every one of the breaks it names.
 - A gap with several clauses beside it is listed under each pair of them.
 - Limits aren't tested for a child who has no settled night at all.

@@ -23,7 +23,7 @@ Each pair of clauses is reported once, with all its dates. This is the first of
 | TOO LONG APART | A stretch passes the limit. "12 to 17 nights" depends on a gap or a conflict in it. |
 | CLOSE HANDOVERS | A stay between two handovers is shorter than the limit. |
 | NO CALENDAR | A clause needs a school break on dates that no calendar covers. |
-| UNCLEAR END | A stay has no end, or in some year its end comes before its start. |
+| UNCLEAR END | A stay has no end, or its end comes just before its start, so it runs on to the next year's or month's. |
 
 The exit code is 0 with no findings, 1 with some, 2 if the plan or the command line can't be read,
 and 3 if the output was lost.

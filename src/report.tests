@@ -108,6 +108,55 @@ test "a stay with no end is a finding, even if it began before the dates checked
     """
 }
 
+const winter_calendar = """
+  calendar: Oak
+    covers: 2026-09-01 through 2028-08-31
+    winter break: 2026-12-21 through 2027-01-03
+    summer break: 2027-06-12 through 2027-08-29
+    winter break: 2027-12-22 through 2028-01-02
+    summer break: 2028-06-10 through 2028-08-27
+  """
+
+// The findings for 2027, if Bo has these nights and Ann has the rest.
+fn findings_with_visit(nights: Str) -> Text {
+  opening = "children: Kit\ncheck: 2027-01-01 through 2027-12-31\n{winter_calendar}\n"
+  visit = "clause: Visit\n nights: {nights}\n with: Bo\npriority: Visit > Usual\n"
+  findings_of("Ann, Bo", opening + usually_with_ann + visit).join("").trim_end()
+}
+
+test "an end that comes just before its start is a finding, even if it does so every time" {
+  (nights, dates) = each(
+    ("first day of winter break until December 20", "Fri 2027-01-01, Wed 2027-12-22"),
+    ("first day of winter break through December 20", "Fri 2027-01-01, Wed 2027-12-22"),
+    ("second Sunday of May until second Sunday of May", "Fri 2027-01-01, Sun 2027-05-09"),
+    ("last day of winter break until winter break", "Sun 2027-01-03"),
+    ("July 4 until July 4", "Fri 2027-01-01, Sun 2027-07-04"),
+    ("July 10 through July 5", "Fri 2027-01-01, Sat 2027-07-10"),
+    ("summer break until May 9", "Sat 2027-06-12"),
+    ("second Saturday of every month through second Sunday of every month", "Sat 2027-08-14"),
+  )
+  lines = findings_with_visit(nights).lines()
+  expect lines.size == 4
+  expect lines[0] == `UNCLEAR END in "Visit"`
+  expect lines[3].trim() == dates
+}
+
+test "a stay that's meant to go most of the way round isn't" {
+  nights = each(
+    "every Friday until Friday",
+    "September 1 through June 15",
+    "1 day after summer break until summer break",
+    "summer break until May 8",
+    "August 1 through June 30",
+    "January 1 through December 31",
+    "August 15 through August 14",
+    "2027-01-01 through December 31",
+    "first Monday of every month until last Friday of every month",
+    "last Friday of every month until first Monday of every month",
+  )
+  expect findings_with_visit(nights) == ""
+}
+
 const visit_to_bo = "clause: Visit\n nights: March 10\n with: Bo\npriority: Visit > Usual\n"
 
 test "a broken limit names its stretches, and the clauses that make them" {
@@ -133,6 +182,12 @@ test "a limit can be for one parent, and can exempt a stretch that's wholly insi
   expect findings_in_march(sections + each(" from: Ann", " except: March 11 through March 31"))
     == ""
   expect findings_in_march(sections + each(" from: Bo", " except: March 12 through March 31"))
+    .ends_with("21 nights away from Bo")
+}
+
+test "an exception whose end is unclear lets off nothing" {
+  sections = "{usually_with_ann}{visit_to_bo}limit: at most 9 nights apart\n"
+  expect findings_in_march("{sections} except: Easter until Easter")
     .ends_with("21 nights away from Bo")
 }
 

@@ -5,6 +5,9 @@ import ./days { Day, Ordinal, Stretch, Weekday, Year }
 
 const half_a_year = 182
 
+// How far a yearly day is taken to move from one year to another. Easter moves the most.
+const five_weeks = 35
+
 // A number of nights, days or weeks. The bound is the number of days that have a Date.
 pub type Count = Int where 1 <= it <= 3_652_425
 
@@ -97,20 +100,54 @@ fn pair_up(
   years = years_around(checked, start.reach() + end.reach())
   last_nights = end.days(years, periods).map(found => found.day - days_short).sorted()
   starts = start.days(years, periods).sorted_by(found => found.day)
-  var occurrences = List<Occurrence>(), endless = List<Day>()
+  can_miss_end = not is_plainly_ordered(start, end, days_short)
+  var occurrences = List<Occurrence>(), doubtful_starts = List<Day>()
   for first in starts {
-    last_night = last_nights.get(last_nights.partition_point(last => last < first.day))
+    ends_passed = last_nights.partition_point(last => last < first.day)
+    last_night = last_nights.get(ends_passed)
     next_start = starts.get(starts.partition_point(other => other.day <= first.day))?.day
     is_left_open = last_night is none and is_latest_start_by(checked.first, first.day, next_start)
     if last_night is some(last) and is_own_end(first.day, last, next_start) {
-      occurrences.push(first.through(last))
+      stay = first.through(last)
+      occurrences.push(stay)
+      missed_end = last_nights.get(ends_passed - 1) else continue
+      is_checked = stay.nights.overlap(checked) is not none
+      if is_checked and can_miss_end and just_missed(missed_end, stay.nights) {
+        doubtful_starts.push(first.day)
+      }
     } else if checked.has(first.day) or is_left_open {
-      endless.push(first.day)
+      doubtful_starts.push(first.day)
     }
   }
 
-  doubtful_starts = endless + overrunning_starts(occurrences, checked)
-  Unrolled { occurrences, doubtful_starts }
+  doubtful_starts.append(overrunning_starts(occurrences, checked))
+  Unrolled { occurrences, doubtful_starts: Set.of(doubtful_starts).keys() }
+}
+
+// Whether the stay is long only because an end came just too early, so that it ran on to the next
+// year's or the next month's. A school year is long too, but starts a whole summer after its end.
+fn just_missed(last_night: Day, stay: Stretch) -> Bool {
+  nights_between = stay.first - last_night - 1
+  (nights_between < five_weeks and stay.size() > half_a_year)
+    or (nights_between < 7 and stay.size() > 21)
+}
+
+// Whether the words show that the stay goes most of the way round, as "August 1 through June 30"
+// does. "July 10 through July 5" is likelier to be a slip.
+fn is_plainly_ordered(start: DayRule, end: DayRule, days_short: Int) -> Bool {
+  if start.shift != :by_days(0) or end.shift != :by_days(0) { return false }
+  if start.landmark is :monthly(:first, _) and end.landmark is :monthly(:fourth | :last, _) {
+    return true
+  }
+
+  :yearly(end_month, end_day) = end.landmark else return false
+  (month, day) = match start.landmark {
+    :yearly(start_month, start_day) => (start_month, start_day)
+    :once(found) => (days.date(found).month, days.date(found).day)
+    else => return false
+  }
+
+  month != end_month or (days_short == 0 and end_day == day - 1)
 }
 
 fn is_latest_start_by(day: Day, start: Day, next_start: Day?) -> Bool {
