@@ -14,6 +14,10 @@
   under five weeks after one of the line's ends, or of over three weeks that begins under a week
   after one. So `every Friday until Friday` is a week. A long stay that's meant can be written with
   `except:`, or with fixed dates (see below).
+- **What could lie outside the dates that a calendar covers?** A break in any season, since the
+  checker doesn't know when spring is. It's only taken to be at most five weeks shorter than the
+  shortest listed under its name, and a stay that runs from it to some other day to be at most five
+  weeks longer than the line's longest.
 
 ## Rules that must always hold
 1. Every night, each child is in exactly one home, or we're told that it's a gap or a conflict.
@@ -38,6 +42,7 @@
   year (`August 15 through August 14`), or from a month's first weekday to its fourth or last.
 - In a limit's `except:`, a stay whose end is unclear lets off nothing, and isn't itself reported.
 - Inside the dates that it covers, a calendar is trusted to list every one of the breaks it names.
+- A limit's `except:` uses the breaks that are listed, and gets no NO CALENDAR finding.
 - A gap with several clauses beside it is listed under each pair of them.
 - Limits aren't tested for a child who has no settled night at all.
 - Names and phrases ignore case and spacing. The name of a parent, a child or a clause can't have a

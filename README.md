@@ -22,7 +22,7 @@ Each pair of clauses is reported once, with all its dates. This is the first of
 | GAP | No clause covers a night. It's listed under the clauses on either side. |
 | TOO LONG APART | A stretch passes the limit. "12 to 17 nights" depends on a gap or a conflict in it. |
 | CLOSE HANDOVERS | A stay between two handovers is shorter than the limit. |
-| NO CALENDAR | A clause needs a school break on dates that no calendar covers. |
+| NO CALENDAR | A clause needs a school break, and no calendar covers these nights, or the dates from which a break could reach them. |
 | UNCLEAR END | A stay has no end, or its end comes just before its start, so it runs on to the next year's or month's. |
 
 The exit code is 0 with no findings, 1 with some, 2 if the plan or the command line can't be read,
@@ -97,7 +97,8 @@ wholly inside them. A limit on time apart can be `from:` one parent.
 
 **Calendars** list each break once for every year, under names of your choice. `covers:` gives the
 dates for which the calendar is known, and `for:` the children at that school, if not all. If a
-stay is counted from a break before the dates checked, list that break too.
+stay reaches beyond its break, as `Friday before spring break for 10 nights` does, the calendar has
+to cover that much more than the dates checked, at each end.
 
 ## What's proved, and what's tested
 

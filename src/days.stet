@@ -29,6 +29,19 @@ pub fn Stretch.overlap(self, other: Stretch) -> Stretch? {
   if first <= last { Stretch { first, last } } else { none }
 }
 
+// The runs of days that have a Date and are in none of the stretches.
+pub fn outside(stretches: [Stretch]) -> List<Stretch> {
+  var found = List<Stretch>(), first: Day = Date { year: 0, month: 1, day: 1 }.day_number()
+  for stretch in stretches.sorted_by(each => each.first) {
+    if first < stretch.first { found.push(Stretch { first, last: stretch.first - 1 }) }
+    first = max(first, stretch.last + 1)
+  }
+
+  last = Date { year: 9999, month: 12, day: 31 }.day_number()
+  if first <= last { found.push(Stretch { first, last }) }
+  found
+}
+
 pub fn date(day: Day) -> Date { Date.from_day_number(day) }
 
 // The calendar repeats every 400 years, so this also works for years that have no Date.

@@ -22,3 +22,8 @@ test "Easter, with its earliest and latest dates and the years that need the epa
   known = each("2027-03-28", "2028-04-16", "2285-03-22", "2038-04-25", "2049-04-18", "2076-04-19")
   expect easter(date(dates.day(known)).year) == dates.day(known)
 }
+
+test "`outside` has just the days that are in no stretch" (ends: List<(i8, i8)>, day: i8) {
+  stretches = ends.map(((one, other)) => Stretch { first: min(one, other), last: max(one, other) })
+  expect outside(stretches).any(run => run.has(day)) != stretches.any(run => run.has(day))
+}

@@ -38,7 +38,7 @@ fn totals(agreed: Plan, nights: Schedule) -> Text {
 fn doubt(agreed: Plan, cause: Doubt, nights: [ChildNight]) -> Text {
   heading = match cause {
     :no_calendar(period) => "NO CALENDAR for \"{period}\"\n"
-      + "  No calendar that lists it covers these nights, so they were checked without it.\n"
+      + "  No calendar that lists it covers these nights, or dates that they depend on.\n"
     :unclear_end(clause) => "UNCLEAR END in {wording.clause(agreed, clause)}\n"
       + "  From these nights on, its end is missing, or came before its start.\n"
   }

@@ -90,7 +90,7 @@ test "a calendar that runs out, or that a child lacks, is a finding if a clause 
   use = each("except: fall break", "nights: 1 day after fall break until Monday")
   expect findings_in_march("{short_calendar}{usually_with_ann} {use}") == """
     NO CALENDAR for "fall break"
-      No calendar that lists it covers these nights, so they were checked without it.
+      No calendar that lists it covers these nights, or dates that they depend on.
       Kit, 2 nights:
         Tue 2027-03-30 through Wed 2027-03-31
       Lou, 31 nights:
@@ -108,9 +108,10 @@ test "a stay with no end is a finding, even if it began before the dates checked
     """
 }
 
-const winter_calendar = """
+const two_school_years = """
   calendar: Oak
-    covers: 2026-09-01 through 2028-08-31
+    covers: 2026-01-01 through 2028-08-31
+    summer break: 2026-06-13 through 2026-08-30
     winter break: 2026-12-21 through 2027-01-03
     summer break: 2027-06-12 through 2027-08-29
     winter break: 2027-12-22 through 2028-01-02
@@ -119,7 +120,7 @@ const winter_calendar = """
 
 // The findings for 2027, if Bo has these nights and Ann has the rest.
 fn findings_with_visit(nights: Str) -> Text {
-  opening = "children: Kit\ncheck: 2027-01-01 through 2027-12-31\n{winter_calendar}\n"
+  opening = "children: Kit\ncheck: 2027-01-01 through 2027-12-31\n{two_school_years}\n"
   visit = "clause: Visit\n nights: {nights}\n with: Bo\npriority: Visit > Usual\n"
   findings_of("Ann, Bo", opening + usually_with_ann + visit).join("").trim_end()
 }

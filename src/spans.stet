@@ -1,11 +1,14 @@
 // Recurring runs of nights, such as "the fourth Thursday of November until Monday", and how they
 // unroll into dates.
+part unlisted
+
 import time { Month }
 import ./days { Day, Ordinal, Stretch, Weekday, Year }
 
 const half_a_year = 182
 
-// How far a yearly day is taken to move from one year to another. Easter moves the most.
+// How far a yearly day is taken to move from one year to another, and so how much a break or a stay
+// can vary in length. Easter moves the most.
 const five_weeks = 35
 
 // A number of nights, days or weeks. The bound is the number of days that have a Date.
@@ -88,8 +91,42 @@ pub fn Span.unroll(self, checked: Stretch, periods: [Period]) -> Unrolled {
   unrolled
 }
 
-// Ends each occurrence at the first end that gives it a night. Its last night is `days_short` days
-// before that end.
+// The days on which a span that runs from one day to another can start and end, both in order.
+data Marks { starts: List<DayInYear>, last_nights: List<Day> }
+
+// A stay's last night is `days_short` days before its end.
+fn Marks.new(
+  start: DayRule,
+  end: DayRule,
+  days_short: Int,
+  checked: Stretch,
+  periods: [Period],
+) -> Marks {
+  years = years_around(checked, start.reach() + end.reach())
+  Marks {
+    starts: start.days(years, periods).sorted_by(found => found.day),
+    last_nights: end.days(years, periods).map(found => found.day - days_short).sorted(),
+  }
+}
+
+fn Marks.last_night_from(self, day: Day) -> Day? {
+  @last_nights.get(@last_nights.partition_point(last => last < day))
+}
+
+fn Marks.last_night_before(self, day: Day) -> Day? {
+  @last_nights.get(@last_nights.partition_point(last => last < day) - 1)
+}
+
+fn Marks.start_after(self, day: Day) -> Day? {
+  @starts.get(@starts.partition_point(start => start.day <= day))?.day
+}
+
+// A stay ends at the first end that gives it a night. Returns none if it has no end of its own.
+fn Marks.stay_from(self, first: DayInYear) -> Occurrence? {
+  last = try @last_night_from(first.day)
+  if is_own_end(first.day, last, @start_after(first.day)) { first.through(last) } else { none }
+}
+
 fn pair_up(
   start: DayRule,
   end: DayRule,
@@ -97,26 +134,21 @@ fn pair_up(
   checked: Stretch,
   periods: [Period],
 ) -> Unrolled {
-  years = years_around(checked, start.reach() + end.reach())
-  last_nights = end.days(years, periods).map(found => found.day - days_short).sorted()
-  starts = start.days(years, periods).sorted_by(found => found.day)
+  marks = Marks(start, end, days_short, checked, periods)
   can_miss_end = not is_plainly_ordered(start, end, days_short)
   var occurrences = List<Occurrence>(), doubtful_starts = List<Day>()
-  for first in starts {
-    ends_passed = last_nights.partition_point(last => last < first.day)
-    last_night = last_nights.get(ends_passed)
-    next_start = starts.get(starts.partition_point(other => other.day <= first.day))?.day
-    is_left_open = last_night is none and is_latest_start_by(checked.first, first.day, next_start)
-    if last_night is some(last) and is_own_end(first.day, last, next_start) {
-      stay = first.through(last)
+  for first in marks.starts {
+    if marks.stay_from(first) is some(stay) {
       occurrences.push(stay)
-      missed_end = last_nights.get(ends_passed - 1) else continue
+      missed_end = marks.last_night_before(first.day) else continue
       is_checked = stay.nights.overlap(checked) is not none
       if is_checked and can_miss_end and just_missed(missed_end, stay.nights) {
         doubtful_starts.push(first.day)
       }
-    } else if checked.has(first.day) or is_left_open {
-      doubtful_starts.push(first.day)
+    } else {
+      is_left_open = marks.last_night_from(first.day) is none
+        and is_latest_start_by(checked.first, first.day, marks.start_after(first.day))
+      if checked.has(first.day) or is_left_open { doubtful_starts.push(first.day) }
     }
   }
 

@@ -1,0 +1,78 @@
+import ./reader
+import ./runs
+
+const breaks = [
+  "spring break: 2027-03-22 through 2027-03-28",
+  "winter break: 2027-12-18 through 2028-01-02",
+  "summer break: 2028-06-10 through 2028-08-27",
+]
+
+// The nights that lack a calendar, in a check of 2027-09-01 through 2028-03-19.
+fn without_calendar(lines: Str, covers: Str = "2027-09-01 through 2028-03-19") -> Text {
+  agreed = reader.read_plan("""
+    parents: Ann, Bo
+    children: Kit
+    check: 2027-09-01 through 2028-03-19
+    calendar: Oak
+      covers: {covers}
+      {breaks.join("\n  ")}
+    clause: Visit
+      with: Bo
+      nights: {lines}
+    """)
+  var is_listed = List.filled(agreed.checked.size(), false)
+  for cause, nights in find(agreed).by_cause {
+    if cause is not :no_calendar(_) { continue }
+    for at in nights { is_listed[at.night] = true }
+  }
+
+  first = agreed.checked.first
+  runs.of(is_listed)
+    .map(run => "{days.date(first + run.start)} {days.date(first + run.end - 1)}")
+    .join(", ")
+}
+
+test "a break just after the dates covered can reach back into them" {
+  (lines, expected) = each(
+    ("Friday before spring break for 2 nights", "2028-03-17 2028-03-19"),
+    ("2 days before spring break through spring break", "2028-03-18 2028-03-19"),
+    ("March 10 until spring break", "2028-03-10 2028-03-19"),
+    ("every Monday\n  only: 1 day before spring break", "2028-03-19 2028-03-19"),
+    ("every Monday\n  except: 1 week before spring break", "2028-03-13 2028-03-19"),
+  )
+  expect without_calendar(lines) == expected
+}
+
+test "a break just before them can run on into them" {
+  (lines, expected) = each(
+    ("last day of winter break for 10 nights", "2027-09-01 2027-09-09"),
+    ("winter break until Monday after winter break", "2027-09-01 2027-09-05"),
+    ("winter break until Friday", "2027-09-01 2027-09-02"),
+    ("summer break until September 15", "2027-09-01 2027-09-14"),
+    ("last day of summer break until winter break", "2027-09-01 2027-12-17"),
+    ("last day of summer break until summer break", "2027-09-01 2028-03-19"),
+    ("August 20 until winter break", "2027-09-01 2027-12-17"),
+  )
+  expect without_calendar(lines) == expected
+}
+
+test "a calendar has to cover just the dates from which a break could reach" {
+  visit = "Friday before spring break for 10 nights"
+  expect without_calendar(visit) == "2027-09-01 2027-09-05, 2028-03-17 2028-03-19"
+  expect without_calendar(visit, "2027-08-29 through 2028-03-23")
+    == "2027-09-01 2027-09-05, 2028-03-17 2028-03-19"
+  expect without_calendar(visit, "2027-08-28 through 2028-03-24") == ""
+}
+
+test "a break that couldn't reach the dates covered isn't needed" {
+  lines = each(
+    "winter break",
+    "second half of winter break",
+    "first day of winter break until last day of winter break",
+    "first day of winter break until December 26",
+    "December 26 through winter break",
+    "second Friday after first day of summer break for 14 nights",
+    "2 weeks before last day of summer break for 14 nights",
+  )
+  expect without_calendar(lines) == ""
+}

@@ -1,0 +1,94 @@
+// Finds the nights that could be changed by a break on dates that no calendar covers. Such a break
+// reaches into the covered dates if a stay starts before it, or runs on after it.
+part of spans
+
+// The days on which a start or a last night could fall, because of one run of unknown dates.
+data Possible { unknown: Period, days: Stretch }
+
+// Returns the nights that depend on a break of this name. Each of `unknown` is a run of dates in
+// which breaks of its name may lie, though `periods` doesn't list them.
+pub fn Span.uncertain_nights(
+  self,
+  name: Str,
+  checked: Stretch,
+  periods: [Period],
+  unknown: [Period],
+) -> List<Stretch> {
+  (start, end, days_short) = match self {
+    :period(_, _) => return []  // It has no night outside the break itself.
+    :lasting(start, nights) => return start.possible_days(0, periods, unknown)
+      .filter(first => first.unknown.name == name)
+      .map(first => Stretch { first: first.days.first, last: first.days.last + nights - 1 })
+    :through(start, end) => (start, end, 0)
+    :until(start, end) => (start, end, 1)
+  }
+
+  marks = Marks(start, end, days_short, checked, periods)
+  ends = end.possible_days(days_short, periods, unknown)
+  var uncertain = List<Stretch>()
+  for first in start.possible_days(0, periods, unknown) {
+    if first.unknown.name != name { continue }
+    own_end = ends.first_where(last => is_own_break(start, first, end, last))?.days.last
+    last = own_end else marks.furthest_reach(first.days.last, ends)
+    uncertain.push(Stretch { first: first.days.first, last: max(first.days.last, last) })
+  }
+
+  for last in ends {
+    if last.unknown.name != name { continue }
+    uncertain.append(marks.starts.filter_map(first => marks.changed_by_end(first, last.days)))
+  }
+
+  uncertain
+}
+
+// The rule's days, moved back by `days_short`, for the breaks that would fit in the unknown dates.
+fn DayRule.possible_days(
+  self,
+  days_short: Int,
+  periods: [Period],
+  unknown: [Period],
+) -> List<Possible> {
+  (:first_day_of(name) | :last_day_of(name)) = @landmark else return []
+
+  // Without this, a summer break could begin on the last day of August.
+  shortest = named(periods, name).map(period => period.nights.size()).min() else 1
+  days_to_last = max(shortest - five_weeks, 1) - 1
+  named(unknown, name).filter(room => room.nights.size() > days_to_last).map(room => {
+    earliest = room.nights.first + if @landmark is :last_day_of(_) { days_to_last } else { 0 }
+    latest = earliest + room.nights.size() - 1 - days_to_last
+    Possible {
+      unknown: room,
+      days: Stretch {
+        first: @shift.apply(earliest) - days_short,
+        last: @shift.apply(latest) - days_short,
+      },
+    }
+  })
+}
+
+// Whether a stay ends by the same break that it starts from, and not by the next one.
+fn is_own_break(start: DayRule, first: Possible, end: DayRule, last: Possible) -> Bool {
+  if first.unknown != last.unknown { return false }
+  if start.landmark == end.landmark { return first.days.last <= last.days.last }
+  start.landmark is :first_day_of(_)
+}
+
+// The last night that a stay could reach if it starts by `latest_start`. It's taken to be about as
+// long as the others, or a winter break in August would run "until December 26".
+fn Marks.furthest_reach(self, latest_start: Day, ends: [Possible]) -> Day {
+  longest = @starts.filter_map(first => @stay_from(first)?.nights.size()).max()
+  limit = longest.map(nights => latest_start + nights - 1 + five_weeks) else Int.max_value()
+  if @last_night_from(latest_start) is some(last) and last <= limit { return last }
+  ends.filter(last => last.days.first <= limit).map(last => min(last.days.last, limit)).max()
+    else latest_start
+}
+
+// The nights that a stay would lose, or gain, if it had a last night among these days.
+fn Marks.changed_by_end(self, first: DayInYear, last_nights: Stretch) -> Stretch? {
+  listed = @last_night_from(first.day) else Int.max_value()
+  sooner = try last_nights.overlap(Stretch { first: first.day, last: listed })
+  if sooner.first == listed { return none }
+  if @stay_from(first) is not none { return Stretch { first: sooner.first + 1, last: listed } }
+  if not is_own_end(first.day, sooner.first, @start_after(first.day)) { return none }
+  Stretch { first: first.day, last: sooner.last }
+}
