@@ -1,4 +1,8 @@
+import random
 import ./dates
+import ./draft_nights { Break, Dates, Season }
+import ./model_nights
+import ./phrases
 
 fn rule(landmark: Landmark, shift: Shift = :by_days(0)) -> DayRule { DayRule { landmark, shift } }
 
@@ -78,4 +82,29 @@ test "two days off in one week can both run until Monday" {
   span = Span.until(rule(:first_day_of("off")), rule(:weekly(:monday)))
   found = span.unroll(dates.stretch("2027-01-01", "2027-12-31"), days_off).occurrences
   expect found.map(occurrence => occurrence.nights.size()) == [4, 3]
+}
+
+fn read(phrase: Str) -> Span {
+  phrases.span(phrase, Set.of(Season.all.map(each => each.phrase())))
+}
+
+fn as_stretch(given: Dates) -> Stretch { Stretch { first: given.first, last: given.last } }
+
+fn as_period(given: Break) -> Period {
+  Period { name: given.season.phrase(), nights: as_stretch(given.dates) }
+}
+
+test "a phrase has the stays and the unclear ends that walking the calendar finds" (seed: u64) {
+  var rng = random.new(seed)
+  checked = draft_nights.checked(edit rng)
+  listed = draft_nights.breaks(edit rng, checked).filter(_ => rng.chance(0.8))
+  for _ in 0..5 {
+    nights = draft_nights.any_kind(edit rng, checked)
+    found = read(nights.phrase()).unroll(as_stretch(checked), listed.map(as_period))
+    expected = model_nights.read(nights, checked, listed)
+    expect (nights.phrase(), found.occurrences.map(stay => (stay.nights, stay.year)))
+      == (nights.phrase(), expected.stays.map(stay => (as_stretch(stay.dates), stay.year)))
+    expect (nights.phrase(), Set.of(found.doubtful_starts))
+      == (nights.phrase(), Set.of(expected.unclear))
+  }
 }
