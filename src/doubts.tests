@@ -1,3 +1,5 @@
+import random
+import ./draft_nights { Break, Dates, Nights, Season }
 import ./reader
 import ./runs
 
@@ -6,6 +8,16 @@ const breaks = [
   "winter break: 2027-12-18 through 2028-01-02",
   "summer break: 2028-06-10 through 2028-08-27",
 ]
+
+fn nights_without_calendar(agreed: Plan) -> List<Bool> {
+  var is_listed = List.filled(agreed.checked.size(), false)
+  for cause, nights in find(agreed).by_cause {
+    if cause is not :no_calendar(_) { continue }
+    for at in nights { is_listed[at.night] = true }
+  }
+
+  is_listed
+}
 
 // The nights that lack a calendar, in a check of 2027-09-01 through 2028-03-19.
 fn without_calendar(lines: Str, covers: Str = "2027-09-01 through 2028-03-19") -> Text {
@@ -20,14 +32,8 @@ fn without_calendar(lines: Str, covers: Str = "2027-09-01 through 2028-03-19") -
       with: Bo
       nights: {lines}
     """)
-  var is_listed = List.filled(agreed.checked.size(), false)
-  for cause, nights in find(agreed).by_cause {
-    if cause is not :no_calendar(_) { continue }
-    for at in nights { is_listed[at.night] = true }
-  }
-
   first = agreed.checked.first
-  runs.of(is_listed)
+  runs.of(nights_without_calendar(agreed))
     .map(run => "{days.date(first + run.start)} {days.date(first + run.end - 1)}")
     .join(", ")
 }
@@ -75,4 +81,63 @@ test "a break that couldn't reach the dates covered isn't needed" {
     "2 weeks before last day of summer break for 14 nights",
   )
   expect without_calendar(lines) == ""
+}
+
+fn plan_with(nights: Nights, checked: Dates, covers: Dates, listed: [Break]) -> Plan {
+  reader.read_plan("""
+    parents: Ann, Bo
+    children: Kit
+    check: {checked.phrase()}
+    calendar: Oak
+      covers: {covers.phrase()}
+      {listed.map(each => "{each.season.phrase()}: {each.dates.phrase()}").join("\n  ")}
+    clause: Visit
+      nights: {nights.phrase()}
+      with: Ann, in odd years
+      with: Bo, in even years
+    """)
+}
+
+fn outcomes(agreed: Plan) -> List<ruling.Outcome> {
+  schedule.for_each_child(agreed)[0].rulings.map(night => night.outcome)
+}
+
+// This doesn't use the rule for how far a break reaches. It puts the missing breaks back.
+test "cutting a calendar short changes no night that isn't reported" (seed: u64) {
+  var rng = random.new(seed)
+  start = rng.between(0, 40_000)
+  all_breaks = draft_nights.breaks(edit rng, Dates { first: start, last: start + 1500 })
+  years = Dates {
+    first: all_breaks[0].dates.first,
+    last: all_breaks[all_breaks.size - 1].dates.last,
+  }
+
+  // The cuts are close to a break, and leave one of each season between them.
+  before = rng.between(6, 8)
+  after = before + rng.between(4, 6)
+  checked = Dates {
+    first: all_breaks[before].dates.last + rng.between(-3, 20),
+    last: all_breaks[after].dates.first - rng.between(-3, 20),
+  }
+
+  kept =
+    all_breaks.filter(each => each.dates.last >= checked.first and each.dates.first <= checked.last)
+  for _ in 0..10 {
+    nights = draft_nights.any_kind(edit rng, checked)
+    whole = plan_with(nights, checked, years, all_breaks)
+
+    // With the whole calendar, only the line itself can be at fault.
+    doubts = find(whole).by_cause.keys()
+    expect doubts.all(cause => cause is :unclear_end(_))
+    if not doubts.is_empty() { continue }
+
+    cut = plan_with(nights, checked, checked, kept)
+    reported = nights_without_calendar(cut)
+    (right, found) = (outcomes(whole), outcomes(cut))
+    missed = List
+      .filled_by(right.size, night => night)
+      .filter(night => found[night] != right[night] and not reported[night])
+    expect missed.map(night => "{draft_nights.date(checked.first + night)} of {nights.phrase()}")
+      == []
+  }
 }
