@@ -1,41 +1,33 @@
 // Random plans, as data that the model can read and as text that the program can.
 import random
-import time { Date }
+import ./draft_nights { Break, Dates, Nights, Season, date }
 
-pub table Nights | phrase: Str {
-  weekdays       | "every Monday until Friday"
-  weekends       | "every Friday through Sunday"
-  long_weeks     | "every Wednesday for 8 nights"
-  monthly        | "second Saturday of every month for 2 nights"
-  thanksgiving   | "fourth Thursday of November until Monday"
-  new_year       | "December 30 through January 2"
-  winter         | "winter break"
-  late_winter    | "second half of winter break"
-}
+pub type Turn = always | odd_years | even_years | weeks(apart: Int, from: Int)
 
-// Week one begins on Monday 2027-11-01.
-pub type Turn = always | odd_years | even_years | week_one | week_two
-
-fn Turn.phrase(self, nights: Nights) -> Text {
-  first_start = match nights {
-    :long_weeks => 3
-    :weekends => 5
-    else => 1
-  }
-
+fn Turn.phrase(self) -> Text {
   match self {
     :always => ""
     :odd_years => ", in odd years"
     :even_years => ", in even years"
-    :week_one => ", every other week from 2027-11-{first_start.zero_pad(2)}"
-    :week_two => ", every other week from 2027-11-{(first_start + 7).zero_pad(2)}"
+    :weeks(2, from) => ", every other week from {date(from)}"
+    :weeks(apart, from) => ", every {apart} weeks from {date(from)}"
   }
 }
 
 // Parents are 0 and 1, and so are children.
-pub data Clause { nights: Nights, shares: List<(Int, Turn)>, except: Nights?, only_child: Int? }
+pub data Clause {
+  nights: List<Nights>,
+  shares: List<(Int, Turn)>,
+  only: List<Nights>,
+  except: List<Nights>,
+  only_child: Int?,
+}
+
+pub data Calendar { only_child: Int?, covers: List<Dates>, breaks: List<Break> }
 
 pub data Draft {
+  checked: Dates,
+  calendars: List<Calendar>,
   clauses: List<Clause>,
   priorities: List<(Int, Int)>,
   most_apart: Int,
@@ -43,19 +35,11 @@ pub data Draft {
 }
 
 pub const children: [Str; 2] = ["Kit", "Lou"]
-const winter_breaks: [(Str, Str); 2] = [("2027-12-18", "2028-01-02"), ("2027-12-25", "2028-01-10")]
-
-pub fn date(text: Str) -> Date { Date.parse(text) else panic("not a date") }
-
-pub fn checked() -> List<Date> { date("2027-11-07").through(date("2028-01-20")) }
-
-pub fn winter_break(child: Int) -> List<Date> {
-  date(winter_breaks[child].0).through(date(winter_breaks[child].1))
-}
 
 pub fn generate(seed: u64) -> Draft {
-  var rng = random.new(seed), clauses = List<Clause>(), priorities = List<(Int, Int)>()
-  for _ in 0..rng.between(1, 7) { clauses.push(generate_clause(edit rng)) }
+  var rng = random.new(seed), priorities = List<(Int, Int)>()
+  checked = draft_nights.checked(edit rng)
+  clauses = List.filled_by(rng.between(1, 7), _ => generate_clause(edit rng, checked))
 
   // The priorities follow one order, since a plan whose priorities run in a circle is refused.
   var order = List.filled_by(clauses.size, id => Int(id))
@@ -66,37 +50,94 @@ pub fn generate(seed: u64) -> Draft {
     }
   }
 
-  Draft { clauses, priorities, most_apart: rng.between(1, 12), least_stay: rng.between(1, 5) }
+  Draft {
+    checked,
+    calendars: generate_calendars(edit rng, checked),
+    clauses,
+    priorities,
+    most_apart: rng.between(1, 12),
+    least_stay: rng.between(1, 5),
+  }
 }
 
-fn generate_clause(edit rng: random.Rng) -> Clause {
-  is_weekly = rng.chance(0.5)
-  nights = Nights.all[if is_weekly { rng.below(3) } else { rng.between(3, 7) }]
-  var shares = List<(Int, Turn)>()
-  for _ in 0..rng.between(1, 2) {
-    shares.push((rng.below(2), Turn.all[rng.below(if is_weekly { 5 } else { 3 })]))
-  }
+fn one_or_both(edit rng: random.Rng, chance_of_one: F64) -> Int? {
+  if rng.chance(chance_of_one) { rng.below(2) } else { none }
+}
 
-  except = if rng.chance(0.3) { rng.choice(Nights.all) } else { none }
-  Clause { nights, shares, except, only_child: if rng.chance(0.2) { rng.below(2) } else { none } }
+// The first calendar lists every season, since a plan that names an unknown break is refused.
+fn generate_calendars(edit rng: random.Rng, checked: Dates) -> List<Calendar> {
+  List.filled_by(rng.between(1, 3), place => {
+    left_out = if place > 0 and rng.chance(0.5) { rng.choice(Season.all) } else { none }
+    Calendar {
+      only_child: one_or_both(edit rng, 0.5),
+      covers: List.filled_by(rng.between(1, 2), _ => {
+        first = checked.first - rng.between(-60, 400)
+        Dates { first, last: max(first, checked.last + rng.between(-200, 400)) }
+      }),
+      breaks: draft_nights.breaks(edit rng, checked).filter(each => each.season != left_out),
+    }
+  })
+}
+
+fn generate_clause(edit rng: random.Rng, checked: Dates) -> Clause {
+  is_weekly = rng.chance(0.5)
+  nights = List.filled_by(if rng.chance(0.2) { 2 } else { 1 }, _ => {
+    if is_weekly { draft_nights.weekly(edit rng) } else { draft_nights.any_kind(edit rng, checked) }
+  })
+
+  shares = List.filled_by(rng.between(1, 2), _ => {
+    turn: Turn = match rng.below(if is_weekly { 6 } else { 4 }) {
+      0 | 1 => :always
+      2 => :odd_years
+      3 => :even_years
+      else => :weeks(rng.between(2, 3), a_start(nights[0], checked.first + rng.between(-30, 30)))
+    }
+
+    (rng.below(2), turn)
+  })
+
+  Clause {
+    nights,
+    shares,
+    only: a_few(edit rng, checked),
+    except: a_few(edit rng, checked),
+    only_child: one_or_both(edit rng, 0.2),
+  }
+}
+
+fn a_few(edit rng: random.Rng, checked: Dates) -> List<Nights> {
+  count = if rng.chance(0.3) { rng.between(1, 2) } else { 0 }
+  List.filled_by(count, _ => draft_nights.any_kind(edit rng, checked))
+}
+
+// A day near this one on which weekly nights start.
+fn a_start(nights: Nights, near: Int) -> Int {
+  (:lasting(start, _) | :between(start, _, _)) = nights else panic("not weekly")
+  :weekly(weekday) = start.landmark else panic("not weekly")
+  near - date(near).weekday() + (start.weekday else (weekday + start.steps))
+}
+
+fn lines(key: Str, listed: [Nights]) -> Text {
+  listed.map(nights => " {key}: {nights.phrase()}\n").join("")
+}
+
+fn for_line(only_child: Int?) -> Text {
+  only_child.map(child => " for: {children[child]}\n") else ""
 }
 
 // The text of the plan, but for its `parents` line.
 pub fn Draft.sections(self, names: [Str; 2]) -> Text {
-  var text = "children: Kit, Lou\ncheck: 2027-11-07 through 2028-01-20\n"
-  for child, (first, last) in winter_breaks {
-    text.add("calendar: School\n for: {children[child]}\n covers: 2027-09-01 until 2028-09-01\n")
-    text.add(" winter break: {first} through {last}\n")
+  var text = "children: Kit, Lou\ncheck: {@checked.phrase()}\n"
+  for calendar in @calendars {
+    text.add("calendar: School\n{for_line(calendar.only_child)}")
+    for dates in calendar.covers { text.add(" covers: {dates.phrase()}\n") }
+    for each in calendar.breaks { text.add(" {each.season.phrase()}: {each.dates.phrase()}\n") }
   }
 
   for id, clause in @clauses {
-    text.add("clause: {id}\n nights: {clause.nights.phrase}\n")
-    for (parent, turn) in clause.shares {
-      text.add(" with: {names[parent]}{turn.phrase(clause.nights)}\n")
-    }
-
-    if clause.except is some(nights) { text.add(" except: {nights.phrase}\n") }
-    if clause.only_child is some(child) { text.add(" for: {children[child]}\n") }
+    text.add("clause: {id}\n{lines("nights", clause.nights)}{for_line(clause.only_child)}")
+    text.add(lines("only", clause.only) + lines("except", clause.except))
+    for (parent, turn) in clause.shares { text.add(" with: {names[parent]}{turn.phrase()}\n") }
   }
 
   for (higher, lower) in @priorities { text.add("priority: {higher} > {lower}\n") }

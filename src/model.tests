@@ -1,18 +1,21 @@
-// A slow, plain checker that shares no code with the program. Where the program unrolls clauses
-// forward, this looks back from each night for a start that reaches it.
-import time { Date }
-import ./drafts { Draft, Nights, Turn }
+// A slow, plain checker that shares no code with the program.
+import ./draft_nights { Nights, Season, date }
+import ./drafts { Calendar, Draft, Turn }
+import ./model_nights { Stay }
 
 // What a report has to say, as a line for each finding, child and night.
 pub fn facts(draft: Draft, names: [Str; 2]) -> Set<Text> {
   var found = Set<Text>()
-  dates = drafts.checked()
   for child, name in drafts.children {
-    nights = dates.map(date => standing(draft, child, date))
-    for at, date in dates {
-      troubles = conflicts(nights[at]) + gaps(nights, at) + breaches(draft, nights, at, names)
-      for trouble in troubles { found.add("{trouble}, {name}, {date}") }
+    nights = standing(draft, child)
+    for at, says in nights {
+      troubles = conflicts(says) + gaps(nights, at) + breaches(draft, nights, at, names)
+      for trouble in troubles {
+        found.add("{trouble}, {name}, {date(draft.checked.first + at)}")
+      }
     }
+
+    for (trouble, day) in doubts(draft, child) { found.add("{trouble}, {name}, {date(day)}") }
   }
 
   found
@@ -20,57 +23,85 @@ pub fn facts(draft: Draft, names: [Str; 2]) -> Set<Text> {
 
 data Say { clause: Int, parent: Int }
 
-// How many nights start on this date.
-fn length_from(nights: Nights, child: Int, start: Date) -> Int {
-  match nights {
-    :weekdays if start.weekday() == 1 => 4
-    :weekends if start.weekday() == 5 => 3
-    :long_weeks if start.weekday() == 3 => 8
-    :monthly if start.weekday() == 6 and 8 <= start.day <= 14 => 2
-    :thanksgiving if start.weekday() == 4 and start.month == 11 and 22 <= start.day <= 28 => 4
-    :new_year if start.month == 12 and start.day == 30 => 4
-    :winter | :late_winter if start == drafts.winter_break(child)[0] =>
-      drafts.winter_break(child).size
-    else => 0
-  }
+fn calendars(draft: Draft, child: Int) -> List<Calendar> {
+  draft.calendars.filter(calendar => calendar.only_child != 1 - child)
 }
 
-fn starts_reaching(night: Date, nights: Nights, child: Int) -> List<Date> {
-  (night.plus_days(-20) else panic("in range")).through(night).filter(start => {
-    elapsed = time.days_between(start, night)
-    length = length_from(nights, child, start)
-    elapsed < length and (nights != :late_winter or elapsed >= length / 2)
-  })
+fn read(draft: Draft, child: Int, nights: Nights) -> model_nights.Reading {
+  model_nights.read(nights, draft.checked, calendars(draft, child).flat_map(each => each.breaks))
 }
 
-fn is_turn(turn: Turn, start: Date) -> Bool {
-  elapsed = time.days_between(drafts.date("2027-11-01"), start)
+fn stays(draft: Draft, child: Int, listed: [Nights]) -> List<Stay> {
+  listed.flat_map(nights => read(draft, child, nights).stays)
+}
+
+fn is_turn(turn: Turn, stay: Stay) -> Bool {
   match turn {
     :always => true
-    :odd_years => start.year == 2027
-    :even_years => start.year == 2028
-    :week_one => elapsed >= 0 and elapsed % 14 < 7
-    :week_two => elapsed % 14 >= 7
+    :odd_years => stay.year % 2 == 1
+    :even_years => stay.year % 2 == 0
+    :weeks(apart, from) => stay.dates.first >= from and (stay.dates.first - from) % (7 * apart) < 7
   }
 }
 
-fn standing(draft: Draft, child: Int, night: Date) -> List<Say> {
-  var says = List<Say>()
+// For each night checked, what the clauses say that no priority sets aside.
+fn standing(draft: Draft, child: Int) -> List<List<Say>> {
+  var nights = List.filled(draft.checked.size(), List<Say>())
   for id, clause in draft.clauses {
     if clause.only_child == 1 - child { continue }
-    if clause.except is some(nights) and starts_reaching(night, nights, child).size > 0 { continue }
-    for start in starts_reaching(night, clause.nights, child) {
-      for (parent, turn) in clause.shares {
-        if is_turn(turn, start) { says.push(Say { clause: id, parent }) }
+    (only, except) = (stays(draft, child, clause.only), stays(draft, child, clause.except))
+    for stay in stays(draft, child, clause.nights) {
+      for day in stay.dates.first..=stay.dates.last {
+        if not draft.checked.has(day) or except.any(other => other.dates.has(day)) { continue }
+        if clause.only.size > 0 and not only.any(other => other.dates.has(day)) { continue }
+        for (parent, turn) in clause.shares {
+          if is_turn(turn, stay) {
+            nights[day - draft.checked.first].push_unique(Say { clause: id, parent })
+          }
+        }
       }
     }
   }
 
-  says.filter(
-    say => says.all(
-      rival => rival.parent == say.parent or not draft.priorities.has((rival.clause, say.clause))
+  nights.map(
+    says => says.filter(
+      say => says.all(
+        rival => rival.parent == say.parent or not draft.priorities.has((rival.clause, say.clause))
+      )
     )
   )
+}
+
+// This leaves out the covered nights that a break could reach from beyond a calendar's edge.
+fn doubts(draft: Draft, child: Int) -> List<(Text, Int)> {
+  var found = List<(Text, Int)>(), needed = Set<Season>()
+  for id, clause in draft.clauses {
+    if clause.only_child == 1 - child { continue }
+    for nights in clause.nights + clause.only + clause.except {
+      needed.extend(Season.all.filter(season => nights.phrase().contains(season.name)))
+      for day in read(draft, child, nights).unclear {
+        found.push(("UNCLEAR END in \"{id}\"", max(day, draft.checked.first)))
+      }
+    }
+  }
+
+  for season in needed {
+    for day in draft.checked.first..=draft.checked.last {
+      if not is_covered(draft, child, season, day) { found.push((no_calendar(season), day)) }
+    }
+  }
+
+  found
+}
+
+pub fn no_calendar(season: Season) -> Text { "NO CALENDAR for \"{season.phrase()}\"" }
+
+pub fn is_covered(draft: Draft, child: Int, season: Season, day: Int) -> Bool {
+  draft.calendars.any(calendar => {
+    calendar.only_child != 1 - child
+      and calendar.covers.any(dates => dates.has(day))
+      and calendar.breaks.any(each => each.season == season)
+  })
 }
 
 fn pair(one: Say, another: Say, if_same: Str) -> Text {

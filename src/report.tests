@@ -1,5 +1,6 @@
 import time { Date }
-import ./drafts
+import ./draft_nights { Season }
+import ./drafts { Draft }
 import ./model
 import ./reader
 
@@ -209,8 +210,19 @@ fn dates_in(run: Str) -> List<Date> {
   if ends is [first, last] { first.through(last) } else { ends }
 }
 
+// Whether a night lacks a calendar though one covers it. doubts.tests checks those.
+fn is_near_edge(draft: Draft, trouble: Str, child: Str, night: Date) -> Bool {
+  season = Season.all.first_where(each => trouble == model.no_calendar(each)) else return false
+  model.is_covered(
+    draft,
+    drafts.children.find(child) else panic("no such child"),
+    season,
+    night.day_number(),
+  )
+}
+
 // Reads a finding back, in the form of the model's facts.
-fn facts_in(paragraph: Str) -> List<Text> {
+fn facts_in(paragraph: Str, draft: Draft) -> List<Text> {
   lines = paragraph.lines()
   var facts = List<Text>(), children = List<Str>()
   for line in lines {
@@ -226,7 +238,10 @@ fn facts_in(paragraph: Str) -> List<Text> {
     }
 
     for date in listed.split(',').list().flat_map(run => dates_in(run)) {
-      facts.extend(children.map(child => "{trouble}, {child}, {date}"))
+      for child in children {
+        if is_near_edge(draft, trouble, child, date) { continue }
+        facts.push("{trouble}, {child}, {date}")
+      }
     }
   }
 
@@ -236,7 +251,7 @@ fn facts_in(paragraph: Str) -> List<Text> {
 test "the findings say just what a plain model does, and say it once" (seed: u64) {
   draft = drafts.generate(seed)
   found = findings_of("Ann, Bo", draft.sections(["Ann", "Bo"]))
-  expect found.flat_map(paragraph => facts_in(paragraph)).sorted()
+  expect found.flat_map(paragraph => facts_in(paragraph, draft)).sorted()
     == model.facts(draft, ["Ann", "Bo"]).keys().sorted()
   expect Set.of(found.map(paragraph => paragraph.cut('\n').0)).size == found.size
 }
@@ -253,6 +268,26 @@ test "swapping the parents' names changes nothing else in the findings" (seed: u
 }
 
 test "conflicts that begin on one night come in the same order, whoever is listed first" {
-  sections = drafts.generate(15524655912553637391).sections(["Ann", "Bo"])
+  var sections = "children: Kit\ncheck: 2027-07-04\n"
+  for id, name in ["Ann", "Bo", "Bo", "Ann"] {
+    sections.add("clause: {id}\n nights: July 4\n with: {name}\n")
+  }
+
+  expect findings_of("Ann, Bo", sections).size == 4
   expect findings_of("Ann, Bo", sections) == findings_of("Bo, Ann", sections)
+}
+
+test "the random plans have every kind of finding" {
+  var all_found = ""
+  for seed in 0..40 {
+    all_found.add(
+      findings_of("Ann, Bo", drafts.generate(u64(seed)).sections(["Ann", "Bo"])).join("")
+    )
+  }
+
+  kinds = [
+    "CONFLICT between", "CONFLICT within", "GAP between", "GAP next to", "GAP throughout",
+    "TOO LONG APART", "CLOSE HANDOVERS", "NO CALENDAR", "UNCLEAR END",
+  ]
+  expect kinds.filter(kind => not all_found.contains(kind)) == []
 }
