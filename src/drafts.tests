@@ -25,13 +25,15 @@ pub data Clause {
 
 pub data Calendar { only_child: Int?, covers: List<Dates>, breaks: List<Break> }
 
+// A limit on time apart, or else on the nights between handovers.
+pub data Limit { is_apart: Bool, nights: Int, only_child: Int?, from: Int?, except: List<Nights> }
+
 pub data Draft {
   checked: Dates,
   calendars: List<Calendar>,
   clauses: List<Clause>,
   priorities: List<(Int, Int)>,
-  most_apart: Int,
-  least_stay: Int,
+  limits: List<Limit>,
 }
 
 pub const children: [Str; 2] = ["Kit", "Lou"]
@@ -55,8 +57,8 @@ pub fn generate(seed: u64) -> Draft {
     calendars: generate_calendars(edit rng, checked),
     clauses,
     priorities,
-    most_apart: rng.between(1, 12),
-    least_stay: rng.between(1, 5),
+    limits: rng.sample([1, 2, 3, 4, 5, 7, 12, 30], 3)
+      .map(nights => generate_limit(edit rng, nights, checked)),
   }
 }
 
@@ -105,6 +107,17 @@ fn generate_clause(edit rng: random.Rng, checked: Dates) -> Clause {
   }
 }
 
+fn generate_limit(edit rng: random.Rng, nights: Int, checked: Dates) -> Limit {
+  is_apart = rng.chance(0.5)
+  Limit {
+    is_apart,
+    nights,
+    only_child: one_or_both(edit rng, 0.3),
+    from: if is_apart { one_or_both(edit rng, 0.4) } else { none },
+    except: a_few(edit rng, checked) + a_few(edit rng, checked),
+  }
+}
+
 fn a_few(edit rng: random.Rng, checked: Dates) -> List<Nights> {
   count = if rng.chance(0.3) { rng.between(1, 2) } else { 0 }
   List.filled_by(count, _ => draft_nights.any_kind(edit rng, checked))
@@ -142,6 +155,12 @@ pub fn Draft.sections(self, names: [Str; 2]) -> Text {
 
   for (higher, lower) in @priorities { text.add("priority: {higher} > {lower}\n") }
 
-  text.add("limit: at most {@most_apart} nights apart\n")
-  text + "limit: at least {@least_stay} nights between handovers\n"
+  for limit in @limits {
+    (bound, what) = if limit.is_apart { ("most", "apart") } else { ("least", "between handovers") }
+    text.add("limit: at {bound} {limit.nights} nights {what}\n")
+    text.add(for_line(limit.only_child) + lines("except", limit.except))
+    if limit.from is some(parent) { text.add(" from: {names[parent]}\n") }
+  }
+
+  text
 }

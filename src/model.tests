@@ -1,24 +1,34 @@
 // A slow, plain checker that shares no code with the program.
 import ./draft_nights { Nights, Season, date }
-import ./drafts { Calendar, Draft, Turn }
+import ./drafts { Calendar, Draft, Limit, Turn }
 import ./model_nights { Stay }
 
-// What a report has to say, as a line for each finding, child and night.
+// What a report has to say, as a line for each finding, child, and night or stretch.
 pub fn facts(draft: Draft, names: [Str; 2]) -> Set<Text> {
   var found = Set<Text>()
   for child, name in drafts.children {
     nights = standing(draft, child)
     for at, says in nights {
-      troubles = conflicts(says) + gaps(nights, at) + breaches(draft, nights, at, names)
+      troubles = conflicts(says) + gaps(nights, at)
       for trouble in troubles {
         found.add("{trouble}, {name}, {date(draft.checked.first + at)}")
       }
     }
 
+    for limit in draft.limits { found.extend(breaches(draft, child, nights, limit, names)) }
     for (trouble, day) in doubts(draft, child) { found.add("{trouble}, {name}, {date(day)}") }
   }
 
   found
+}
+
+// Where the child spends each night, in the words of `--nights`.
+pub fn homes(draft: Draft, child: Int, names: [Str; 2]) -> List<Text> {
+  standing(draft, child).map(says => {
+    if says.is_empty() { return "GAP" }
+    if is_with(says, says[0].parent) { return "with {names[says[0].parent]}, by {clauses([says])}" }
+    "CONFLICT of {clauses([says])}"
+  })
 }
 
 data Say { clause: Int, parent: Int }
@@ -129,23 +139,68 @@ fn gaps(nights: [List<Say>], at: Int) -> List<Text> {
   side.map(say => "GAP next to \"{say.clause}\"")
 }
 
-fn breaches(draft: Draft, nights: [List<Say>], at: Int, names: [Str; 2]) -> List<Text> {
+fn breaches(
+  draft: Draft,
+  child: Int,
+  nights: [List<Say>],
+  limit: Limit,
+  names: [Str; 2],
+) -> List<Text> {
   var found = List<Text>()
+  if limit.only_child == 1 - child { return found }
   if not nights.any(says => is_with(says, 0) or is_with(says, 1)) { return found }
-  for parent, name in names {
-    is_home = is_with(nights[at], parent)
-    var before: Int = at, after: Int = at
-    while before >= 0 and is_with(nights[before], parent) == is_home { before -= 1 }
-    while after < nights.size and is_with(nights[after], parent) == is_home { after += 1 }
+  exempt = limit.except.flat_map(phrase => {
+    reading = read(draft, child, phrase)
+    reading.stays.filter(stay => not reading.unclear.has(stay.dates.first))
+  })
 
-    length = after - before - 1
-    has_handovers =
-      [before, after].all(side => nights.get(side) is some(says) and is_with(says, 1 - parent))
-    if not is_home and length > draft.most_apart { found.push("from {name}") }
-    if is_home and has_handovers and length < draft.least_stay { found.push("with {name}") }
+  for parent, name in names {
+    if limit.from == 1 - parent { continue }
+    var end: Int = 0
+    for stretch in nights.chunks_by(says => is_with(says, parent)) {
+      start = end
+      end += stretch.size
+      days = List.filled_by(stretch.size, at => draft.checked.first + start + at)
+      if days.all(day => exempt.any(stay => stay.dates.has(day))) { continue }
+
+      is_home = is_with(stretch[0], parent)
+      has_handovers =
+        [start - 1, end].all(side => nights.get(side) is some(says) and is_with(says, 1 - parent))
+      what = "{drafts.children[child]}, {date(days[0])} to {date(days[days.size - 1])}"
+      length = stretch.size.with_noun("night")
+      if limit.is_apart and not is_home and stretch.size > limit.nights {
+        heading = "TOO LONG APART: more than {limit.nights.with_noun("night")}"
+        least = longest_with(stretch, 1 - parent)
+        range = if least == stretch.size { length } else { "{least.with_commas()} to {length}" }
+        found.push("{heading}, Under {clauses(stretch)}:, {what}, {range} away from {name}")
+      }
+
+      if not limit.is_apart and is_home and has_handovers and stretch.size < limit.nights {
+        heading = "CLOSE HANDOVERS: fewer than {limit.nights.with_noun("night")} between them"
+        found.push(
+          "{heading}, Under {clauses(nights[start - 1..end + 1])}:, {what}, {length} with {name}"
+        )
+      }
+    }
   }
 
   found
+}
+
+fn longest_with(nights: [List<Say>], parent: Int) -> Int {
+  var longest = 0, so_far = 0
+  for says in nights {
+    so_far = if is_with(says, parent) { so_far + 1 } else { 0 }
+    longest = max(longest, so_far)
+  }
+
+  longest
+}
+
+fn clauses(nights: [List<Say>]) -> Text {
+  var names = Set.of(nights.flat_map(says => says.map(say => "\"{say.clause}\""))).keys().sorted()
+  last = names.pop() else return "no clause"
+  if names.is_empty() { last } else { "{names.join(", ")} and {last}" }
 }
 
 fn is_with(says: [Say], parent: Int) -> Bool {

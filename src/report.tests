@@ -1,6 +1,7 @@
 import time { Date }
 import ./draft_nights { Season }
 import ./drafts { Draft }
+import ./listing
 import ./model
 import ./reader
 
@@ -199,6 +200,14 @@ test "time apart that depends on an open night is given as a range" {
     .ends_with("Kit and Lou, 21 to 31 nights away from Bo")
 }
 
+test "time apart that's all one gap is under no clause" {
+  sections = "{usually_with_ann} except: March 10 for 5 nights\n"
+  expect findings_in_march("{sections}limit: at most 4 nights apart\n from: Ann").ends_with("""
+    Under no clause:
+        Wed 2027-03-10 through Sun 2027-03-14: Kit and Lou, 0 to 5 nights away from Ann
+    """)
+}
+
 fn findings_of(parents: Str, sections: Str) -> List<Text> {
   agreed = reader.read_plan("parents: {parents}\n{sections}")
   paragraphs(agreed, schedule.for_each_child(agreed))
@@ -224,23 +233,23 @@ fn is_near_edge(draft: Draft, trouble: Str, child: Str, night: Date) -> Bool {
 // Reads a finding back, in the form of the model's facts.
 fn facts_in(paragraph: Str, draft: Draft) -> List<Text> {
   lines = paragraph.lines()
-  var facts = List<Text>(), children = List<Str>()
+  var facts = List<Text>(), children = List<Str>(), under = ""
   for line in lines {
     named = drafts.children.filter(child => line.contains(child))
     if not named.is_empty() { children = named }
+    if line.starts_with("  Under") { under = line.trim() }
     if not line.starts_with("    ") { continue }
 
     (listed, breach) = line.cut(':')
-    trouble: Text = if breach is none {
-      lines[0]
-    } else {
-      line.words().list().last_items(2).join(" ")
-    }
-
-    for date in listed.split(',').list().flat_map(run => dates_in(run)) {
-      for child in children {
-        if is_near_edge(draft, trouble, child, date) { continue }
-        facts.push("{trouble}, {child}, {date}")
+    nights = listed.split(',').list().flat_map(run => dates_in(run))
+    for child in children {
+      if breach is some(details) and details.cut(',').1 is some(length) {
+        facts.push(
+          "{lines[0]}, {under}, {child}, {nights[0]} to {nights[nights.size - 1]},{length}"
+        )
+      } else {
+        modeled = nights.filter(night => not is_near_edge(draft, lines[0], child, night))
+        facts.extend(modeled.map(night => "{lines[0]}, {child}, {night}"))
       }
     }
   }
@@ -254,6 +263,28 @@ test "the findings say just what a plain model does, and say it once" (seed: u64
   expect found.flat_map(paragraph => facts_in(paragraph, draft)).sorted()
     == model.facts(draft, ["Ann", "Bo"]).keys().sorted()
   expect Set.of(found.map(paragraph => paragraph.cut('\n').0)).size == found.size
+}
+
+test "the listing of the nights, and their totals, are the model's too" (seed: u64) {
+  draft = drafts.generate(seed)
+  agreed = reader.read_plan("parents: Ann, Bo\n{draft.sections(["Ann", "Bo"])}")
+  schedules = schedule.for_each_child(agreed)
+  for child, listed in listing.text(agreed, schedules).trim_end().split_text("\n\n").list() {
+    found = listed.lines()[1..].flat_map(line => {
+      (run, home) = line.trim().cut_text("  ")
+      dates_in(run).map(night => (night, Text((home else panic("no home")).trim())))
+    })
+
+    homes = model.homes(draft, child, ["Ann", "Bo"])
+    expect found
+      == List.filled_by(homes.size, at => (draft_nights.date(draft.checked.first + at), homes[at]))
+
+    [ann, bo, gaps, conflicts] = ["with Ann", "with Bo", "GAP", "CONFLICT"].map(
+      kind => homes.count(home => home.starts_with(kind))
+    ) else panic("there are four")
+    expect text(agreed, schedules, []).lines()[1 + child]
+      == "  {drafts.children[child]}: {ann} with Ann, {bo} with Bo, {gaps} unassigned, {conflicts} in conflict"
+  }
 }
 
 test "swapping the parents' names changes nothing else in the findings" (seed: u64) {

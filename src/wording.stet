@@ -19,7 +19,9 @@ pub fn dates(agreed: Plan, run: Run) -> Text {
 
 pub fn clause(agreed: Plan, id: ClauseId) -> Text { "\"{agreed.clauses[id].name}\"" }
 
-pub fn clauses(agreed: Plan, ids: [ClauseId]) -> Text { listed(ids.map(id => clause(agreed, id))) }
+pub fn clauses(agreed: Plan, ids: [ClauseId]) -> Text {
+  if ids.is_empty() { "no clause" } else { listed(ids.map(id => clause(agreed, id))) }
+}
 
 pub fn parent(agreed: Plan, which: Parent) -> Str { agreed.parents[Int(which)] }
 
