@@ -17,10 +17,20 @@ pub data Plan {
 }
 
 pub fn Plan.calendars_of(self, child: ChildId) -> List<Calendar> {
+  claim every calendar: Calendar {
+    result.has(calendar) == (@calendars.has(calendar) and calendar.children.has(child))
+  }
+
   @calendars.filter(calendar => calendar.children.has(child))
 }
 
 pub fn Plan.periods_of(self, child: ChildId) -> List<Period> {
+  claim every period: Period {
+    result.has(period) == any calendar in @calendars {
+      calendar.children.has(child) and calendar.periods.has(period)
+    }
+  }
+
   @calendars_of(child).flat_map(calendar => calendar.periods)
 }
 
@@ -45,7 +55,19 @@ pub data Share { parent: Parent, turn: Turn }
 // Which occurrences of a clause go to a parent.
 pub type Turn = always | odd_years | even_years | weeks(apart: Count, from: Day)
 
+pub spec fn Turn.has(self, occurrence: Occurrence) -> Bool {
+  match self {
+    :always => true
+    :odd_years => occurrence.year.floor_mod(2) == 1
+    :even_years => occurrence.year.floor_mod(2) == 0
+    :weeks(apart, from) =>
+      occurrence.nights.first >= from and (occurrence.nights.first - from) % (7 * apart) < 7
+  }
+}
+
 pub fn Turn.includes(self, occurrence: Occurrence) -> Bool {
+  claim result == @has(occurrence)
+
   start = occurrence.nights.first
   match self {
     :always => true

@@ -45,6 +45,14 @@ pub spec fn prevails(parent: Parent, bids: [Bid], priorities: Set<Priority>) -> 
   }
 }
 
+// Whether a bid for the other parent has a stated priority over this one.
+pub spec fn is_outranked(bid: Bid, bids: [Bid], priorities: Set<Priority>) -> Bool {
+  any rival in bids {
+    rival.parent != bid.parent
+      and priorities.has(Priority { higher: rival.clause, lower: bid.clause })
+  }
+}
+
 pub fn decide(bids: [Bid], priorities: Set<Priority>) -> Ruling {
   claim (result.outcome == :gap) == bids.is_empty()
   claim every parent: Parent {
@@ -59,6 +67,11 @@ pub fn decide(bids: [Bid], priorities: Set<Priority>) -> Ruling {
   }
 
   claim every bid in result.in_force { bids.has(bid) }
+  claim every bid in bids {
+    result.in_force.has(bid)
+      == (not is_outranked(bid, bids, priorities)
+        or every other in bids { is_outranked(other, bids, priorities) })
+  }
 
   standing = bids.filter(bid => not is_set_aside(bid, bids, priorities))
 

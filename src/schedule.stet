@@ -1,9 +1,10 @@
 // Unrolls a plan into a ruling on each night of each child.
 import ./days { Day, Stretch }
-import ./plan { ChildId, Clause, Plan }
-import ./ruling { Bid, ClauseId, Outcome, Priority, Ruling }
+import ./plan { ChildId, Clause, Plan, Turn }
+import ./ruling { Bid, ClauseId, Outcome, Parent, Priority, Ruling }
 import ./runs { Run }
 import ./spans { Occurrence, Period, Span }
+import ./terms { applies, gives, occurs, stands, yields }
 
 // A night's place among those that are checked.
 pub type Night = Size
@@ -23,8 +24,49 @@ pub fn Schedule.runs_of(self, outcome: Outcome) -> List<Run> {
   runs.of(@rulings.map(night => night.outcome == outcome))
 }
 
+// Whether each night is ruled on by just the clauses that stand for this child on that night.
+pub spec fn Schedule.follows(self, agreed: Plan, child: ChildId) -> Bool {
+  @rulings.size == agreed.checked.last - agreed.checked.first + 1
+    and every night in 0..@rulings.size {
+      every bid: Bid {
+        @rulings[night].in_force.has(bid) == stands(bid, agreed, child, night)
+      }
+    }
+}
+
+// A night is a gap just when no clause gives it to anyone. A parent gets only a night that a clause
+// gives them, and loses one only to a clause for that child and night that has a stated priority.
+pub proof fn no_night_is_taken_unfairly(
+  agreed: Plan,
+  child: ChildId,
+  nights: Schedule,
+  night: Night,
+) {
+  require nights.follows(agreed, child), night < nights.rulings.size
+
+  spec outcome = nights.rulings[night].outcome
+  claim (outcome == :gap) == every bid: Bid { not applies(bid, agreed, child, night) }
+  claim if outcome is :home(parent) {
+    any won: Bid { won.parent == parent and applies(won, agreed, child, night) }
+  }
+
+  claim every lost: Bid {
+    if applies(lost, agreed, child, night) and outcome == :home(lost.parent.other()) {
+      any won: Bid {
+        applies(won, agreed, child, night)
+          and won.parent != lost.parent
+          and agreed.priorities.has(Priority { higher: won.clause, lower: lost.clause })
+      }
+    }
+  }
+}
+
 // A bid, with a flag for each Night that says whether it's made then.
 data Grant { bid: Bid, applies: List<Bool> }
+
+spec fn makes(grants: [Grant], bid: Bid, night: Int) -> Bool {
+  any grant in grants { grant.bid == bid and grant.applies.get(night) == true }
+}
 
 pub fn for_each_child(agreed: Plan) -> List<Schedule> {
   claim result.size == agreed.children.size
@@ -32,38 +74,74 @@ pub fn for_each_child(agreed: Plan) -> List<Schedule> {
     child.rulings.size == agreed.checked.last - agreed.checked.first + 1
   }
 
+  claim every child in 0..result.size { result[child].follows(agreed, child) }
+
   List.filled_by(agreed.children.size, child => for_child(agreed, child))
 }
 
 fn for_child(agreed: Plan, child: ChildId) -> Schedule {
-  claim result.rulings.size == agreed.checked.last - agreed.checked.first + 1
+  claim result.follows(agreed, child)
+
+  grants = grants_for(agreed, child)
+  Schedule {
+    rulings: List.filled_by(agreed.checked.size(), night => decide(agreed, child, grants, night)),
+  }
+}
+
+fn decide(agreed: Plan, child: ChildId, grants: [Grant], night: Night) -> Ruling {
+  proved require every bid: Bid {
+    makes(grants, bid, night) == applies(bid, agreed, child, night)
+  }
+
+  claim every bid: Bid {
+    result.in_force.has(bid) == stands(bid, agreed, child, night)
+  }
+
+  bids = grants.filter_map(grant => if grant.applies[night] { some(grant.bid) } else { none })
+  prove every bid: Bid { bids.has(bid) == makes(grants, bid, night) }
+  prove every bid: Bid {
+    ruling.is_outranked(bid, bids, agreed.priorities) == yields(bid, agreed, child, night)
+  }
+
+  ruling.decide(bids, agreed.priorities)
+}
+
+fn grants_for(agreed: Plan, child: ChildId) -> List<Grant> {
+  claim every night in 0..agreed.checked.last - agreed.checked.first + 1 {
+    every bid: Bid {
+      makes(result, bid, night) == applies(bid, agreed, child, night)
+    }
+  }
 
   periods = agreed.periods_of(child)
   var grants = List<Grant>()
   for id, clause in agreed.clauses {
+    invariant every night in 0..agreed.checked.last - agreed.checked.first + 1 {
+      every bid: Bid {
+        makes(grants, bid, night) == (bid.clause < id and applies(bid, agreed, child, night))
+      }
+    }
+
     if not clause.children.has(child) { continue }
     grants.append(grants_of(id, clause, agreed.checked, periods))
   }
 
-  Schedule { rulings: decide_each(agreed.checked.size(), grants, agreed.priorities) }
-}
-
-fn decide_each(night_count: Size, grants: [Grant], priorities: Set<Priority>) -> List<Ruling> {
-  claim result.size == night_count
-
-  List.filled_by(night_count, night => {
-    bids = grants.filter_map(grant => if grant.applies[night] { some(grant.bid) } else { none })
-    ruling.decide(bids, priorities)
-  })
+  grants
 }
 
 fn grants_of(id: ClauseId, clause: Clause, checked: Stretch, periods: [Period]) -> List<Grant> {
+  claim every night in 0..checked.last - checked.first + 1 {
+    every bid: Bid {
+      makes(result, bid, night)
+        == (bid.clause == id and gives(clause, bid.parent, checked, periods, checked.first + night))
+    }
+  }
+
   occurrences = unroll(clause.nights, checked, periods)
-  is_within = flags(unroll(clause.only, checked, periods).map(found => found.nights), checked)
-  is_excepted = flags(unroll(clause.except, checked, periods).map(found => found.nights), checked)
+  is_within = nights_in(unroll(clause.only, checked, periods), :always, checked)
+  is_excepted = nights_in(unroll(clause.except, checked, periods), :always, checked)
   clause.shares.map(share => {
-    turns = occurrences.filter(found => share.turn.includes(found))
-    is_turn = flags(turns.map(found => found.nights), checked)
+    is_turn = nights_in(occurrences, share.turn, checked)
     Grant {
       bid: Bid { clause: id, parent: share.parent },
       applies: List.filled_by(checked.size(), night => {
@@ -74,11 +152,30 @@ fn grants_of(id: ClauseId, clause: Clause, checked: Stretch, periods: [Period]) 
 }
 
 fn unroll(listed: [Span], checked: Stretch, periods: [Period]) -> List<Occurrence> {
+  claim every found: Occurrence { result.has(found) == occurs(found, listed, checked, periods) }
+
   listed.flat_map(span => span.unroll(checked, periods).occurrences)
+}
+
+fn nights_in(occurrences: [Occurrence], turn: Turn, checked: Stretch) -> List<Bool> {
+  claim result.size == checked.last - checked.first + 1
+  claim every night in 0..result.size {
+    result[night] == any found in occurrences {
+      found.nights.first <= checked.first + night <= found.nights.last and turn.has(found)
+    }
+  }
+
+  flags(occurrences.filter(found => turn.includes(found)).map(found => found.nights), checked)
 }
 
 // Says for each Night whether it's in one of the stretches.
 pub fn flags(stretches: [Stretch], checked: Stretch) -> List<Bool> {
+  claim result.size == checked.last - checked.first + 1
+  claim every night in 0..result.size {
+    result[night]
+      == any stretch in stretches { stretch.first <= checked.first + night <= stretch.last }
+  }
+
   var is_inside = List.filled(checked.size(), false)
   for stretch in stretches {
     inside = stretch.overlap(checked) else continue

@@ -1,0 +1,66 @@
+// What a plan says about one child's night, in the terms that the claims use. None of this runs.
+import ./days { Stretch }
+import ./plan { ChildId, Clause, Plan, Turn }
+import ./ruling { Bid, Parent, Priority }
+import ./spans { Occurrence, Period, Span }
+
+// Whether one of the spans comes round as this occurrence. The proofs take the dates from `unroll`.
+pub spec fn occurs(found: Occurrence, listed: [Span], checked: Stretch, periods: [Period]) -> Bool {
+  any span in listed {
+    span.unroll(checked, periods) returns _ and span.unroll(checked, periods).occurrences.has(found)
+  }
+}
+
+// Whether one of the spans has this day, in an occurrence that falls in the turn.
+spec fn reaches(listed: [Span], turn: Turn, checked: Stretch, periods: [Period], day: Int) -> Bool {
+  any found: Occurrence {
+    occurs(found, listed, checked, periods)
+      and found.nights.first <= day <= found.nights.last
+      and turn.has(found)
+  }
+}
+
+pub spec fn gives(
+  clause: Clause,
+  parent: Parent,
+  checked: Stretch,
+  periods: [Period],
+  day: Int,
+) -> Bool {
+  (any share in clause.shares {
+    share.parent == parent and reaches(clause.nights, share.turn, checked, periods, day)
+  })
+    and (clause.only.is_empty() or reaches(clause.only, :always, checked, periods, day))
+    and not reaches(clause.except, :always, checked, periods, day)
+}
+
+// Whether the bid's clause is for this child, and by their calendars gives the night to its parent.
+pub spec fn applies(bid: Bid, agreed: Plan, child: ChildId, night: Int) -> Bool {
+  bid.clause < agreed.clauses.size
+    and agreed.clauses[bid.clause].children.has(child)
+    and agreed.periods_of(child) returns _
+    and gives(
+      agreed.clauses[bid.clause],
+      bid.parent,
+      agreed.checked,
+      agreed.periods_of(child),
+      agreed.checked.first + night,
+    )
+}
+
+// Whether a clause that gives the night to the other parent has a stated priority over the bid's.
+pub spec fn yields(bid: Bid, agreed: Plan, child: ChildId, night: Int) -> Bool {
+  any rival: Bid {
+    applies(rival, agreed, child, night)
+      and rival.parent != bid.parent
+      and agreed.priorities.has(Priority { higher: rival.clause, lower: bid.clause })
+  }
+}
+
+// Priorities that would set every clause aside set none aside.
+pub spec fn stands(bid: Bid, agreed: Plan, child: ChildId, night: Int) -> Bool {
+  applies(bid, agreed, child, night)
+    and (not yields(bid, agreed, child, night) or every other: Bid {
+      if applies(other, agreed, child, night) { yields(other, agreed, child, night) }
+    })
+}
