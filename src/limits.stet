@@ -3,7 +3,7 @@ import ./ruling { Outcome, Parent }
 import ./runs { Run }
 
 // Whether the child isn't with the parent on any night of the run, and is on the nights beside it.
-spec fn is_time_apart(run: Run, nights: [Outcome], parent: Parent) -> Bool {
+pub spec fn is_time_apart(run: Run, nights: [Outcome], parent: Parent) -> Bool {
   run.end <= nights.size
     and (every at in run.start..run.end { nights[at] != :home(parent) })
     and (run.start == 0 or nights[run.start - 1] == :home(parent))
@@ -19,13 +19,29 @@ pub fn long_times_apart(nights: [Outcome], parent: Parent, most: Int) -> List<Ru
   runs.of(nights.map(night => night != :home(parent))).filter(run => run.size() > most)
 }
 
+pub spec fn is_all_with(run: Run, nights: [Outcome], parent: Parent) -> Bool {
+  run.end <= nights.size and every at in run.start..run.end { nights[at] == :home(parent) }
+}
+
+// Whether `count` is the most nights in a row that are settled for the parent.
+pub spec fn is_longest_stay(count: Int, nights: [Outcome], parent: Parent) -> Bool {
+  (every run: Run {
+    if is_all_with(run, nights, parent) { run.end - run.start <= count }
+  })
+    and (count == 0 or any run: Run {
+      is_all_with(run, nights, parent) and run.end - run.start == count
+    })
+}
+
 // The longest time apart that remains if every gap and conflict is settled in this parent's favor.
 pub fn longest_certain_time_apart(nights: [Outcome], parent: Parent) -> Int {
+  claim is_longest_stay(result, nights, parent.other())
+
   runs.of(nights.map(night => night == :home(parent.other()))).map(run => run.size()).max() else 0
 }
 
 // Whether the child is with the parent for the run, and with the other just before and after it.
-spec fn is_between_handovers(run: Run, nights: [Outcome], parent: Parent) -> Bool {
+pub spec fn is_between_handovers(run: Run, nights: [Outcome], parent: Parent) -> Bool {
   0 < run.start
     and run.end < nights.size
     and (every at in run.start..run.end { nights[at] == :home(parent) })

@@ -12,6 +12,8 @@ pub type Night = Size
 // One child's nights, with a ruling for each Night.
 pub data Schedule { rulings: List<Ruling> }
 
+pub spec fn Schedule.outcomes(self) -> [Outcome] { @rulings.map(night => night.outcome) }
+
 pub fn Schedule.count(self, outcome: Outcome) -> Int {
   @rulings.count(night => night.outcome == outcome)
 }
