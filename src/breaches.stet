@@ -67,9 +67,8 @@ pub spec fn Breach.is_accurate(self, rule: Rule, nights: Schedule) -> Bool {
       :least_nights_between_handovers(_) => @certain_nights == @run.end - @run.start
     })
     and every clause: ClauseId {
-      @clauses.has(clause) == any night in @run.start - margin..@run.end + margin {
-        any bid in nights.rulings[night].in_force { bid.clause == clause }
-      }
+      @clauses.has(clause)
+        == any night in @run.start - margin..@run.end + margin { nights.is_in_force(clause, night) }
     }
 }
 

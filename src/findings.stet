@@ -94,31 +94,80 @@ spec fn is_gap_at(schedules: [Schedule], at: ChildNight) -> Bool {
     and schedules[at.child].rulings[at.night].outcome == :gap
 }
 
+// Whether the pair has a clause from each side of the gap. A gap at either end of the dates checked
+// has one side, whose clauses are paired with themselves.
+pub spec fn flanks(sides: Pair?, gap: Run, nights: Schedule) -> Bool {
+  (before, after) = (gap.start - 1, gap.end)
+  pair = sides else return before < 0 and after == nights.rulings.size
+  if before < 0 or after == nights.rulings.size {
+    return pair.earlier == pair.later
+      and (nights.is_in_force(pair.earlier, before) or nights.is_in_force(pair.earlier, after))
+  }
+
+  (nights.is_in_force(pair.earlier, before) and nights.is_in_force(pair.later, after))
+    or (nights.is_in_force(pair.later, before) and nights.is_in_force(pair.earlier, after))
+}
+
+pub spec fn is_gap_between(sides: Pair?, nights: Schedule, night: Int) -> Bool {
+  any gap: Run {
+    nights.has_run(gap, :gap) and gap.start <= night < gap.end and flanks(sides, gap, nights)
+  }
+}
+
 // Lists each gap under the clauses on either side of it, or under none if it has no neighbor.
 pub fn gaps(schedules: [Schedule]) -> Tally<Pair?> {
   claim every at: ChildNight { result.mentions(at) == is_gap_at(schedules, at) }
+  claim every pair: Pair? {
+    every at: ChildNight {
+      result.lists(pair, at)
+        == (at.child < schedules.size and is_gap_between(pair, schedules[at.child], at.night))
+    }
+  }
 
   var found = Tally<Pair?>()
-  for child, nights in schedules { add_gaps(edit found, child, nights, nights.runs_of(:gap)) }
+  for child, nights in schedules {
+    invariant every pair: Pair? {
+      every at: ChildNight {
+        found.lists(pair, at)
+          == (at.child < child and is_gap_between(pair, schedules[at.child], at.night))
+      }
+    }
+
+    add_gaps(edit found, child, nights, nights.runs_of(:gap))
+  }
 
   found
 }
 
 fn add_gaps(edit found: Tally<Pair?>, child: ChildId, nights: Schedule, unassigned: [Run]) {
+  proved require every gap in unassigned { nights.has_run(gap, :gap) }
+
   claim every at: ChildNight {
     found.mentions(at)
       == ((old found).mentions(at) or (at.child == child and runs.include(unassigned, at.night)))
   }
 
-  for gap in unassigned { found.add_run(neighbors(gap, nights.rulings), child, gap) }
+  claim every pair: Pair? {
+    every at: ChildNight {
+      found.lists(pair, at)
+        == ((old found).lists(pair, at)
+          or (at.child == child and any gap in unassigned {
+            gap.start <= at.night < gap.end and flanks(pair, gap, nights)
+          }))
+    }
+  }
+
+  for gap in unassigned { found.add_run(neighbors(gap, nights), child, gap) }
 }
 
-// A gap at either end of the dates checked has one side, whose clauses are paired with themselves.
-fn neighbors(gap: Run, rulings: [Ruling]) -> List<Pair?> {
-  claim not result.is_empty()
+fn neighbors(gap: Run, nights: Schedule) -> List<Pair?> {
+  proved require nights.has_run(gap, :gap)
 
-  before: List<Bid> = rulings.get(gap.start - 1)?.in_force else []
-  after: List<Bid> = rulings.get(gap.end)?.in_force else []
+  claim not result.is_empty()
+  claim every pair: Pair? { result.has(pair) == flanks(pair, gap, nights) }
+
+  before: List<Bid> = nights.rulings.get(gap.start - 1)?.in_force else []
+  after: List<Bid> = nights.rulings.get(gap.end)?.in_force else []
   if before.is_empty() and after.is_empty() { return [none] }
   if before.is_empty() or after.is_empty() {
     return (before + after).map(bid => some(Pair(bid.clause, bid.clause)))

@@ -14,11 +14,24 @@ pub data Schedule { rulings: List<Ruling> }
 
 pub spec fn Schedule.outcomes(self) -> [Outcome] { @rulings.map(night => night.outcome) }
 
+pub spec fn Schedule.is_in_force(self, clause: ClauseId, night: Int) -> Bool {
+  0 <= night < @rulings.size and any bid in @rulings[night].in_force { bid.clause == clause }
+}
+
 pub fn Schedule.count(self, outcome: Outcome) -> Int {
   @rulings.count(night => night.outcome == outcome)
 }
 
+// Whether every night of the run has this outcome, and the nights beside it don't.
+pub spec fn Schedule.has_run(self, run: Run, outcome: Outcome) -> Bool {
+  run.end <= @rulings.size
+    and (every night in run.start..run.end { @rulings[night].outcome == outcome })
+    and (run.start == 0 or @rulings[run.start - 1].outcome != outcome)
+    and (run.end == @rulings.size or @rulings[run.end].outcome != outcome)
+}
+
 pub fn Schedule.runs_of(self, outcome: Outcome) -> List<Run> {
+  claim every run: Run { result.has(run) == @has_run(run, outcome) }
   claim every night: Night {
     runs.include(result, night) == (night < @rulings.size and @rulings[night].outcome == outcome)
   }

@@ -45,6 +45,14 @@ pub fn Tally.add_run(edit self, causes: [Cause], child: ChildId, run: Run) {
       == ((old self).mentions(at) or (at.child == child and run.start <= at.night < run.end))
   }
 
+  claim every cause: Cause {
+    every at: ChildNight {
+      @lists(cause, at)
+        == ((old self).lists(cause, at)
+          or (causes.has(cause) and at.child == child and run.start <= at.night < run.end))
+    }
+  }
+
   for night in run.start..run.end {
     @add(causes, ChildNight { child, night })
     prove @lists(causes[0], ChildNight { child, night })
