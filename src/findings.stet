@@ -50,7 +50,7 @@ fn pairs_across(left: [Bid], right: [Bid]) -> List<Pair> {
   pairs
 }
 
-spec fn collides_at(pair: Pair, schedules: [Schedule], at: ChildNight) -> Bool {
+pub spec fn collides_at(pair: Pair, schedules: [Schedule], at: ChildNight) -> Bool {
   at.child < schedules.size
     and at.night < schedules[at.child].rulings.size
     and collides(pair, schedules[at.child].rulings[at.night])
