@@ -3,14 +3,52 @@ import ./days { Stretch }
 import ./plan { ChildId, Clause, Plan }
 import ./ruling { ClauseId }
 import ./schedule
-import ./spans { Period }
+import ./spans { Period, Span }
 import ./tally { ChildNight, Tally }
 
 pub type Doubt = no_calendar(period: Text) | unclear_end(ClauseId)
 
+// Whether the span is on a line of a clause that's for this child.
+spec fn is_used(span: Span, agreed: Plan, child: ChildId) -> Bool {
+  any clause in agreed.clauses {
+    clause.children.has(child)
+      and (clause.nights.has(span) or clause.only.has(span) or clause.except.has(span))
+  }
+}
+
+spec fn is_covered(agreed: Plan, child: ChildId, name: Text, day: Int) -> Bool {
+  any calendar in agreed.calendars {
+    calendar.children.has(child)
+      and (any period in calendar.periods { period.name == name })
+      and any stretch in calendar.covers { stretch.first <= day <= stretch.last }
+  }
+}
+
+// Whether a child's clause needs the break, and none of their calendars that list it has the night.
+pub spec fn lacks_calendar(agreed: Plan, name: Text, at: ChildNight) -> Bool {
+  at.child < agreed.children.size
+    and agreed.checked.first + at.night <= agreed.checked.last
+    and (any span: Span { is_used(span, agreed, at.child) and span.uses_period(name) })
+    and not is_covered(agreed, at.child, name, agreed.checked.first + at.night)
+}
+
+spec fn lists_uncovered(found: Tally<Doubt>, agreed: Plan, children_done: Int) -> Bool {
+  every name: Text {
+    every at: ChildNight {
+      if at.child < children_done and lacks_calendar(agreed, name, at) {
+        found.lists(:no_calendar(name), at)
+      }
+    }
+  }
+}
+
 pub fn find(agreed: Plan) -> Tally<Doubt> {
+  claim lists_uncovered(result, agreed, agreed.children.size)
+
   var found = Tally<Doubt>()
   for child in 0..agreed.children.size {
+    invariant lists_uncovered(found, agreed, child)
+
     add_missing_calendars(edit found, agreed, child)
     add_unclear_ends(edit found, agreed, child)
   }
@@ -19,41 +57,99 @@ pub fn find(agreed: Plan) -> Tally<Doubt> {
 }
 
 fn add_missing_calendars(edit found: Tally<Doubt>, agreed: Plan, child: ChildId) {
-  periods = agreed.periods_of(child)
-  counted = agreed.clauses
-    .filter(clause => clause.children.has(child))
-    .flat_map(clause => clause.spans())
-    .filter(span => not span.period_names().is_empty())
-  needed = Set.of(counted.flat_map(span => span.period_names())).keys()
-  unknown = needed.flat_map(name => unknown_dates(agreed, child, name))
-  for name in needed {
-    covered = covered_dates(agreed, child, name)
-    uncertain =
-      counted.flat_map(span => span.uncertain_nights(name, agreed.checked, periods, unknown))
-    is_uncertain = schedule.flags(uncertain, agreed.checked)
-    for night in 0..agreed.checked.size() {
-      is_covered = covered.any(stretch => stretch.has(agreed.checked.first + night))
-      if is_uncertain[night] or not is_covered {
-        found.add([:no_calendar(name)], ChildNight { child, night })
+  claim found.includes(old found)
+  claim every name: Text {
+    every at: ChildNight {
+      if at.child == child and lacks_calendar(agreed, name, at) {
+        found.lists(:no_calendar(name), at)
       }
+    }
+  }
+
+  periods = agreed.periods_of(child)
+  used = spans_of(agreed, child)
+  needed = names_in(used)
+  unknown = needed.flat_map(name => unknown_dates(agreed, child, name))
+  for done, name in needed {
+    invariant found.includes(old found)
+    invariant every earlier in needed[..done] {
+      every at: ChildNight {
+        if at.child == child and lacks_calendar(agreed, earlier, at) {
+          found.lists(:no_calendar(earlier), at)
+        }
+      }
+    }
+
+    uncertain = used.flat_map(span => span.uncertain_nights(name, agreed.checked, periods, unknown))
+    add_missing_calendar(edit found, agreed, child, name, uncertain)
+  }
+}
+
+fn add_missing_calendar(
+  edit found: Tally<Doubt>,
+  agreed: Plan,
+  child: ChildId,
+  name: Text,
+  uncertain: [Stretch],
+) {
+  claim found.includes(old found)
+  claim every at: ChildNight {
+    if at.child == child and lacks_calendar(agreed, name, at) {
+      found.lists(:no_calendar(name), at)
+    }
+  }
+
+  is_known = schedule.flags(covered_dates(agreed, child, name), agreed.checked)
+  is_uncertain = schedule.flags(uncertain, agreed.checked)
+  for night in 0..agreed.checked.size() {
+    invariant found.includes(old found)
+    invariant every at: ChildNight {
+      if at.child == child and at.night < night and not is_known[at.night] {
+        found.lists(:no_calendar(name), at)
+      }
+    }
+
+    if is_uncertain[night] or not is_known[night] {
+      found.add([:no_calendar(name)], ChildNight { child, night })
     }
   }
 }
 
-fn covered_dates(agreed: Plan, child: ChildId, name: Str) -> List<Stretch> {
+fn spans_of(agreed: Plan, child: ChildId) -> List<Span> {
+  claim every span: Span { result.has(span) == is_used(span, agreed, child) }
+
+  agreed.clauses.filter(clause => clause.children.has(child)).flat_map(clause => clause.spans())
+}
+
+fn names_in(used: [Span]) -> List<Text> {
+  claim every name: Text {
+    result.has(name) == any span in used { span.uses_period(name) }
+  }
+
+  Set.of(used.flat_map(span => span.period_names())).keys()
+}
+
+fn covered_dates(agreed: Plan, child: ChildId, name: Text) -> List<Stretch> {
+  claim every day: Int {
+    is_covered(agreed, child, name, day)
+      == any stretch in result { stretch.first <= day <= stretch.last }
+  }
+
   agreed.calendars_of(child)
     .filter(calendar => calendar.periods.any(period => period.name == name))
     .flat_map(calendar => calendar.covers)
 }
 
 // Where there may be breaks of this name that aren't listed. None would overlap one that is.
-fn unknown_dates(agreed: Plan, child: ChildId, name: Str) -> List<Period> {
+fn unknown_dates(agreed: Plan, child: ChildId, name: Text) -> List<Period> {
   listed = agreed.periods_of(child).filter(period => period.name == name)
   days.outside(covered_dates(agreed, child, name) + listed.map(period => period.nights))
     .map(nights => Period { name, nights })
 }
 
 fn add_unclear_ends(edit found: Tally<Doubt>, agreed: Plan, child: ChildId) {
+  claim found.includes(old found)
+
   periods = agreed.periods_of(child)
   for id, clause in agreed.clauses {
     if not clause.children.has(child) { continue }

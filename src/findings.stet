@@ -1,6 +1,6 @@
 // Gathers the conflicts and the gaps of all the children, under the pairs of clauses at fault.
 import ./plan { ChildId }
-import ./ruling { Bid, ClauseId, Ruling }
+import ./ruling { Bid, ClauseId, Outcome, Ruling }
 import ./runs { Run }
 import ./schedule { Schedule }
 import ./tally { ChildNight, Tally }
@@ -61,6 +61,8 @@ pub fn conflicts(schedules: [Schedule]) -> Tally<Pair> {
     every at: ChildNight { result.lists(pair, at) == collides_at(pair, schedules, at) }
   }
 
+  claim every at: ChildNight { result.mentions(at) == has_outcome(schedules, at, :conflict) }
+
   var found = Tally<Pair>()
   for child, nights in schedules {
     for night, decided in nights.rulings {
@@ -70,7 +72,24 @@ pub fn conflicts(schedules: [Schedule]) -> Tally<Pair> {
     }
   }
 
+  prove every at: ChildNight {
+    if has_outcome(schedules, at, :conflict) { found.mentions(at) }
+  } by {
+    conflict_has_a_pair(schedules[at.child].rulings[at.night])
+  }
+
   found
+}
+
+proof fn conflict_has_a_pair(night: Ruling) {
+  require night.outcome == :conflict
+
+  claim any pair: Pair { collides(pair, night) }
+
+  if night.in_force.first_where(bid => bid.parent == :first) is some(one)
+      and night.in_force.first_where(bid => bid.parent == :second) is some(another) {
+    prove collides(Pair(one.clause, another.clause), night)
+  }
 }
 
 spec fn lists_conflicts_before(
@@ -88,10 +107,10 @@ spec fn lists_conflicts_before(
   }
 }
 
-spec fn is_gap_at(schedules: [Schedule], at: ChildNight) -> Bool {
+pub spec fn has_outcome(schedules: [Schedule], at: ChildNight, outcome: Outcome) -> Bool {
   at.child < schedules.size
     and at.night < schedules[at.child].rulings.size
-    and schedules[at.child].rulings[at.night].outcome == :gap
+    and schedules[at.child].rulings[at.night].outcome == outcome
 }
 
 // Whether the pair has a clause from each side of the gap. A gap at either end of the dates checked
@@ -116,7 +135,7 @@ pub spec fn is_gap_between(sides: Pair?, nights: Schedule, night: Int) -> Bool {
 
 // Lists each gap under the clauses on either side of it, or under none if it has no neighbor.
 pub fn gaps(schedules: [Schedule]) -> Tally<Pair?> {
-  claim every at: ChildNight { result.mentions(at) == is_gap_at(schedules, at) }
+  claim every at: ChildNight { result.mentions(at) == has_outcome(schedules, at, :gap) }
   claim every pair: Pair? {
     every at: ChildNight {
       result.lists(pair, at)

@@ -9,8 +9,37 @@ import ./schedule { Night, Schedule }
 import ./tally { ChildNight }
 import ./wording
 
+spec fn is_kept(limit: Limit, agreed: Plan, schedules: [Schedule]) -> Bool {
+  every child in limit.children {
+    every run: Run {
+      every parent: ruling.Parent {
+        child >= schedules.size
+          or not breaches.breaks(run, parent, agreed, limit, child, schedules[child])
+      }
+    }
+  }
+}
+
 // Returns a paragraph for each finding.
 pub fn paragraphs(agreed: Plan, schedules: [Schedule]) -> List<Text> {
+  // A plan with no findings has a home for every night, keeps its limits and has its calendars.
+  claim if result.is_empty() {
+    every at: ChildNight {
+      not findings.has_outcome(schedules, at, :gap)
+        and not findings.has_outcome(schedules, at, :conflict)
+    }
+  }
+
+  claim if result.is_empty() {
+    every limit in agreed.limits { is_kept(limit, agreed, schedules) }
+  }
+
+  claim if result.is_empty() {
+    every name: Text {
+      every at: ChildNight { not doubts.lacks_calendar(agreed, name, at) }
+    }
+  }
+
   doubts.find(agreed).by_cause.map((cause, nights) => doubt(agreed, cause, nights))
     + findings.conflicts(schedules).by_cause.map((pair, nights) => conflict(agreed, pair, nights))
     + findings.gaps(schedules).by_cause.map((pair, nights) => gap(agreed, pair, nights))
@@ -70,6 +99,8 @@ fn gap(agreed: Plan, neighbors: Pair?, nights: [ChildNight]) -> Text {
 fn both(agreed: Plan, pair: Pair) -> Text { wording.clauses(agreed, [pair.earlier, pair.later]) }
 
 fn broken_limit(agreed: Plan, schedules: [Schedule], limit: Limit) -> Text? {
+  claim if result is none { is_kept(limit, agreed, schedules) }
+
   found = breaches.find(agreed, schedules, limit)
   if found.is_empty() { return none }
 

@@ -60,7 +60,21 @@ pub fn Span.weekly_start(self) -> Weekday? {
   days.weekday(start.shift.apply(days.on_or_after(0, weekday)))
 }
 
+pub spec fn Span.uses_period(self, name: Text) -> Bool {
+  match self {
+    :lasting(start, _) => start.uses_period(name)
+    :through(start, end) | :until(start, end) => start.uses_period(name) or end.uses_period(name)
+    :period(own, _) => own == name
+  }
+}
+
+spec fn DayRule.uses_period(self, name: Text) -> Bool {
+  @landmark is :first_day_of(own) | :last_day_of(own) and own == name
+}
+
 pub fn Span.period_names(self) -> List<Text> {
+  claim every name: Text { result.has(name) == @uses_period(name) }
+
   match self {
     :lasting(start, _) => start.period_names()
     :through(start, end) | :until(start, end) => start.period_names() + end.period_names()

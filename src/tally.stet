@@ -15,6 +15,14 @@ pub spec fn Tally.mentions(self, at: ChildNight) -> Bool {
   any cause: Cause { @lists(cause, at) }
 }
 
+pub spec fn Tally.includes(self, earlier: Tally<Cause>) -> Bool {
+  every cause: Cause {
+    every at: ChildNight {
+      if earlier.lists(cause, at) { @lists(cause, at) }
+    }
+  }
+}
+
 pub fn Tally.new() -> Tally<Cause> { Tally { by_cause: Map() } }
 
 pub fn Tally.add(edit self, causes: [Cause], at: ChildNight) {

@@ -14,6 +14,7 @@ pub fn Span.uncertain_nights(
   periods: [Period],
   unknown: [Period],
 ) -> List<Stretch> {
+  if not @period_names().has(name) { return [] }
   (start, end, days_short) = match self {
     :period(_, _) => return []  // It has no night outside the break itself.
     :lasting(start, nights) => return start.possible_days(0, periods, unknown)
