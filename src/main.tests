@@ -49,6 +49,25 @@ test "a plan that can't be read exits with 2, and gets no verdict" with scenario
   })
 }
 
+test "an empty plan, or a wrong option, exits with 2" with scenarios {
+  with_plan("", () => {
+    expect run_command("plan")
+      == CommandResult { exit_code: 2, stderr: "plan-gaps: the plan needs a \"parents:\" line\n" }
+    expect run_command("plan --days").exit_code == 2
+  })
+}
+
+test "a plan whose only finding is a doubt exits with 1" with scenarios {
+  visit = "clause: Visit\n with: Bo\n nights: "
+  calendar = "calendar: Oak\n covers: 2026-09-01 through 2027-03-07\n fall break: 2026-10-12"
+  doubtful = each("Easter until Easter", "Friday before fall break for 10 nights")
+  with_plan("{one_week}\n{calendar}\n{visit}{doubtful}\npriority: Visit > Weekdays", () => {
+    ran = run_command("plan")
+    expect ran.exit_code == 1
+    expect ran.stdout.ends_with("0 unassigned, 0 in conflict\n1 finding.\n")
+  })
+}
+
 test "--nights lists every night before the findings" with scenarios {
   flawed =
     one_week.replace("until Friday", "through Friday").replace("until Monday", "until Sunday")

@@ -1,3 +1,5 @@
+import ./drafts
+
 const opening = "parents: Ann, Mary Jo\nchildren: Kit, Lou\ncheck: 2027-01-01 through 2027-12-31\n"
 
 fn mistake_in(text: Str) -> Text {
@@ -103,4 +105,27 @@ test "alternate weeks are counted from a day on which the nights start" {
   expect mistake_after_opening("{clause} 2027-01-01") == "none"
   expect mistake_after_opening("{clause} 2027-01-02")
     == "6: 2027-01-02 is a Saturday, but the nights start on a Friday"
+}
+
+test "no line is passed over: a stray word on either side of its colon is refused" (seed: u64) {
+  text = "parents: Ann, Bo\n{drafts.generate(seed).sections(["Ann", "Bo"])}"
+  expect mistake_in(text) == "none"
+
+  lines = text.lines()
+  for at, line in lines {
+    // The parents choose the names of people, clauses, schools and breaks, so any word can be in
+    // one.
+    key = line.cut(':').0.trim()
+    var altered = List<Text>()
+    if key != "covers" and not key.ends_with(" break") {
+      altered.push(line.replace(":", " maybe:"))
+    }
+
+    if key is not "parents" | "children" | "clause" | "calendar" { altered.push("{line} maybe") }
+    for stray in altered {
+      changed =
+        "{lines[..at].map(before => "{before}\n").join("")}{stray}\n{lines[at + 1..].join("\n")}"
+      expect mistake_in(changed).starts_with("{at + 1}: ")
+    }
+  }
 }

@@ -1,5 +1,6 @@
 #!/bin/sh
-# Runs the built program on the longest plan that it accepts, and on one that it can't read.
+# Runs the built program on the longest plan that it accepts, on one that it can't read, and with
+# nowhere to write.
 set -eu
 
 expect_exit() {
@@ -41,3 +42,26 @@ expect_text out 'Kit: 3115650 with Ann, 10000 with Bo, 521775 unassigned, 5000 i
 printf 'parents: \377\n' > damaged.plan
 expect_exit 2 damaged.plan
 expect_text err 'UTF-8'
+
+# Stays that reach as far as a phrase allows, from breaks at both ends of the years that have dates.
+cat > far.plan <<'PLAN'
+parents: Ann, Bo
+children: Kit
+check: 2027-01-01 through 2027-12-31
+calendar: Oak
+  covers: 2027-01-01 through 2027-12-31
+  long break: 0000-01-01
+  long break: 9999-12-31
+clause: Far
+  nights: 3652425 weeks before long break until 3652425 weeks after long break
+  nights: long break for 3652425 nights
+  with: Ann
+PLAN
+expect_exit 1 far.plan
+expect_text out 'NO CALENDAR for "long break"'
+
+if [ -w /dev/full ]; then
+  code=0
+  "$PROGRAM" far.plan > /dev/full 2> err || code=$?
+  [ "$code" = 3 ] || { echo "lost output: exited with $code, not 3"; exit 1; }
+fi
