@@ -47,8 +47,6 @@ pub fn find(agreed: Plan) -> Tally<Doubt> {
 
   var found = Tally<Doubt>()
   for child in 0..agreed.children.size {
-    invariant lists_uncovered(found, agreed, child)
-
     add_missing_calendars(edit found, agreed, child)
     add_unclear_ends(edit found, agreed, child)
   }
@@ -71,7 +69,6 @@ fn add_missing_calendars(edit found: Tally<Doubt>, agreed: Plan, child: ChildId)
   needed = names_in(used)
   unknown = needed.flat_map(name => unknown_dates(agreed, child, name))
   for done, name in needed {
-    invariant found.includes(old found)
     invariant every earlier in needed[..done] {
       every at: ChildNight {
         if at.child == child and lacks_calendar(agreed, earlier, at) {
@@ -102,13 +99,6 @@ fn add_missing_calendar(
   is_known = schedule.flags(covered_dates(agreed, child, name), agreed.checked)
   is_uncertain = schedule.flags(uncertain, agreed.checked)
   for night in 0..agreed.checked.size() {
-    invariant found.includes(old found)
-    invariant every at: ChildNight {
-      if at.child == child and at.night < night and not is_known[at.night] {
-        found.lists(:no_calendar(name), at)
-      }
-    }
-
     if is_uncertain[night] or not is_known[night] {
       found.add([:no_calendar(name)], ChildNight { child, night })
     }

@@ -5,7 +5,6 @@ import ./findings { Pair }
 import ./limits
 import ./plan { ChildId, Clause, Limit, Plan }
 import ./ruling { Bid, ClauseId, Outcome, Parent }
-import ./runs { Run }
 import ./schedule { Schedule }
 import ./tally { ChildNight }
 import ./terms { applies, stands, yields }
@@ -97,9 +96,6 @@ proof fn outcomes_reverse(one: ruling.Ruling, other: ruling.Ruling) {
   require every bid: Bid { other.in_force.has(opposite(bid)) == one.in_force.has(bid) }
 
   claim other.outcome == reversed(one.outcome)
-
-  prove every bid in other.in_force { one.in_force.has(opposite(bid)) }
-  prove every bid in one.in_force { other.in_force.has(opposite(bid)) }
 }
 
 proof fn same_clauses_stand(one: Plan, other: Plan, child: ChildId, night: Int) {
@@ -111,29 +107,15 @@ proof fn same_clauses_stand(one: Plan, other: Plan, child: ChildId, night: Int) 
 
   prove every bid: Bid {
     applies(opposite(bid), other, child, night) == applies(bid, one, child, night)
-  } by {
-    same_clause_applies(one, other, child, night, bid)
   }
 
   prove every bid: Bid {
     applies(bid, other, child, night) == applies(opposite(bid), one, child, night)
-  } by {
-    same_clause_applies(one, other, child, night, opposite(bid))
   }
 
   prove every bid: Bid {
     yields(opposite(bid), other, child, night) == yields(bid, one, child, night)
   }
-
-  prove every bid: Bid {
-    yields(bid, other, child, night) == yields(opposite(bid), one, child, night)
-  }
-}
-
-proof fn same_clause_applies(one: Plan, other: Plan, child: ChildId, night: Int, bid: Bid) {
-  require is_swap(one, other)
-
-  claim applies(opposite(bid), other, child, night) == applies(bid, one, child, night)
 }
 
 pub proof fn same_pairs_are_named(one: [Schedule], other: [Schedule]) {
@@ -177,25 +159,12 @@ proof fn same_collision(one: ruling.Ruling, other: ruling.Ruling, pair: Pair) {
   require every bid: Bid { other.in_force.has(opposite(bid)) == one.in_force.has(bid) }
 
   claim findings.collides(pair, other) == findings.collides(pair, one)
-
-  prove every bid in other.in_force { one.in_force.has(opposite(bid)) }
-  prove every bid in one.in_force { other.in_force.has(opposite(bid)) }
 }
 
 proof fn same_clauses_in_force(one: Schedule, other: Schedule, clause: ClauseId, night: Int) {
   require mirrors(one, other)
 
   claim other.is_in_force(clause, night) == one.is_in_force(clause, night)
-
-  if 0 <= night < one.rulings.size {
-    prove every bid in other.rulings[night].in_force {
-      one.rulings[night].in_force.has(opposite(bid))
-    }
-
-    prove every bid in one.rulings[night].in_force {
-      other.rulings[night].in_force.has(opposite(bid))
-    }
-  }
 }
 
 proof fn same_gaps(one: Schedule, other: Schedule) {
@@ -207,13 +176,10 @@ proof fn same_gaps(one: Schedule, other: Schedule) {
     }
   }
 
-  prove every gap: Run { other.has_run(gap, :gap) == one.has_run(gap, :gap) }
   prove every clause: ClauseId {
     every night: Int {
       other.is_in_force(clause, night) == one.is_in_force(clause, night)
     }
-  } by {
-    same_clauses_in_force(one, other, clause, night)
   }
 }
 
@@ -257,18 +223,6 @@ pub proof fn same_limits_are_broken(
         breaks(breach.run, breach.parent.other(), other, swapped, child, second[child])
       }
     }
-  } by {
-    same_run_breaks(
-      one,
-      other,
-      limit,
-      swapped,
-      child,
-      first[child],
-      second[child],
-      breach.run,
-      breach.parent,
-    )
   }
 
   prove every child in 0..first.size {
@@ -284,31 +238,6 @@ pub proof fn same_limits_are_broken(
     }
   } by {
     same_description(first[child], second[child], limit.rule, breach, twin)
-  }
-}
-
-proof fn same_run_breaks(
-  one: Plan,
-  other: Plan,
-  limit: Limit,
-  swapped: Limit,
-  child: ChildId,
-  first: Schedule,
-  second: Schedule,
-  run: Run,
-  parent: Parent,
-) {
-  require is_swap(one, other), is_swapped_limit(limit, swapped), mirrors(first, second)
-  require breaks(run, parent, one, limit, child, first)
-
-  claim breaks(run, parent.other(), other, swapped, child, second)
-
-  prove every night in 0..first.rulings.size {
-    second.outcomes()[night] == reversed(first.outcomes()[night])
-  }
-
-  prove every night: Int {
-    breaches.is_exempt(other, swapped, child, night) == breaches.is_exempt(one, limit, child, night)
   }
 }
 
@@ -335,8 +264,4 @@ proof fn same_description(
   spec own = first.outcomes()[breach.run.start..breach.run.end]
   spec own_after = second.outcomes()[breach.run.start..breach.run.end]
   prove every night in 0..own.size { own_after[night] == reversed(own[night]) }
-  prove every run: Run {
-    limits.is_all_with(run, own_after, twin.parent.other())
-      == limits.is_all_with(run, own, breach.parent.other())
-  }
 }

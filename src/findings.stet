@@ -144,16 +144,7 @@ pub fn gaps(schedules: [Schedule]) -> Tally<Pair?> {
   }
 
   var found = Tally<Pair?>()
-  for child, nights in schedules {
-    invariant every pair: Pair? {
-      every at: ChildNight {
-        found.lists(pair, at)
-          == (at.child < child and is_gap_between(pair, schedules[at.child], at.night))
-      }
-    }
-
-    add_gaps(edit found, child, nights, nights.runs_of(:gap))
-  }
+  for child, nights in schedules { add_gaps(edit found, child, nights, nights.runs_of(:gap)) }
 
   found
 }

@@ -102,4 +102,8 @@ pub proof fn neither_parent_is_favored(bids: [Bid], swapped: [Bid], priorities: 
     :gap => decide(swapped, priorities).outcome == :gap
     :conflict => decide(swapped, priorities).outcome == :conflict
   }
+
+  // These keep the search short.
+  prove prevails(:first, bids, priorities) == prevails(:second, swapped, priorities)
+  prove prevails(:second, bids, priorities) == prevails(:first, swapped, priorities)
 }
