@@ -43,6 +43,7 @@ test "a break just after the dates covered can reach back into them" {
     ("Friday before spring break for 2 nights", "2028-03-17 2028-03-19"),
     ("2 days before spring break through spring break", "2028-03-18 2028-03-19"),
     ("March 10 until spring break", "2028-03-10 2028-03-19"),
+    ("March 1 until 3 days before summer break", "2028-03-17 2028-03-19"),
     ("every Monday\n  only: 1 day before spring break", "2028-03-19 2028-03-19"),
     ("every Monday\n  except: 1 week before spring break", "2028-03-13 2028-03-19"),
   )
@@ -57,6 +58,10 @@ test "a break just before them can run on into them" {
     ("summer break until September 15", "2027-09-01 2027-09-14"),
     ("last day of summer break until winter break", "2027-09-01 2027-12-17"),
     ("last day of summer break until summer break", "2027-09-01 2028-03-19"),
+    (
+      "1 day after winter break until last day of winter break",
+      "2027-09-01 2028-01-01, 2028-01-03 2028-03-19",
+    ),
     ("August 20 until winter break", "2027-09-01 2027-12-17"),
   )
   expect without_calendar(lines) == expected
@@ -68,6 +73,19 @@ test "a calendar has to cover just the dates from which a break could reach" {
   expect without_calendar(visit, "2027-08-29 through 2028-03-23")
     == "2027-09-01 2027-09-05, 2028-03-17 2028-03-19"
   expect without_calendar(visit, "2027-08-28 through 2028-03-24") == ""
+}
+
+test "a stay that ends by its own break doesn't run on to the next one that's listed" {
+  (lines, expected) = each(
+    ("winter break until last day of winter break", "2027-09-01 2027-11-24"),
+    ("winter break until 3 days after first day of winter break", "2027-09-01 2027-11-26"),
+  )
+  expect without_calendar(lines, "2027-11-25 through 2028-03-19") == expected
+}
+
+test "no other break begins during one that's listed" {
+  expect without_calendar("winter break for 10 nights", "2027-12-25 through 2028-03-19")
+    == "2027-09-01 2027-12-26"
 }
 
 test "a break that couldn't reach the dates covered isn't needed" {
