@@ -18,6 +18,8 @@
   checker doesn't know when spring is. It's only taken to be at most five weeks shorter than the
   shortest listed under its name, and a stay that runs from it to some other day to be at most five
   weeks longer than the line's longest.
+- **Should a break that no clause names be a finding?** Taken as no, since a school's calendar may
+  be typed in whole. But then a break that's misspelled in one year is missed in that year.
 
 ## Rules that must always hold
 1. Every night, each child is in exactly one home, or we're told that it's a gap or a conflict.
@@ -37,7 +39,8 @@
   nights that are checked.
 - February 29 and a month's fifth Friday are skipped when they don't come, and can't end a stay.
 - A stay whose end is missing gives no nights. One that just missed its end, or is over half a year
-  longer than the same line's shortest, is taken as written. All are reported as an unclear end.
+  longer than the same line's shortest in the years around, is taken as written. All are reported as
+  an unclear end.
 - No end is missed between fixed dates in different months (`August 1 through June 30`), in a whole
   year (`August 15 through August 14`), or from a month's first weekday to its fourth or last.
 - In a limit's `except:`, a stay whose end is unclear lets off nothing, and isn't itself reported.

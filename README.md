@@ -98,23 +98,39 @@ wholly inside them. A limit on time apart can be `from:` one parent.
 **Calendars** list each break once for every year, under names of your choice. `covers:` gives the
 dates for which the calendar is known, and `for:` the children at that school, if not all. If a
 stay reaches beyond its break, as `Friday before spring break for 10 nights` does, the calendar has
-to cover that much more than the dates checked, at each end.
+to cover that much more than the dates checked, at each end. Spell a break the same way each year,
+since another spelling names another break.
 
 ## What's proved, and what's tested
 
-Proved, given which clauses apply on each night:
+The proofs start from the plan as it was read, and from the dates that each phrase for nights
+unrolls into. They stop before the findings are put into words. Between those, these are proved:
 - Each child has one ruling for each night checked: one home, a gap or a conflict.
-- The step that rules on a night calls it a gap just when no clause applies. It picks a home only
-  if each clause for the other parent yields to a stated priority. Swapping the parents in every
-  clause swaps that home, and leaves a gap a gap and a conflict a conflict.
-- Every conflict is listed under a pair of clauses that apply that night and name different
-  parents, and no other night is. The list of gaps has exactly the nights that are gaps.
-- The searches for long times apart and short stays find exactly the stretches that pass a limit.
+- That ruling comes from just the clauses that are for that child and have that night, by the
+  child's own calendars and each clause's turns, `only:` and `except:`. It's a gap just when there's
+  no such clause. A parent gets only a night that one of them gives, and loses one to the other home
+  only by a stated priority between two of them.
+- A night is listed under a pair of clauses as a conflict just when both are still in force on it,
+  for different parents. It's listed as a gap just when it is one, under just the pairs of clauses
+  on either side. No conflict or gap is left out.
+- A limit's breaches are just the stretches that pass it, for the children and parents that it
+  names, apart from those inside its `except:` and a child with no settled night. Each has the right
+  clauses, and the 12 in "12 to 17 nights" is its longest run that's settled for the other parent.
+- Swapping the parents in every `with:` and `from:` moves each settled night to the other home. The
+  same pairs are named for the same conflicts and gaps, and the same stretches break each limit, for
+  the other parent. That the findings keep their order is only tested.
+- If there are no findings, there's no gap, conflict or breach, and a calendar covers every night
+  checked for each break that a child's clauses name.
 
-Only tested: reading the plan, turning clauses and calendars into dates and handing those to the
-ruling, which pairs are named for a gap or when more than two clauses meet, missing calendars and
-unclear ends, applying each limit with its `for`, `from` and `except`, and the printed report. On
-random plans, the report is compared with a separate, plain checker, and with the report after the
-parents' names are swapped.
+Only tested:
+- Reading the plan, and that no line of it is passed over.
+- Turning phrases into dates, and finding unclear ends. Random phrases of every kind are compared
+  with a walk through the calendar.
+- Finding the covered nights that a break could reach from beyond a calendar's edge. Random
+  calendars are cut short, and every night that changes has to be reported. NOTES.md says what's
+  assumed of such a break.
+- The printed report, with each pair in it once, `--nights` and the exit code. On random plans of up
+  to three years, the report is compared with a separate, plain checker (but for those nights near a
+  calendar's edge), and with the report after the parents' names are swapped.
 
 Checked at run time: arithmetic and indexes. A slip there stops the program with no verdict.
