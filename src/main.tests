@@ -97,3 +97,12 @@ test "the example draft has the findings shown beside it" with scenarios {
 test "the mended example has none" with scenarios {
   with_plan(agreed_plan, () => { expect run_command("plan").exit_code == 0 })
 }
+
+test "a comment can't hide what an editor shows as the next line" with scenarios {
+  with_plan("{one_week}\n# Our limits\u{2028}limit: at most 3 nights apart", () => {
+    expect run_command("plan") == CommandResult {
+      exit_code: 2,
+      stderr: "plan-gaps: line 10: this line has a control character in it\n",
+    }
+  })
+}
