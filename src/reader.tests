@@ -1,3 +1,4 @@
+import random
 import ./drafts
 
 const opening = "parents: Ann, Mary Jo\nchildren: Kit, Lou\ncheck: 2027-01-01 through 2027-12-31\n"
@@ -127,5 +128,21 @@ test "no line is passed over: a stray word on either side of its colon is refuse
         "{lines[..at].map(before => "{before}\n").join("")}{stray}\n{lines[at + 1..].join("\n")}"
       expect mistake_in(changed).starts_with("{at + 1}: ")
     }
+  }
+}
+
+test "a line is read or refused, whatever comes before it and however that ends" (seed: u64) {
+  lines = "parents: Ann, Bo\n{drafts.generate(seed).sections(["Ann", "Bo"])}".lines()
+  var rng = random.new(seed)
+  at = rng.below(lines.size)
+  before = lines[..at].join("\n") + each("", "\n", "\n# Note", "\n  # Note")
+  for line_end in ["\n", "\r\n", "\r", "\u{b}", "\u{c}", "\u{85}", "\u{2028}", "\u{2029}"] {
+    found = read_plan("{before}{line_end}{lines[at..].join("\n")}") catch _ {
+      expect not line_end.ends_with("\n")
+      continue
+    }
+
+    is_same_plan = found == read_plan(lines.join("\n"))
+    expect (line_end, lines[at], is_same_plan) == (line_end, lines[at], true)
   }
 }
