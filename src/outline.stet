@@ -11,6 +11,7 @@ pub fn sections(text: Str) -> List<Section> {
   var found = List<Section>()
   for index, raw in text.trim_prefix("\u{feff}").lines() {
     content = unicode.trim(raw)
+    check_characters(index + 1, content)
     if content.is_empty() or content.starts_with("#") { continue }
     line = read_line(index + 1, content)
     is_indented = not raw.starts_with(content)
@@ -26,13 +27,16 @@ pub fn sections(text: Str) -> List<Section> {
   found
 }
 
-fn read_line(number: Int, content: Str) -> Line {
-  // The plan may come from the other parent, and its names are printed to a terminal.
-  spaced = content.replace("\t", " ")
-  if spaced.chars.any(char => char.is_unsafe_to_print()) {
+// The plan may come from the other parent, and its names are printed to a terminal. Comments are
+// checked too, since an editor may show one of these characters as the start of a new line.
+fn check_characters(number: Int, content: Str) {
+  if content.chars.any(char => char != '\t' and char.is_unsafe_to_print()) {
     fail Mistake { line: number, message: "this line has a control character in it" }
   }
+}
 
+fn read_line(number: Int, content: Str) -> Line {
+  spaced = content.replace("\t", " ")
   (key, some(value)) = spaced.cut(':')
     else fail Mistake { line: number, message: "expected a colon, as in \"clause: Weekends\"" }
   line = Line { number, key: phrases.key(key), value: unicode.trim(value) }
