@@ -146,3 +146,8 @@ test "a line is read or refused, whatever comes before it and however that ends"
     expect (line_end, lines[at], is_same_plan) == (line_end, lines[at], true)
   }
 }
+
+test "a break's name is the same if it was pasted with a no-break space" {
+  calendar = "calendar: Oak\n covers: 2027-01-01\n spring\u{a0}break: 2027-03-22"
+  expect read_plan(opening + calendar).calendars[0].periods[0].name == "spring break"
+}
