@@ -8,7 +8,7 @@ import ./spans { Count, DayRule, Landmark, Span }
 pub data BadPhrase { message: Text }
 
 // The form in which names and phrases are compared, which ignores case and spacing.
-pub fn key(text: Str) -> Text { unicode.name_key(text).words().list().join(" ") }
+pub fn key(text: Str) -> Text { unicode.words(unicode.name_key(text)).join(" ") }
 
 // `periods` has the keys of the names that the school calendars list.
 pub fn span(text: Str, periods: Set<Text>) -> Span {

@@ -151,3 +151,10 @@ test "a break's name is the same if it was pasted with a no-break space" {
   calendar = "calendar: Oak\n covers: 2027-01-01\n spring\u{a0}break: 2027-03-22"
   expect read_plan(opening + calendar).calendars[0].periods[0].name == "spring break"
 }
+
+test "a plan reads the same with any kind of space between its words" (seed: u64) {
+  text = "parents: Ann, Bo\n{drafts.generate(seed).sections(["Ann", "Bo"])}"
+  for space in ["  ", "\t", "\u{a0}", "\u{2003}", "\u{2009}", "\u{202f}", "\u{3000}"] {
+    expect read_plan(text.replace(" ", space)) == read_plan(text)
+  }
+}
