@@ -194,6 +194,24 @@ test "an exception whose end is unclear lets off nothing" {
     .ends_with("21 nights away from Bo")
 }
 
+test "an exception that needs a break needs a calendar too" {
+  expect findings_in_march(
+    usually_with_ann + """
+      limit: at most 9 nights apart
+        for: Kit
+        except: 2027-02-01 until spring break
+      calendar: Oak
+        covers: 2027-09-01 through 2028-08-31
+        spring break: 2028-03-25 through 2028-04-02
+      """
+  ) == """
+    NO CALENDAR for "spring break"
+      No calendar that lists it covers these nights, or dates that they depend on.
+      Kit, 31 nights:
+        Mon 2027-03-01 through Wed 2027-03-31
+    """
+}
+
 test "time apart that depends on an open night is given as a range" {
   disputed = "{usually_with_ann}clause: Visit\n nights: March 10\n with: Bo\n"
   expect findings_in_march("{disputed}limit: at most 25 nights apart")
