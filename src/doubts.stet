@@ -8,12 +8,12 @@ import ./tally { ChildNight, Tally }
 
 pub type Doubt = no_calendar(period: Text) | unclear_end(ClauseId)
 
-// Whether the span is on a line of a clause that's for this child.
+// Whether the span is on a line of a clause or a limit that's for this child.
 spec fn is_used(span: Span, agreed: Plan, child: ChildId) -> Bool {
-  any clause in agreed.clauses {
+  (any clause in agreed.clauses {
     clause.children.has(child)
       and (clause.nights.has(span) or clause.only.has(span) or clause.except.has(span))
-  }
+  }) or any limit in agreed.limits { limit.children.has(child) and limit.except.has(span) }
 }
 
 spec fn is_covered(agreed: Plan, child: ChildId, name: Text, day: Int) -> Bool {
@@ -24,7 +24,7 @@ spec fn is_covered(agreed: Plan, child: ChildId, name: Text, day: Int) -> Bool {
   }
 }
 
-// Whether a child's clause needs the break, and none of their calendars that list it has the night.
+// Whether a child needs the break, and none of their calendars that list it has the night.
 pub spec fn lacks_calendar(agreed: Plan, name: Text, at: ChildNight) -> Bool {
   at.child < agreed.children.size
     and agreed.checked.first + at.night <= agreed.checked.last

@@ -88,11 +88,15 @@ fn doubts(draft: Draft, child: Int) -> List<(Text, Int)> {
   for id, clause in draft.clauses {
     if clause.only_child == 1 - child { continue }
     for nights in clause.nights + clause.only + clause.except {
-      needed.extend(Season.all.filter(season => nights.phrase().contains(season.name)))
+      needed.extend(seasons_in(nights))
       for day in read(draft, child, nights).unclear {
         found.push(("UNCLEAR END in \"{id}\"", max(day, draft.checked.first)))
       }
     }
+  }
+
+  for limit in draft.limits {
+    if limit.only_child != 1 - child { needed.extend(limit.except.flat_map(seasons_in)) }
   }
 
   for season in needed {
@@ -102,6 +106,10 @@ fn doubts(draft: Draft, child: Int) -> List<(Text, Int)> {
   }
 
   found
+}
+
+fn seasons_in(nights: Nights) -> List<Season> {
+  Season.all.filter(season => nights.phrase().contains(season.name))
 }
 
 pub fn no_calendar(season: Season) -> Text { "NO CALENDAR for \"{season.phrase()}\"" }
