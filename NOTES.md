@@ -45,7 +45,6 @@
   year (`August 15 through August 14`), or from a month's first weekday to its fourth or last.
 - In a limit's `except:`, a stay whose end is unclear lets off nothing, and isn't itself reported.
 - Inside the dates that it covers, a calendar is trusted to list every one of the breaks it names.
-- A limit's `except:` uses the breaks that are listed, and gets no NO CALENDAR finding.
 - A gap with several clauses beside it is listed under each pair of them.
 - Limits aren't tested for a child who has no settled night at all.
 - Names and phrases ignore case and spacing. The name of a parent, a child or a clause can't have a

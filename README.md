@@ -22,7 +22,7 @@ Each pair of clauses is reported once, with all its dates. This is the first of
 | GAP | No clause covers a night. It's listed under the clauses on either side. |
 | TOO LONG APART | A stretch passes the limit. "12 to 17 nights" depends on a gap or a conflict in it. |
 | CLOSE HANDOVERS | A stay between two handovers is shorter than the limit. |
-| NO CALENDAR | A clause needs a school break, and no calendar covers these nights, or the dates from which a break could reach them. |
+| NO CALENDAR | A clause or a limit needs a school break, and no calendar covers these nights, or the dates from which a break could reach them. |
 | UNCLEAR END | A stay has no end, or its end comes just before its start, so it runs on to the next year's or month's. |
 
 The exit code is 0 with no findings, 1 with some, 2 if the plan or the command line can't be read,
@@ -120,7 +120,7 @@ unrolls into. They stop before the findings are put into words. Between those, t
   same pairs are named for the same conflicts and gaps, and the same stretches break each limit, for
   the other parent. That the findings keep their order is only tested.
 - If there are no findings, there's no gap, conflict or breach, and a calendar covers every night
-  checked for each break that a child's clauses name.
+  checked for each break that a child's clauses or limits name.
 
 Only tested:
 - Reading the plan, and that no line of it is passed over.

@@ -109,6 +109,7 @@ fn spans_of(agreed: Plan, child: ChildId) -> List<Span> {
   claim every span: Span { result.has(span) == is_used(span, agreed, child) }
 
   agreed.clauses.filter(clause => clause.children.has(child)).flat_map(clause => clause.spans())
+    + agreed.limits.filter(limit => limit.children.has(child)).flat_map(limit => limit.except)
 }
 
 fn names_in(used: [Span]) -> List<Text> {
