@@ -54,6 +54,30 @@ test "`only`, `except` and `for` narrow a clause" {
     == ["______________", "_BB_BBB_____B_"]
 }
 
+// Kit's nights, if Bo has these and nobody has the rest.
+fn visit_around(days_off: [Str], nights: Str) -> Text {
+  listed = days_off.map(dates => " days off: {dates}\n").join("")
+  calendar = "calendar: Oak\n covers: 2027-09-01 through 2028-08-31\n{listed}"
+  letters("{calendar}clause: Visit\n nights: {nights}\n with: Bo")[0]
+}
+
+test "a stay isn't cut short by the end of the one before it" {
+  expect visit_around(["2027-12-30", "2027-12-31"], "1 day before days off through days off")
+    == "__BBB_________"
+  expect letters("""
+    clause: Fortnights
+      nights: every Monday until 2 weeks after Monday
+      with: Bo, every 4 weeks from 2027-12-27
+    """)[0]
+    == "BBBBBBBBBBBBBB"
+}
+
+test "a stay inside a break that's too short for it doesn't run on to the next break" {
+  days_off: [Str] = ["2027-12-28", "2028-01-06 through 2028-01-09"]
+  expect visit_around(days_off, "first day of days off until last day of days off")
+    == "__________BBB_"
+}
+
 test "each child follows their own school's calendar" {
   sections = """
     calendar: Oak
