@@ -162,7 +162,7 @@ fn landmark(edit rng: random.Rng, around: Dates, season: Season) -> Landmark {
   }
 }
 
-fn moved(edit rng: random.Rng, landmark: Landmark) -> Day {
+pub fn moved(edit rng: random.Rng, landmark: Landmark) -> Day {
   sign = if rng.chance(0.5) { 1 } else { -1 }
   match rng.below(5) {
     0 => Day { landmark, steps: sign * rng.between(1, 21) }

@@ -108,3 +108,33 @@ test "a phrase has the stays and the unclear ends that walking the calendar find
       == (nights.phrase(), Set.of(expected.unclear))
   }
 }
+
+// The breaks may be in any order, side by side or even overlapping.
+test "a stay from a break's start to its end is the same whatever other breaks there are" (
+  seed: u64,
+) {
+  var rng = random.new(seed)
+  checked = Stretch { first: -100, last: 300 }
+  listed = List.filled_by(rng.between(2, 6), _ => {
+    first = rng.below(100)
+    as_period(Break { season: :spring, dates: Dates { first, last: first + rng.below(30) } })
+  })
+
+  start = draft_nights.moved(edit rng, :first_of(:spring))
+  end = draft_nights.moved(edit rng, :last_of(:spring))
+  span = read(draft_nights.Nights.between(start, end, rng.chance(0.5)).phrase())
+  together = span.unroll(checked, listed)
+  alone = listed.map(period => span.unroll(checked, [period]))
+  expect Set.of(together.occurrences) == Set.of(alone.flat_map(each => each.occurrences))
+  expect Set.of(together.doubtful_starts) == Set.of(alone.flat_map(each => each.doubtful_starts))
+}
+
+test "a stay until some days after its own start has that many nights" (seed: u64) {
+  var rng = random.new(seed)
+  checked = draft_nights.checked(edit rng)
+  listed = draft_nights.breaks(edit rng, checked).map(as_period)
+  count = rng.between(1, 500)
+  day = each("Monday", "last Friday of every month", "July 4", "Easter", "last day of winter break")
+  expect read("{day} until {count} days after {day}").unroll(as_stretch(checked), listed)
+    == read("{day} for {count} nights").unroll(as_stretch(checked), listed)
+}
