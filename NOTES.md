@@ -41,6 +41,8 @@
 - A stay whose end is missing gives no nights. One that just missed its end, or is over half a year
   longer than the same line's shortest in the years around, is taken as written. All are reported as
   an unclear end.
+- A stay that's counted from a break's first day to its last has a missing end if the break is too
+  short to give it a night.
 - No end is missed between fixed dates in different months (`August 1 through June 30`), in a whole
   year (`August 15 through August 14`), or from a month's first weekday to its fourth or last.
 - In a limit's `except:`, a stay whose end is unclear lets off nothing, and isn't itself reported.

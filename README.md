@@ -88,6 +88,8 @@ A DAY is `2027-07-04`, `July 4`, `every Friday` or `Friday`, `last Monday of May
 `third Friday of every month`, `Easter` (Western), `first day of spring break` or
 `last day of spring break`. It can be moved once, as in `2 days before Easter`,
 `1 week after July 4`, `Friday before spring break` or `second Monday after spring break`.
+A stay ends when its second DAY next comes. But if both are counted from the same day or break, as
+in `1 day before teacher day through teacher day`, each stay keeps its own end.
 
 **Priorities.** In `A > B, C > D`, each clause wins over all that follow a later `>`. Nothing else
 is a priority: not the order of the clauses, not being a holiday, and not a chain of separate lines.

@@ -41,13 +41,21 @@ fn between(start: Day, end: Day, is_until: Bool, checked: Dates, breaks: [Break]
   margin = if start.steps == 0 and end.steps == 0 { 2 } else { 3 }
   starts = marks(start, checked, margin, breaks)
   start_days = starts.map(mark => mark.day)
-  last_nights =
-    marks(end, checked, margin, breaks).map(mark => mark.day - if is_until { 1 } else { 0 })
-  var stays = List<Stay>(), unclear = List<Int>()
+  ends = marks(end, checked, margin, breaks)
+    .map(mark => Mark { ..mark, day: mark.day - if is_until { 1 } else { 0 } })
+  last_nights = ends.map(mark => mark.day)
+  spans_a_break = start.landmark is :first_of(_) and end.landmark is :last_of(_)
+  var stays = List<Stay>(), with_own_end = List<Stay>(), unclear = List<Int>()
   for mark in starts {
     next = start_days.first_where(day => day > mark.day) else Int.max_value()
     last = last_nights.first_where(day => day >= mark.day)
-    if last is some(day) and (day < next or day - mark.day <= 182) {
+    own = ends.first_where(
+      each => each.source == mark.source and (spans_a_break or each.day >= mark.day)
+    )?.day
+    if own is some(own_day) and own_day >= mark.day {
+      stays.push(mark.stay_through(own_day))
+      with_own_end.push(mark.stay_through(own_day))
+    } else if own is none and last is some(day) and (day < next or day - mark.day <= 182) {
       stays.push(mark.stay_through(day))
     } else if checked.has(mark.day) or (last is none and mark.day < checked.first < next) {
       unclear.push(mark.day)
@@ -58,7 +66,8 @@ fn between(start: Day, end: Day, is_until: Bool, checked: Dates, breaks: [Break]
   for stay in stays.filter(stay => meet(stay.dates, checked)) {
     size = stay.dates.size()
     days_back = if size > 182 { 35 } else if size > 21 { 7 } else { 0 }
-    is_missed = last_nights.any(day => stay.dates.first - days_back <= day < stay.dates.first)
+    is_missed = not with_own_end.has(stay)
+      and last_nights.any(day => stay.dates.first - days_back <= day < stay.dates.first)
     if size > shortest + 182 or (is_missed and not is_meant(start, end, is_until)) {
       unclear.push(stay.dates.first)
     }
@@ -82,7 +91,10 @@ fn is_meant(start: Day, end: Day, is_until: Bool) -> Bool {
   }
 }
 
-data Mark { day: Int, year: Int }
+// What a day was counted from.
+type Source = school(Break) | day(Landmark, Int)
+
+data Mark { day: Int, year: Int, source: Source }
 
 fn Mark.stay_through(self, last: Int) -> Stay {
   Stay { dates: Dates { first: @day, last }, year: @year }
@@ -94,8 +106,9 @@ fn marks(named: Day, checked: Dates, margin: Int, breaks: [Break]) -> List<Mark>
   last = Date { year: date(checked.last).year + margin, month: 12, day: 31 }.day_number()
   var found = List<Mark>()
   for day in first..=last {
-    if year_if_on(named.landmark, day, breaks) is some(year) {
-      found.push(Mark { day: walk(day, named.steps, named.weekday), year })
+    for source in sources_on(named.landmark, day, breaks) {
+      year = date(if source is :school(each) { each.dates.first } else { day }).year
+      found.push(Mark { day: walk(day, named.steps, named.weekday), year, source })
     }
   }
 
@@ -112,8 +125,8 @@ fn walk(from: Int, steps: Int, weekday: Int?) -> Int {
   day
 }
 
-// The year that the landmark belongs to, if it's on this day.
-fn year_if_on(landmark: Landmark, day: Int, breaks: [Break]) -> Int? {
+// What puts the landmark on this day, if anything does.
+fn sources_on(landmark: Landmark, day: Int, breaks: [Break]) -> List<Source> {
   today = date(day)
   is_on = match landmark {
     :on(once) => day == once
@@ -123,14 +136,15 @@ fn year_if_on(landmark: Landmark, day: Int, breaks: [Break]) -> Int? {
       and if place == 6 { date(day + 7).month != today.month } else { (today.day + 6) / 7 == place }
     :weekly(weekday) => today.weekday() == weekday
     :easter => 31 * today.month + today.day - 1 == easter_code(today.year)
-    :first_of(season) => breaks.any(each => each.season == season and each.dates.first == day)
-    :last_of(season) => {
-      ending = try breaks.first_where(each => each.season == season and each.dates.last == day)
-      return Int(date(ending.dates.first).year)
-    }
+    :first_of(season) => return breaks
+      .filter(each => each.season == season and each.dates.first == day)
+      .map(each => Source.school(each))
+    :last_of(season) => return breaks
+      .filter(each => each.season == season and each.dates.last == day)
+      .map(each => Source.school(each))
   }
 
-  if is_on { Int(today.year) } else { none }
+  if is_on { [:day(landmark, day)] } else { [] }
 }
 
 // Meeus's algorithm, with his letters. The result is 31 times the month, plus the day, less 1.

@@ -105,8 +105,12 @@ pub fn Span.unroll(self, checked: Stretch, periods: [Period]) -> Unrolled {
   unrolled
 }
 
+// A stay's first night. It has an `own_last_night` if its end is counted from the same day or
+// break, and otherwise takes the next end that comes.
+data Start { day: Day, year: Year, own_last_night: Day? }
+
 // The days on which a span that runs from one day to another can start and end, both in order.
-data Marks { starts: List<DayInYear>, last_nights: List<Day> }
+data Marks { starts: List<Start>, last_nights: List<Day> }
 
 // A stay's last night is `days_short` days before its end.
 fn Marks.new(
@@ -117,10 +121,24 @@ fn Marks.new(
   periods: [Period],
 ) -> Marks {
   years = years_around(checked, start.reach() + end.reach())
-  Marks {
-    starts: start.days(years, periods).sorted_by(found => found.day),
-    last_nights: end.days(years, periods).map(found => found.day - days_short).sorted(),
+  last_nights = end.days(years, periods).map(found => found.day - days_short)
+  is_in_step = start.landmark.beginning() == end.landmark.beginning()
+
+  // "Friday until Friday" ends in the next week, but a stay from a break's first day to its last
+  // never ends in the next break.
+  spans_a_break = start.landmark is :first_day_of(_) and end.landmark is :last_day_of(_)
+  var starts = List<Start>()
+  for at, first in start.days(years, periods) {
+    has_own = is_in_step and (spans_a_break or first.day <= last_nights[at])
+    own_last_night = if has_own { some(last_nights[at]) } else { none }
+    starts.push(Start { day: first.day, year: first.year, own_last_night })
   }
+
+  Marks { starts: starts.sorted_by(first => first.day), last_nights: last_nights.sorted() }
+}
+
+fn Landmark.beginning(self) -> Landmark {
+  if self is :last_day_of(name) { :first_day_of(name) } else { self }
 }
 
 fn Marks.last_night_from(self, day: Day) -> Day? {
@@ -135,10 +153,19 @@ fn Marks.start_after(self, day: Day) -> Day? {
   @starts.get(@starts.partition_point(start => start.day <= day))?.day
 }
 
-// A stay ends at the first end that gives it a night. Returns none if it has no end of its own.
-fn Marks.stay_from(self, first: DayInYear) -> Occurrence? {
+// Returns none if no end gives the stay a night.
+fn Marks.last_night_of(self, first: Start) -> Day? {
+  if first.own_last_night is some(own) {
+    return if first.day <= own { own } else { none }
+  }
+
   last = try @last_night_from(first.day)
-  if is_own_end(first.day, last, @start_after(first.day)) { first.through(last) } else { none }
+  if is_near_enough(first.day, last, @start_after(first.day)) { last } else { none }
+}
+
+fn Marks.stay_from(self, first: Start) -> Occurrence? {
+  last = try @last_night_of(first)
+  Occurrence { nights: Stretch { first: first.day, last }, year: first.year }
 }
 
 fn pair_up(
@@ -154,6 +181,7 @@ fn pair_up(
   for first in marks.starts {
     if marks.stay_from(first) is some(stay) {
       occurrences.push(stay)
+      if first.own_last_night is not none { continue }
       missed_end = marks.last_night_before(first.day) else continue
       is_checked = stay.nights.overlap(checked) is not none
       if is_checked and can_miss_end and just_missed(missed_end, stay.nights) {
@@ -202,7 +230,7 @@ fn is_latest_start_by(day: Day, start: Day, next_start: Day?) -> Bool {
 
 // In a year that no calendar lists, "March 20 through spring break" would run to a later year's
 // break. Starts that are close together, such as two days off in one week, do share their end.
-fn is_own_end(first_night: Day, last_night: Day, next_start: Day?) -> Bool {
+fn is_near_enough(first_night: Day, last_night: Day, next_start: Day?) -> Bool {
   next = next_start else return true
   last_night < next or last_night - first_night <= half_a_year
 }

@@ -85,11 +85,12 @@ fn Marks.furthest_reach(self, latest_start: Day, ends: [Possible]) -> Day {
 }
 
 // The nights that a stay would lose, or gain, if it had a last night among these days.
-fn Marks.changed_by_end(self, first: DayInYear, last_nights: Stretch) -> Stretch? {
+fn Marks.changed_by_end(self, first: Start, last_nights: Stretch) -> Stretch? {
+  if first.own_last_night is not none { return none }
   listed = @last_night_from(first.day) else Int.max_value()
   sooner = try last_nights.overlap(Stretch { first: first.day, last: listed })
   if sooner.first == listed { return none }
   if @stay_from(first) is not none { return Stretch { first: sooner.first + 1, last: listed } }
-  if not is_own_end(first.day, sooner.first, @start_after(first.day)) { return none }
+  if not is_near_enough(first.day, sooner.first, @start_after(first.day)) { return none }
   Stretch { first: first.day, last: sooner.last }
 }
