@@ -100,6 +100,26 @@ test "a calendar that runs out, or that a child lacks, is a finding if a clause 
     """
 }
 
+test "a term that follows an unlisted break lacks a calendar, however short the other terms are" {
+  expect findings_in_march(
+    usually_with_ann + """
+      clause: Term time
+        nights: 1 day after holidays until holidays
+        with: Bo
+      calendar: Oak
+        covers: 2027-03-01 through 2027-12-31
+        holidays: 2027-06-19 through 2027-08-29
+        holidays: 2027-10-23 through 2027-10-31
+        holidays: 2027-12-18 through 2028-01-02
+      """
+  ) == """
+    NO CALENDAR for "holidays"
+      No calendar that lists it covers these nights, or dates that they depend on.
+      Kit and Lou, 31 nights:
+        Mon 2027-03-01 through Wed 2027-03-31
+    """
+}
+
 test "a stay with no end is a finding, even if it began before the dates checked" {
   start = each("2027-03-01", "2026-12-01")
   expect findings_in_march("{usually_with_ann} nights: {start} through 2026-03-05") == """
