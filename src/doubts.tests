@@ -1,5 +1,5 @@
 import random
-import ./draft_nights { Break, Dates, Nights, Season }
+import ./draft_nights { Break, Dates, Landmark, Nights, Season }
 import ./reader
 import ./runs
 
@@ -120,15 +120,36 @@ fn outcomes(agreed: Plan) -> List<ruling.Outcome> {
   schedule.for_each_child(agreed)[0].rulings.map(night => night.outcome)
 }
 
-// This doesn't use the rule for how far a break reaches. It puts the missing breaks back.
-test "cutting a calendar short changes no night that isn't reported" (seed: u64) {
-  var rng = random.new(seed)
-  start = rng.between(0, 40_000)
-  all_breaks = draft_nights.breaks(edit rng, Dates { first: start, last: start + 1500 })
+// The nights that change unreported if the calendar is cut down to the dates checked. This doesn't
+// use the rule for how far a break reaches. It puts the missing breaks back.
+fn missed_by_cutting(nights: Nights, checked: Dates, all_breaks: [Break]) -> List<Text> {
   years = Dates {
     first: all_breaks[0].dates.first,
     last: all_breaks[all_breaks.size - 1].dates.last,
   }
+
+  whole = plan_with(nights, checked, years, all_breaks)
+
+  // With the whole calendar, only the line itself can be at fault.
+  doubts = find(whole).by_cause.keys()
+  expect doubts.all(cause => cause is :unclear_end(_))
+  if not doubts.is_empty() { return [] }
+
+  kept =
+    all_breaks.filter(each => each.dates.last >= checked.first and each.dates.first <= checked.last)
+  cut = plan_with(nights, checked, checked, kept)
+  reported = nights_without_calendar(cut)
+  (right, found) = (outcomes(whole), outcomes(cut))
+  List
+    .filled_by(right.size, night => night)
+    .filter(night => found[night] != right[night] and not reported[night])
+    .map(night => "{draft_nights.date(checked.first + night)} of {nights.phrase()}")
+}
+
+test "cutting a calendar short changes no night that isn't reported" (seed: u64) {
+  var rng = random.new(seed)
+  start = rng.between(0, 40_000)
+  all_breaks = draft_nights.breaks(edit rng, Dates { first: start, last: start + 1500 })
 
   // The cuts are close to a break, and leave one of each season between them.
   before = rng.between(6, 8)
@@ -138,24 +159,29 @@ test "cutting a calendar short changes no night that isn't reported" (seed: u64)
     last: all_breaks[after].dates.first - rng.between(-3, 20),
   }
 
-  kept =
-    all_breaks.filter(each => each.dates.last >= checked.first and each.dates.first <= checked.last)
   for _ in 0..10 {
-    nights = draft_nights.any_kind(edit rng, checked)
-    whole = plan_with(nights, checked, years, all_breaks)
+    expect missed_by_cutting(draft_nights.any_kind(edit rng, checked), checked, all_breaks) == []
+  }
+}
 
-    // With the whole calendar, only the line itself can be at fault.
-    doubts = find(whole).by_cause.keys()
-    expect doubts.all(cause => cause is :unclear_end(_))
-    if not doubts.is_empty() { continue }
+test "nor does it if one name has several breaks a year, unevenly spaced" (seed: u64) {
+  var rng = random.new(seed), all_breaks = List<Break>(), last = 20_000
+  for _ in 0..40 {
+    first = last + rng.between(20, 150)
+    last = first + rng.below(15)
+    all_breaks.push(Break { season: :spring, dates: Dates { first, last } })
+  }
 
-    cut = plan_with(nights, checked, checked, kept)
-    reported = nights_without_calendar(cut)
-    (right, found) = (outcomes(whole), outcomes(cut))
-    missed = List
-      .filled_by(right.size, night => night)
-      .filter(night => found[night] != right[night] and not reported[night])
-    expect missed.map(night => "{draft_nights.date(checked.first + night)} of {nights.phrase()}")
-      == []
+  for _ in 0..10 {
+    before = rng.between(15, 20)
+    checked = Dates {
+      first: all_breaks[before].dates.last + rng.between(-3, 19),
+      last: all_breaks[before + rng.between(3, 6)].dates.first - rng.between(-3, 19),
+    }
+
+    sides: [Landmark; 2] = [:first_of(:spring), :last_of(:spring)]
+    start = draft_nights.moved(edit rng, sides[rng.below(2)])
+    end = draft_nights.moved(edit rng, sides[rng.below(2)])
+    expect missed_by_cutting(:between(start, end, rng.chance(0.5)), checked, all_breaks) == []
   }
 }
