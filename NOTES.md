@@ -16,8 +16,8 @@
   `except:`, or with fixed dates (see below).
 - **What could lie outside the dates that a calendar covers?** A break in any season, since the
   checker doesn't know when spring is. It's only taken to be at most five weeks shorter than the
-  shortest listed under its name, and a stay that runs from it to some other day to be at most five
-  weeks longer than the line's longest.
+  shortest listed under its name, and a yearly stay that runs from it to some other day to be at most
+  five weeks longer than the line's longest.
 - **Should a break that no clause names be a finding?** Taken as no, since a school's calendar may
   be typed in whole. But then a break that's misspelled in one year is missed in that year.
 

@@ -83,6 +83,12 @@ test "a stay that ends by its own break doesn't run on to the next one that's li
   expect without_calendar(lines, "2027-11-25 through 2028-03-19") == expected
 }
 
+test "a yearly stay may be of any length if its end comes at uneven times" {
+  days_off = ["2027-12-01", "2028-01-17"].map(day => "\n  day off: {day}").join("")
+  expect without_calendar("winter break through day off", "2027-09-01 through 2028-03-19{days_off}")
+    == "2027-09-01 2027-12-01"
+}
+
 test "no other break begins during one that's listed" {
   expect without_calendar("winter break for 10 nights", "2027-12-25 through 2028-03-19")
     == "2027-09-01 2027-12-26"

@@ -74,14 +74,28 @@ fn is_own_break(start: DayRule, first: Possible, end: DayRule, last: Possible) -
   start.landmark is :first_day_of(_)
 }
 
-// The last night that a stay could reach if it starts by `latest_start`. It's taken to be about as
-// long as the others, or a winter break in August would run "until December 26".
+// The last night that a stay could reach if it starts by `latest_start`.
 fn Marks.furthest_reach(self, latest_start: Day, ends: [Possible]) -> Day {
-  longest = @starts.filter_map(first => @stay_from(first)?.nights.size()).max()
-  limit = longest.map(nights => latest_start + nights - 1 + five_weeks) else Int.max_value()
+  limit = @most_nights().map(nights => latest_start + nights - 1) else Int.max_value()
   if @last_night_from(latest_start) is some(last) and last <= limit { return last }
   ends.filter(last => last.days.first <= limit).map(last => min(last.days.last, limit)).max()
     else latest_start
+}
+
+// A yearly stay is taken to be about as long as the others, or a winter break in August would run
+// "until December 26". Stays that come more often, such as terms, say nothing of each other.
+fn Marks.most_nights(self) -> Int? {
+  if not (are_yearly(@starts.map(first => first.day)) and are_yearly(@last_nights)) { return none }
+  (try @starts.filter_map(first => @stay_from(first)?.nights.size()).max()) + five_weeks
+}
+
+// The same day may be in two calendars.
+fn are_yearly(in_order: [Day]) -> Bool {
+  for at in 1..in_order.size {
+    if 0 < in_order[at] - in_order[at - 1] <= half_a_year { return false }
+  }
+
+  true
 }
 
 // The nights that a stay would lose, or gain, if it had a last night among these days.
