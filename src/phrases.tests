@@ -44,6 +44,11 @@ test "a phrase that's unknown, or could be read two ways, is refused" {
   expect nights_of("February 1 through February 29").ends_with("doesn't always come")
 }
 
+test "an end that's a week after any Monday is refused, since every Monday is" {
+  expect nights_of("March 5 until 1 week after Monday")
+    == `it's unclear which week the nights end in: count them, as in "for 10 nights"`
+}
+
 test "a stretch of dates has at least one night" {
   expect stretch("2027-01-01 until 2027-01-02") == stretch("2027-01-01")
   expect stretch("2027-01-01 through 2027-01-02").size() == 2
