@@ -138,3 +138,29 @@ test "a stay until some days after its own start has that many nights" (seed: u6
   expect read("{day} until {count} days after {day}").unroll(as_stretch(checked), listed)
     == read("{day} for {count} nights").unroll(as_stretch(checked), listed)
 }
+
+test "an end that's moved a week further gives other stays, or is refused" (seed: u64) {
+  var rng = random.new(seed)
+  checked = draft_nights.checked(edit rng)
+  listed = draft_nights.breaks(edit rng, checked).map(as_period)
+  for _ in 0..10 {
+    :between(start, end, is_until) = draft_nights.any_kind(edit rng, checked) else continue
+
+    // "Monday until Monday" already ends a week after its start.
+    if start.landmark == end.landmark and end.steps >= 0 { continue }
+    week = if end.weekday is none { 7 } else { 1 }
+    further = draft_nights.Day {
+      ..end,
+      steps: end.steps + if end.steps < 0 { -week } else { week },
+    }
+
+    (phrase, changed) = (
+      draft_nights.Nights.between(start, end, is_until).phrase(),
+      draft_nights.Nights.between(start, further, is_until).phrase(),
+    )
+    stays = read(phrase).unroll(as_stretch(checked), listed).occurrences
+    other = read(changed) catch _ { continue }
+    if stays.is_empty() { continue }
+    expect (changed, other.unroll(as_stretch(checked), listed).occurrences) != (changed, stays)
+  }
+}
