@@ -38,6 +38,8 @@
 - A stay that began before the dates checked still counts inside them, but limits see only the
   nights that are checked.
 - February 29 and a month's fifth Friday are skipped when they don't come, and can't end a stay.
+- An end can't be a day of the week that's moved by a week or more (`July 4 until 1 week after
+  Monday`), unless the start is counted from that same day and comes first.
 - A stay whose end is missing gives no nights. One that just missed its end, or is over half a year
   longer than the same line's shortest in the years around, is taken as written. All are reported as
   an unclear end.

@@ -128,17 +128,23 @@ pub fn any_kind(edit rng: random.Rng, around: Dates) -> Nights {
     else => loop {
       // An end that's near its start is the likeliest to be misread.
       other = if rng.chance(0.7) { season } else { Season.all[rng.below(3)] }
-      end = if rng.chance(0.15) { start.landmark } else { landmark(edit rng, around, other) }
-      if can_end(start.landmark, end) {
-        return :between(start, moved(edit rng, end), rng.chance(0.5))
-      }
+      from = if rng.chance(0.15) { start.landmark } else { landmark(edit rng, around, other) }
+      end = moved(edit rng, from)
+      if can_end(start, end) { return :between(start, end, rng.chance(0.5)) }
     }
   }
 }
 
 // The program refuses the others.
-fn can_end(start: Landmark, end: Landmark) -> Bool {
-  end is not :yearly(2, 29) | :counted(5, _, _) and rarity(end) <= rarity(start)
+fn can_end(start: Day, end: Day) -> Bool {
+  if end.landmark is :weekly(weekday) {
+    steps_in_a_week = if end.weekday is none { 7 } else if end.weekday == weekday { 1 } else { 2 }
+    return end.steps.abs() < steps_in_a_week
+      or (start.landmark == end.landmark and start.steps <= 0 < end.steps)
+  }
+
+  end.landmark is not :yearly(2, 29) | :counted(5, _, _)
+    and rarity(end.landmark) <= rarity(start.landmark)
 }
 
 table rarity(landmark: Landmark) -> Int {

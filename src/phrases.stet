@@ -66,7 +66,7 @@ fn span_from(start: DayRule, rest: [Str], periods: Set<Text>) -> Span {
   }
 }
 
-// Refuses an end that doesn't come after each start, since the span would run on to a later one.
+// Refuses an end that can't be matched with each start, since the stay would take another's.
 fn check_end(start: DayRule, end: DayRule) {
   if end.landmark is :yearly(2, 29) | :yearly_weekday(:fifth, _, _) | :monthly(:fifth, _) {
     fail BadPhrase { message: "the nights can't end on a day that doesn't always come" }
@@ -77,6 +77,19 @@ fn check_end(start: DayRule, end: DayRule) {
       message: "the nights start more often than they end: to keep them to some dates, use \"only:\"",
     }
   }
+
+  if not is_week_clear(start, end) {
+    fail BadPhrase {
+      message: "it's unclear which week the nights end in: count them, as in \"for 10 nights\"",
+    }
+  }
+}
+
+// Every Monday is "1 week after Monday", unless that's counted from the stay's own Monday.
+fn is_week_clear(start: DayRule, end: DayRule) -> Bool {
+  end_move = end.weekly_move() else return true
+  end_move.abs() < 7
+    or (start.landmark == end.landmark and start.weekly_move() is some(move) and move < end_move)
 }
 
 fn times_a_year(landmark: Landmark) -> Int {

@@ -60,6 +60,13 @@ pub fn Span.weekly_start(self) -> Weekday? {
   days.weekday(start.shift.apply(days.on_or_after(0, weekday)))
 }
 
+// How many days a day of the week is moved by. Returns none for any other landmark.
+pub fn DayRule.weekly_move(self) -> Int? {
+  :weekly(weekday) = @landmark else return none
+  day = days.on_or_after(0, weekday)
+  @shift.apply(day) - day
+}
+
 pub spec fn Span.uses_period(self, name: Text) -> Bool {
   match self {
     :lasting(start, _) => start.uses_period(name)
