@@ -120,6 +120,26 @@ test "a term that follows an unlisted break lacks a calendar, however short the 
     """
 }
 
+test "a break that's misspelled in one year is a finding" {
+  expect findings_in_march(
+    usually_with_ann + """
+      clause: Spring
+        nights: spring break
+        with: Bo
+      calendar: Oak
+        covers: 2025-09-01 through 2028-08-31
+        spring break: 2026-03-21 through 2026-03-29
+        sprng break: 2027-03-20 through 2027-03-28
+        spring break: 2028-03-25 through 2028-04-02
+      """
+  ) == """
+    MISSING BREAK "spring break"
+      The calendar skips a year of it around these nights. Check its spelling and dates.
+      Kit and Lou, 31 nights:
+        Mon 2027-03-01 through Wed 2027-03-31
+    """
+}
+
 test "a stay with no end is a finding, even if it began before the dates checked" {
   start = each("2027-03-01", "2026-12-01")
   expect findings_in_march("{usually_with_ann} nights: {start} through 2026-03-05") == """
