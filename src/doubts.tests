@@ -191,3 +191,28 @@ test "nor does it if one name has several breaks a year, unevenly spaced" (seed:
     expect missed_by_cutting(:between(start, end, rng.chance(0.5)), checked, all_breaks) == []
   }
 }
+
+test "a year's break that's left out, misnamed or put in the wrong year is noticed" (seed: u64) {
+  var rng = random.new(seed)
+  start = rng.between(0, 40_000)
+  var listed = draft_nights.breaks(edit rng, Dates { first: start, last: start + 400 })
+
+  // A break that's closer to the calendar's edge might just have moved over it.
+  covers = Dates {
+    first: listed[0].dates.first - 60,
+    last: listed[listed.size - 1].dates.last + 60,
+  }
+
+  at = rng.below(listed.size)
+  lost = copy listed[at]
+  checked = Dates { first: lost.dates.first, last: lost.dates.first }
+  expect find(plan_with(:whole(lost.season), checked, covers, listed)).by_cause.is_empty()
+
+  match each("left out", "misnamed", "wrong year") {
+    "left out" => _ = listed.remove(at)
+    "misnamed" => listed[at].season = Season.all[(Int(lost.season) + 1) % 3]
+    else => listed[at].dates = Dates { first: lost.dates.first - 365, last: lost.dates.last - 365 }
+  }
+
+  expect find(plan_with(:whole(lost.season), checked, covers, listed)).by_cause.size == 1
+}
