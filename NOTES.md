@@ -18,8 +18,10 @@
   checker doesn't know when spring is. It's only taken to be at most five weeks shorter than the
   shortest listed under its name, and a yearly stay that runs from it to some other day to be at most
   five weeks longer than the line's longest.
-- **Should a break that no clause names be a finding?** Taken as no, since a school's calendar may
-  be typed in whole. But then a break that's misspelled in one year is missed in that year.
+- **Does every break that's named come each year?** Taken as yes, so that a slip in one year's line
+  is noticed. It's missing if a run of covered dates without it, plus its shortest length, comes to
+  over 400 days. That overlooks one of several in a year, and one within some weeks of a calendar's
+  edge. Reporting each name that nothing uses would catch those, but a calendar may be typed in whole.
 
 ## Rules that must always hold
 1. Every night, each child is in exactly one home, or we're told that it's a gap or a conflict.
@@ -48,7 +50,7 @@
 - No end is missed between fixed dates in different months (`August 1 through June 30`), in a whole
   year (`August 15 through August 14`), or from a month's first weekday to its fourth or last.
 - In a limit's `except:`, a stay whose end is unclear lets off nothing, and isn't itself reported.
-- Inside the dates that it covers, a calendar is trusted to list every one of the breaks it names.
+- Unless it skips a year, a calendar is trusted to list all the breaks it names in the dates it covers.
 - A gap with several clauses beside it is listed under each pair of them.
 - Limits aren't tested for a child who has no settled night at all.
 - Names and phrases ignore case and spacing. The name of a parent, a child or a clause can't have a

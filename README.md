@@ -23,6 +23,7 @@ Each pair of clauses is reported once, with all its dates. This is the first of
 | TOO LONG APART | A stretch passes the limit. "12 to 17 nights" depends on a gap or a conflict in it. |
 | CLOSE HANDOVERS | A stay between two handovers is shorter than the limit. |
 | NO CALENDAR | A clause or a limit needs a school break, and no calendar covers these nights, or the dates from which a break could reach them. |
+| MISSING BREAK | A calendar skips a year of a break that's needed, perhaps by a slip in its name or its dates. |
 | UNCLEAR END | A stay has no end, or its end comes just before its start, so it runs on to the next year's or month's. |
 
 The exit code is 0 with no findings, 1 with some, 2 if the plan or the command line can't be read,
@@ -101,7 +102,8 @@ wholly inside them. A limit on time apart can be `from:` one parent.
 dates for which the calendar is known, and `for:` the children at that school, if not all. If a
 stay reaches beyond its break, as `Friday before spring break for 10 nights` does, the calendar has
 to cover that much more than the dates checked, at each end. Spell a break the same way each year,
-since another spelling names another break.
+since another spelling names another break. A break that a clause or a limit names has to come
+every year. For one that doesn't, write its dates in place of its name.
 
 ## What's proved, and what's tested
 

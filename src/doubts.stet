@@ -6,7 +6,7 @@ import ./schedule
 import ./spans { Period, Span }
 import ./tally { ChildNight, Tally }
 
-pub type Doubt = no_calendar(period: Text) | unclear_end(ClauseId)
+pub type Doubt = no_calendar(period: Text) | missing_break(period: Text) | unclear_end(ClauseId)
 
 // Whether the span is on a line of a clause or a limit that's for this child.
 spec fn is_used(span: Span, agreed: Plan, child: ChildId) -> Bool {
@@ -48,6 +48,7 @@ pub fn find(agreed: Plan) -> Tally<Doubt> {
   var found = Tally<Doubt>()
   for child in 0..agreed.children.size {
     add_missing_calendars(edit found, agreed, child)
+    add_missing_breaks(edit found, agreed, child)
     add_unclear_ends(edit found, agreed, child)
   }
 
@@ -131,11 +132,34 @@ fn covered_dates(agreed: Plan, child: ChildId, name: Text) -> List<Stretch> {
     .flat_map(calendar => calendar.covers)
 }
 
+fn listed_dates(agreed: Plan, child: ChildId, name: Text) -> List<Stretch> {
+  agreed.periods_of(child).filter(period => period.name == name).map(period => period.nights)
+}
+
 // Where there may be breaks of this name that aren't listed. None would overlap one that is.
 fn unknown_dates(agreed: Plan, child: ChildId, name: Text) -> List<Period> {
-  listed = agreed.periods_of(child).filter(period => period.name == name)
-  days.outside(covered_dates(agreed, child, name) + listed.map(period => period.nights))
+  days.outside(covered_dates(agreed, child, name) + listed_dates(agreed, child, name))
     .map(nights => Period { name, nights })
+}
+
+fn add_missing_breaks(edit found: Tally<Doubt>, agreed: Plan, child: ChildId) {
+  claim found.includes(old found)
+
+  for name in names_in(spans_of(agreed, child)) {
+    for night, is_skipped in schedule.flags(skipped_years(agreed, child, name), agreed.checked) {
+      if is_skipped {
+        found.add([:missing_break(name)], ChildNight { child, night })
+      }
+    }
+  }
+}
+
+// The runs of covered dates that are too long to have no break of this name, if it comes each year.
+fn skipped_years(agreed: Plan, child: ChildId, name: Text) -> List<Stretch> {
+  listed = listed_dates(agreed, child, name)
+  shortest = listed.map(nights => nights.size()).min() else return []
+  days.outside(listed + days.outside(covered_dates(agreed, child, name)))
+    .filter(without => without.size() + shortest > 365 + spans.five_weeks)
 }
 
 fn add_unclear_ends(edit found: Tally<Doubt>, agreed: Plan, child: ChildId) {

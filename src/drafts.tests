@@ -70,13 +70,15 @@ fn one_or_both(edit rng: random.Rng, chance_of_one: F64) -> Int? {
 fn generate_calendars(edit rng: random.Rng, checked: Dates) -> List<Calendar> {
   List.filled_by(rng.between(1, 3), place => {
     left_out = if place > 0 and rng.chance(0.5) { rng.choice(Season.all) } else { none }
+    var breaks = draft_nights.breaks(edit rng, checked).filter(each => each.season != left_out)
+    if rng.chance(0.5) { _ = breaks.remove(rng.below(breaks.size)) }
     Calendar {
       only_child: one_or_both(edit rng, 0.5),
       covers: List.filled_by(rng.between(1, 2), _ => {
         first = checked.first - rng.between(-60, 400)
         Dates { first, last: max(first, checked.last + rng.between(-200, 400)) }
       }),
-      breaks: draft_nights.breaks(edit rng, checked).filter(each => each.season != left_out),
+      breaks,
     }
   })
 }

@@ -103,9 +103,31 @@ fn doubts(draft: Draft, child: Int) -> List<(Text, Int)> {
     for day in draft.checked.first..=draft.checked.last {
       if not is_covered(draft, child, season, day) { found.push((no_calendar(season), day)) }
     }
+
+    for day in skipped_days(draft, child, season) {
+      found.push(("MISSING BREAK \"{season.phrase()}\"", day))
+    }
   }
 
   found
+}
+
+// The days checked in a wait for the break that, with its shortest, comes to over 400 covered days.
+fn skipped_days(draft: Draft, child: Int, season: Season) -> List<Int> {
+  listed =
+    calendars(draft, child).flat_map(each => each.breaks).filter(each => each.season == season)
+  shortest = listed.map(each => each.dates.size()).min() else 0
+  around = List.filled_by(draft.checked.size() + 800, at => {
+    day = draft.checked.first - 400 + at
+    (day, is_covered(draft, child, season, day) and not listed.any(each => each.dates.has(day)))
+  })
+
+  var found = List<Int>()
+  for run in around.chunks_by(((_, is_waiting)) => is_waiting) {
+    if run[0].1 and run.size + shortest > 400 { found.extend(run.map(((day, _)) => day)) }
+  }
+
+  found.filter(day => draft.checked.has(day))
 }
 
 fn seasons_in(nights: Nights) -> List<Season> {

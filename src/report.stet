@@ -68,6 +68,8 @@ fn doubt(agreed: Plan, cause: Doubt, nights: [ChildNight]) -> Text {
   heading = match cause {
     :no_calendar(period) => "NO CALENDAR for \"{period}\"\n"
       + "  No calendar that lists it covers these nights, or dates that they depend on.\n"
+    :missing_break(period) => "MISSING BREAK \"{period}\"\n"
+      + "  The calendar skips a year of it around these nights. Check its spelling and dates.\n"
     :unclear_end(clause) => "UNCLEAR END in {wording.clause(agreed, clause)}\n"
       + "  From these nights on, its end is missing, or came before its start.\n"
   }

@@ -376,7 +376,7 @@ test "the random plans have every kind of finding" {
 
   kinds = [
     "CONFLICT between", "CONFLICT within", "GAP between", "GAP next to", "GAP throughout",
-    "TOO LONG APART", "CLOSE HANDOVERS", "NO CALENDAR", "UNCLEAR END",
+    "TOO LONG APART", "CLOSE HANDOVERS", "NO CALENDAR", "MISSING BREAK", "UNCLEAR END",
   ]
   expect kinds.filter(kind => not all_found.contains(kind)) == []
 }

@@ -9,7 +9,7 @@ const half_a_year = 182
 
 // How far a yearly day is taken to move from one year to another, and so how much a break or a stay
 // can vary in length. Easter moves the most.
-const five_weeks = 35
+pub const five_weeks = 35
 
 // A number of nights, days or weeks. The bound is the number of days that have a Date.
 pub type Count = Int where 1 <= it <= 3_652_425
