@@ -1,6 +1,6 @@
 #!/bin/sh
-# Runs the built program on the longest plan that it accepts, on one that it can't read, and with
-# nowhere to write.
+# Runs the built program on the longest plan that it accepts, on a crowded one, on one that it can't
+# read, and with nowhere to write.
 set -eu
 
 expect_exit() {
@@ -38,6 +38,14 @@ expect_exit 1 longest.plan --nights
 expect_text out 'Kit: 3115650 with Ann, 10000 with Bo, 521775 unassigned, 5000 in conflict'
 [ "$(grep -c '^CONFLICT' out)" = 1 ]
 [ "$(grep -c '1 night with Bo$' out)" = 10000 ]
+
+# Each of one parent's 700 clauses collides with each of the other's. This takes about a second.
+printf 'parents: P0, P1\nchildren: Kit\ncheck: 2027-07-04\n' > crowded.plan
+for id in $(seq 1400); do
+  printf 'clause: %d\n  nights: July 4\n  with: P%d\n' "$id" $((id % 2))
+done >> crowded.plan
+(ulimit -t 15; expect_exit 1 crowded.plan)
+expect_text out '490,000 findings.'
 
 printf 'parents: \377\n' > damaged.plan
 expect_exit 2 damaged.plan
