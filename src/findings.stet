@@ -42,12 +42,7 @@ fn pairs_across(left: [Bid], right: [Bid]) -> List<Pair> {
 
   claim result.is_empty() == (left.is_empty() or right.is_empty())
 
-  var pairs = List<Pair>()
-  for one in left {
-    for another in right { pairs.push_unique(Pair(one.clause, another.clause)) }
-  }
-
-  pairs
+  Set.of(left.flat_map(one => right.map(another => Pair(one.clause, another.clause)))).keys()
 }
 
 pub spec fn collides_at(pair: Pair, schedules: [Schedule], at: ChildNight) -> Bool {
