@@ -123,8 +123,9 @@ unrolls into. They stop before the findings are put into words. Between those, t
 - Swapping the parents in every `with:` and `from:` moves each settled night to the other home. The
   same pairs are named for the same conflicts and gaps, and the same stretches break each limit, for
   the other parent. That the findings keep their order is only tested.
-- If there are no findings, there's no gap, conflict or breach, and a calendar covers every night
-  checked for each break that a child's clauses or limits name.
+- If there are no findings, there's no gap, conflict or breach, no unclear end was found in a
+  clause, and a calendar covers every night checked for each break that a child's clauses or limits
+  name.
 
 Only tested:
 - Reading the plan, and that no line of it is passed over.

@@ -42,8 +42,33 @@ spec fn lists_uncovered(found: Tally<Doubt>, agreed: Plan, children_done: Int) -
   }
 }
 
+// Whether a line of the child's clause has a stay whose end is unclear, by the dates from `unroll`.
+pub spec fn has_unclear_end(agreed: Plan, child: ChildId, id: ClauseId) -> Bool {
+  id < agreed.clauses.size
+    and agreed.clauses[id].children.has(child)
+    and agreed.periods_of(child) returns _
+    and is_unclear(agreed.clauses[id], agreed.checked, agreed.periods_of(child))
+}
+
+spec fn is_unclear(clause: Clause, checked: Stretch, periods: [Period]) -> Bool {
+  any span: Span {
+    (clause.nights.has(span) or clause.only.has(span) or clause.except.has(span))
+      and span.unroll(checked, periods) returns _
+      and not span.unroll(checked, periods).doubtful_starts.is_empty()
+  }
+}
+
+pub spec fn names_child(found: Tally<Doubt>, cause: Doubt, child: ChildId) -> Bool {
+  any at: ChildNight { at.child == child and found.lists(cause, at) }
+}
+
 pub fn find(agreed: Plan) -> Tally<Doubt> {
   claim lists_uncovered(result, agreed, agreed.children.size)
+  claim every child in 0..agreed.children.size {
+    every id: ClauseId {
+      if has_unclear_end(agreed, child, id) { names_child(result, :unclear_end(id), child) }
+    }
+  }
 
   var found = Tally<Doubt>()
   for child in 0..agreed.children.size {
@@ -164,12 +189,22 @@ fn skipped_years(agreed: Plan, child: ChildId, name: Text) -> List<Stretch> {
 
 fn add_unclear_ends(edit found: Tally<Doubt>, agreed: Plan, child: ChildId) {
   claim found.includes(old found)
+  claim every id: ClauseId {
+    if has_unclear_end(agreed, child, id) { names_child(found, :unclear_end(id), child) }
+  }
 
   periods = agreed.periods_of(child)
   for id, clause in agreed.clauses {
+    invariant every earlier: ClauseId {
+      if earlier < id and has_unclear_end(agreed, child, earlier) {
+        names_child(found, :unclear_end(earlier), child)
+      }
+    }
+
     if not clause.children.has(child) { continue }
-    for start in clause.spans()
-        .flat_map(span => span.unroll(agreed.checked, periods).doubtful_starts) {
+    for done, start in doubtful_starts(clause, agreed.checked, periods) {
+      invariant done == 0 or names_child(found, :unclear_end(id), child)
+
       // A stay that began before the dates checked is in doubt from the first of them.
       found.add([:unclear_end(id)], ChildNight {
         child,
@@ -177,4 +212,10 @@ fn add_unclear_ends(edit found: Tally<Doubt>, agreed: Plan, child: ChildId) {
       })
     }
   }
+}
+
+fn doubtful_starts(clause: Clause, checked: Stretch, periods: [Period]) -> List<days.Day> {
+  claim result.is_empty() != is_unclear(clause, checked, periods)
+
+  clause.spans().flat_map(span => span.unroll(checked, periods).doubtful_starts)
 }

@@ -9,6 +9,9 @@ import ./tally { ChildNight, Tally }
 pub data Pair { earlier: ClauseId, later: ClauseId } where earlier <= later
 
 pub fn Pair.new(one: ClauseId, another: ClauseId) -> Pair {
+  claim (result.earlier == one and result.later == another)
+    or (result.earlier == another and result.later == one)
+
   Pair { earlier: min(one, another), later: max(one, another) }
 }
 

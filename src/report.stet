@@ -40,6 +40,12 @@ pub fn paragraphs(agreed: Plan, schedules: [Schedule]) -> List<Text> {
     }
   }
 
+  claim if result.is_empty() {
+    every child in 0..agreed.children.size {
+      every id: ruling.ClauseId { not doubts.has_unclear_end(agreed, child, id) }
+    }
+  }
+
   doubts.find(agreed).by_cause.map((cause, nights) => doubt(agreed, cause, nights))
     + findings.conflicts(schedules).by_cause.map((pair, nights) => conflict(agreed, pair, nights))
     + findings.gaps(schedules).by_cause.map((pair, nights) => gap(agreed, pair, nights))
