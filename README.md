@@ -72,7 +72,7 @@ line that starts with `#` is a comment. **A date stands for the night that begin
 | `for:` | The children, if it isn't for all of them. |
 
 A holiday or a break belongs wholly to the year in which it begins, so it doesn't change hands at
-New Year.
+New Year. That goes by `nights:`, so weekends with `only: winter break` each have their own year.
 
 **Nights** are written in one of these ways. "Friday to Sunday" is refused, since people read it
 both ways.
@@ -89,6 +89,8 @@ A DAY is `2027-07-04`, `July 4`, `every Friday` or `Friday`, `last Monday of May
 `third Friday of every month`, `Easter` (Western), `first day of spring break` or
 `last day of spring break`. It can be moved once, as in `2 days before Easter`,
 `1 week after July 4`, `Friday before spring break` or `second Monday after spring break`.
+A break's name alone is its last day after `through` or `after`, and elsewhere its first.
+
 A stay ends when its second DAY next comes. But if both are counted from the same day or break, as
 in `1 day before teacher day through teacher day`, each stay keeps its own end.
 
@@ -120,6 +122,7 @@ unrolls into. They stop before the findings are put into words. Between those, t
 - A limit's breaches are just the stretches that pass it, for the children and parents that it
   names, apart from those inside its `except:` and a child with no settled night. Each has the right
   clauses, and the 12 in "12 to 17 nights" is its longest run that's settled for the other parent.
+  Only the nights checked count, and a short stay only if it and both nights beside it are settled.
 - Swapping the parents in every `with:` and `from:` moves each settled night to the other home. The
   same pairs are named for the same conflicts and gaps, and the same stretches break each limit, for
   the other parent. That the findings keep their order is only tested.
@@ -134,6 +137,7 @@ Only tested:
 - Finding the covered nights that a break could reach from beyond a calendar's edge. Random
   calendars are cut short, and every night that changes has to be reported. NOTES.md says what's
   assumed of such a break.
+- Finding a missing break, and that no calendar or end is doubted without cause.
 - The printed report, with each pair in it once, `--nights` and the exit code. On random plans of up
   to three years, the report is compared with a separate, plain checker (but for those nights near a
   calendar's edge), and with the report after the parents' names are swapped.
