@@ -106,3 +106,63 @@ test "a comment can't hide what an editor shows as the next line" with scenarios
     }
   })
 }
+
+// Alex has Mia on all but the special nights, whose lines start at line 8.
+fn with_special(checked: Str, special: Str, rest: Str, scene: fn()) {
+  text = """
+    parents: Alex, Sam
+    children: Mia
+    check: {checked}
+    clause: Base
+      nights: every Monday through Sunday
+      with: Alex
+    clause: Special
+      {special}
+    priority: Special > Base
+    {rest}
+    """
+  with_plan(text, scene)
+}
+
+fn refusal(message: Str) -> CommandResult {
+  CommandResult { exit_code: 2, stderr: "plan-gaps: {message}\n" }
+}
+
+const year_2027 = "2027-01-01 through 2027-12-31"
+const oak_2027 = "calendar: Oak\n covers: 2026-12-01 through 2028-01-31\n"
+
+test "a break that would be cut short at a weekday is refused, with both readings" with scenarios {
+  calendar = "{oak_2027} spring break: 2027-03-20 through 2027-03-28"
+  with_special(year_2027, "nights: spring break until Monday\n with: Sam", calendar, () => {
+    expect run_command("plan") == refusal(
+      `line 8: these nights would end partway through the break that begins on 2027-03-20: write `
+        + `"first day of spring break until Monday" if that's meant, or else `
+        + `"spring break until Monday after spring break"`
+    )
+  })
+}
+
+test "a break can run until a weekday that leaves it whole, or from its first day" with scenarios {
+  special = """
+    nights: spring break until Monday
+      nights: teacher day until Monday
+      nights: July 4 through Sunday
+      nights: first day of fall break until Monday
+      with: Sam
+    """
+  calendar = oak_2027 + """
+      spring break: 2027-03-22 through 2027-03-26
+      teacher day: 2027-10-15
+      fall break: 2027-11-20 through 2027-11-28
+    """
+  with_special(year_2027, special, calendar, () => {
+    expect run_command("plan") == CommandResult {
+      stdout: """
+        Checked the nights of Fri 2027-01-01 through Fri 2027-12-31.
+          Mia: 352 with Alex, 13 with Sam, 0 unassigned, 0 in conflict
+        No findings.
+
+        """,
+    }
+  })
+}
