@@ -43,7 +43,7 @@ pub type Nights =
   | whole(Season)
   | half(Season, is_first: Bool)
 
-const weekdays: [Str; 7] = [
+pub const weekdays: [Str; 7] = [
   "Monday", "Tuesday", "Wednesday", "Thursday", "Friday", "Saturday", "Sunday",
 ]
 

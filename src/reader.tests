@@ -1,4 +1,5 @@
 import random
+import ./draft_nights { Dates }
 import ./drafts
 
 const opening = "parents: Ann, Mary Jo\nchildren: Kit, Lou\ncheck: 2027-01-01 through 2027-12-31\n"
@@ -156,5 +157,59 @@ test "a plan reads the same with any kind of space between its words" (seed: u64
   text = "parents: Ann, Bo\n{drafts.generate(seed).sections(["Ann", "Bo"])}"
   for space in ["  ", "\t", "\u{a0}", "\u{2003}", "\u{2009}", "\u{202f}", "\u{3000}"] {
     expect read_plan(text.replace(" ", space)) == read_plan(text)
+  }
+}
+
+// Each kind of line that has nights on it. The nights go at the end, on line 7.
+const places_for_nights: [Str] = [
+  "clause: A\n with: Ann\n for: Kit\n nights:",
+  "clause: A\n with: Ann\n nights: July 4\n only:",
+  "clause: A\n with: Ann\n nights: July 4\n except:",
+  "limit: at most 7 nights apart\n for: Kit\n from: Ann\n except:",
+  "limit: at least 2 nights between handovers\n for: Kit\n for: Lou\n except:",
+]
+
+fn calendar_of(children: Str, name: Str, listed: [Dates]) -> Text {
+  lines = listed.map(dates => " {name}: {dates.phrase()}\n").join("")
+  "calendar: School\n for: {children}\n covers: 2027-01-01 through 2027-12-31\n{lines}"
+}
+
+// Whether each break has a stay, by this plan's first clause, that holds all of its nights.
+fn holds_every_break(agreed: Plan, name: Str) -> Bool {
+  agreed.calendars.flat_map(calendar => calendar.periods).all(period => {
+    stays = agreed.clauses[0].nights[0].unroll(period.nights, [period]).occurrences
+    period.name != name or stays.any(stay => stay.nights.overlap(period.nights) == period.nights)
+  })
+}
+
+test "a break's name up to a weekday is refused just if it would lose a night of one" (seed: u64) {
+  var rng = random.new(seed), calendars = ""
+  name = each("spring break", "day for staff", "first day of term")
+
+  // A break counts even if it's another child's, or far from the dates checked.
+  for at, children in ["Kit", "Lou", "Kit, Lou"] {
+    first = 15_000 + 5000 * at + rng.below(1000)
+    last = first + rng.below(if rng.chance(0.3) { 10 } else { 2 })
+    calendars.add(calendar_of(children, name, [Dates { first, last }]))
+    calendars.add(" other break: {Dates { first, last: first + 20 }.phrase()}\n")
+  }
+
+  for weekday in draft_nights.weekdays {
+    end = "{if rng.chance(0.5) { "until" } else { "through" }} {weekday}"
+    (from_first_day, to_after) = ("first day of {name} {end}", "{name} {end} after {name}")
+    clause = "{opening}{places_for_nights[0]}"
+    is_whole = holds_every_break(read_plan("{clause} {from_first_day}\n{calendars}"), name)
+    expect holds_every_break(read_plan("{clause} {to_after}\n{calendars}"), name)
+
+    before = "{opening}{places_for_nights[rng.below(places_for_nights.size)]}"
+    written = if rng.chance(0.2) { end.replace(" ", " every ") } else { end }
+    text = "{before} {name} {written}\n{calendars}"
+    if is_whole {
+      expect read_plan(text) == read_plan("{before} {from_first_day}\n{calendars}")
+    } else {
+      expect mistake_in(text).starts_with("7: ")
+      expect mistake_in(text)
+        .ends_with("\"{from_first_day}\" if that's meant, or else \"{to_after}\"")
+    }
   }
 }
