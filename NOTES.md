@@ -19,9 +19,8 @@
   after one. So `every Friday until Friday` is a week. A long stay that's meant can be written with
   `except:`, or with fixed dates (see below). So `July 1 through June 15`, as a slip for July 15,
   passes. The alternative is to have every stay of over half a year marked as meant.
-- **Does `spring break until Monday` mean the Monday after the break?** It's taken as the first
-  Monday in it, and `every Friday through Friday` as one night. Both could be refused as unclear
-  instead.
+- **Is `every Friday through Friday` a week?** It's taken as one night. It could be refused as
+  unclear instead.
 - **Are two lines of one name that touch or overlap one break?** Taken as two, as teacher days side
   by side are. So a winter break that's typed as two lines, split at New Year, has two years' turns.
 - **What could lie outside the dates that a calendar covers?** A break in any season, since the
@@ -41,6 +40,8 @@
 4. We hear of each troublesome pair of clauses once, with all the dates affected.
 5. Every stretch that breaks one of our limits is reported, and none that's sure to keep it.
 6. A plan is never called clear if a line of it wasn't understood, or a school calendar ran out.
+7. A stay written as a break's name until or through a weekday holds every night of that break, or
+   the plan is refused.
 
 ## Other rules
 - A priority only sets a clause aside in favor of one that names the other parent. A clause that's

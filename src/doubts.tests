@@ -54,7 +54,7 @@ test "a break just before them can run on into them" {
   (lines, expected) = each(
     ("last day of winter break for 10 nights", "2027-09-01 2027-09-09"),
     ("winter break until Monday after winter break", "2027-09-01 2027-09-05"),
-    ("winter break until Friday", "2027-09-01 2027-09-02"),
+    ("first day of winter break until Friday", "2027-09-01 2027-09-02"),
     ("summer break until September 15", "2027-09-01 2027-09-14"),
     ("last day of summer break until winter break", "2027-09-01 2027-12-17"),
     ("last day of summer break until summer break", "2027-09-01 2028-03-19"),

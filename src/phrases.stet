@@ -3,15 +3,17 @@ import time { Date, Month }
 import unicode
 import ./days { Day, Ordinal, Stretch, Weekday }
 import ./plan { Rule, Turn }
-import ./spans { Count, DayRule, Landmark, Span }
+import ./spans { Count, DayRule, Landmark, Period, Span }
 
 pub data BadPhrase { message: Text }
+
+// The breaks that the school calendars list, under the keys of their names.
+pub type PeriodsByName = Map<Text, List<Period>>
 
 // The form in which names and phrases are compared, which ignores case and spacing.
 pub fn key(text: Str) -> Text { unicode.words(unicode.name_key(text)).join(" ") }
 
-// `periods` has the keys of the names that the school calendars list.
-pub fn span(text: Str, periods: Set<Text>) -> Span {
+pub fn span(text: Str, periods: PeriodsByName) -> Span {
   phrase = key(text)
   if periods.has(phrase) { return :period(phrase, :whole) }
   if phrase.strip_prefix("first half of ") is some(name) and periods.has(name) {
@@ -28,14 +30,16 @@ pub fn span(text: Str, periods: Set<Text>) -> Span {
   // A period's name may have a joining word in it, so each one is tried.
   for at, word in words {
     if is_joining_word(word) and day_rule(words[..at], periods) is some(start) {
-      return span_from(start, words[at..], periods)
+      found = span_from(start, words[at..], periods)
+      if periods.get(words[..at].join(" ")) is some(named) { check_whole_breaks(found, named) }
+      return found
     }
   }
 
   fail not_a_day(words[..words.find_where(word => is_joining_word(word)) else words.size])
 }
 
-pub fn is_day(phrase: Str) -> Bool { day_rule(phrase.words().list(), Set()) is not none }
+pub fn is_day(phrase: Str) -> Bool { day_rule(phrase.words().list(), Map()) is not none }
 
 fn is_joining_word(word: Str) -> Bool { word is "for" | "through" | "until" | "to" }
 
@@ -46,7 +50,7 @@ fn not_a_day(words: [Str]) -> BadPhrase {
   }
 }
 
-fn span_from(start: DayRule, rest: [Str], periods: Set<Text>) -> Span {
+fn span_from(start: DayRule, rest: [Str], periods: PeriodsByName) -> Span {
   match rest {
     ["for", number, "night" | "nights"] => :lasting(start, count(number))
     ["through", ..] if periods.has(rest[1..].join(" ")) => {
@@ -85,6 +89,29 @@ fn check_end(start: DayRule, end: DayRule) {
   }
 }
 
+// "Spring break until Monday" may mean the Monday in the break or the one after it. `named` has the
+// breaks whose name alone starts the span.
+fn check_whole_breaks(found: Span, named: [Period]) {
+  (word, end, days_short) = match found {
+    :through(_, end) => ("through", end, 0)
+    :until(_, end) => ("until", end, 1)
+    else => return
+  }
+
+  weekday = end.weekday_alone() else return
+  for period in named {
+    last_night = days.on_or_after(period.nights.first + days_short, weekday) - days_short
+    if last_night < period.nights.last {
+      phrase = "{period.name} {word} {weekday.title}"
+      fail BadPhrase {
+        message: "these nights would end partway through the break that begins on "
+          + "{days.date(period.nights.first)}: write \"first day of {phrase}\" if that's meant, or "
+          + "else \"{phrase} after {period.name}\"",
+      }
+    }
+  }
+}
+
 // Every Monday is "1 week after Monday", unless that's counted from the stay's own Monday.
 fn is_week_clear(start: DayRule, end: DayRule) -> Bool {
   end_move = end.weekly_move() else return true
@@ -101,7 +128,7 @@ fn times_a_year(landmark: Landmark) -> Int {
   }
 }
 
-fn day_rule(words: [Str], periods: Set<Text>) -> DayRule? {
+fn day_rule(words: [Str], periods: PeriodsByName) -> DayRule? {
   if landmark(words, periods) is some(found) { return DayRule { landmark: found } }
 
   at = try words.find_where(word => word is "before" | "after")
@@ -130,7 +157,7 @@ fn shift(words: [Str], is_after: Bool) -> spans.Shift? {
   if is_after { :weekday_after(place, weekday) } else { :weekday_before(place, weekday) }
 }
 
-fn landmark(words: [Str], periods: Set<Text>) -> Landmark? {
+fn landmark(words: [Str], periods: PeriodsByName) -> Landmark? {
   if periods.has(words.join(" ")) { return :first_day_of(words.join(" ")) }
   match words {
     ["first" | "last", "day", "of", ..] => {

@@ -7,7 +7,7 @@ fn nights_of(phrase: Str) -> Text {
     spans.Period { name: "easter break", nights: dates.stretch("2027-03-29", "2027-04-02") },
     spans.Period { name: "day for staff", nights: dates.stretch("2027-05-03", "2027-05-03") },
   ]
-  read = span(phrase, Set.of(periods.map(period => period.name))) catch e { return e.message }
+  read = span(phrase, periods.group_by(period => period.name)) catch e { return e.message }
   found = read.unroll(dates.stretch("2027-03-01", "2028-12-31"), periods).occurrences
   nights = found.first()?.nights else return "never"
   "{days.date(nights.first)} {days.date(nights.last)}"

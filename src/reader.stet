@@ -3,7 +3,7 @@ import graph
 import unicode
 import ./days
 import ./outline { Line, Mistake, Section }
-import ./phrases
+import ./phrases { PeriodsByName }
 import ./plan { Calendar, Clause, Limit, Plan, Share }
 import ./ruling { Parent, Priority }
 import ./spans { Period, Span }
@@ -22,9 +22,9 @@ pub fn read_plan(text: Str) -> Plan {
   checked = single_line(sections, "check").parse(phrases.stretch)
 
   calendars = headed(sections, "calendar").map(section => read_calendar(section, children))
-  periods = calendars.flat_map(calendar => calendar.periods.map(period => period.name))
+  periods = calendars.flat_map(calendar => calendar.periods).group_by(period => period.name)
 
-  vocabulary = Vocabulary { parents, children, periods: Set.of(periods) }
+  vocabulary = Vocabulary { parents, children, periods }
   var clause_names = Names { kind: "clause" }, clauses = List<Clause>()
   for section in headed(sections, "clause") {
     clause_names.add(section.heading.value, section.heading)
@@ -76,7 +76,7 @@ fn read_period(line: Line) -> Period {
 }
 
 // The names that a clause or a limit can refer to.
-data Vocabulary { parents: Names, children: Names, periods: Set<Text> }
+data Vocabulary { parents: Names, children: Names, periods: PeriodsByName }
 
 fn read_clause(section: Section, vocabulary: Vocabulary) -> Clause {
   section.check_details(["nights", "with", "for", "only", "except"])
@@ -92,7 +92,7 @@ fn read_clause(section: Section, vocabulary: Vocabulary) -> Clause {
   }
 }
 
-fn read_spans(lines: [Line], periods: Set<Text>) -> List<Span> {
+fn read_spans(lines: [Line], periods: PeriodsByName) -> List<Span> {
   lines.map(line => line.parse(text => phrases.span(text, periods)))
 }
 

@@ -60,6 +60,11 @@ pub fn Span.weekly_start(self) -> Weekday? {
   days.weekday(start.shift.apply(days.on_or_after(0, weekday)))
 }
 
+// Returns none unless the rule is just a day of the week, and isn't moved.
+pub fn DayRule.weekday_alone(self) -> Weekday? {
+  if @landmark is :weekly(weekday) and @shift == :by_days(0) { weekday } else { none }
+}
+
 // How many days a day of the week is moved by. Returns none for any other landmark.
 pub fn DayRule.weekly_move(self) -> Int? {
   :weekly(weekday) = @landmark else return none

@@ -85,7 +85,7 @@ test "two days off in one week can both run until Monday" {
 }
 
 fn read(phrase: Str) -> Span {
-  phrases.span(phrase, Set.of(Season.all.map(each => each.phrase())))
+  phrases.span(phrase, Map.of(Season.all, each => (each.phrase(), List<Period>())))
 }
 
 fn as_stretch(given: Dates) -> Stretch { Stretch { first: given.first, last: given.last } }
