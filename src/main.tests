@@ -166,3 +166,20 @@ test "a break can run until a weekday that leaves it whole, or from its first da
     }
   })
 }
+
+const one_night = `these nights start on a Friday, so "through Friday" is just that night: for a `
+  + `week write "until Friday", or "for 8 nights" to include the next Friday`
+
+test "a weekday through the same weekday is refused, in a clause" with scenarios {
+  special = "nights: every Friday through Friday\n with: Sam, every other week from 2027-01-01"
+  with_special(year_2027, special, "", () => {
+    expect run_command("plan") == refusal("line 8: {one_night}")
+  })
+}
+
+test "a weekday through the same weekday is refused, in a limit" with scenarios {
+  limit = "limit: at most 7 nights apart\n except: first Friday of July through Friday"
+  with_special(year_2027, "nights: every Saturday\n with: Sam", limit, () => {
+    expect run_command("plan") == refusal("line 12: {one_night}")
+  })
+}

@@ -49,6 +49,22 @@ test "an end that's a week after any Monday is refused, since every Monday is" {
     == `it's unclear which week the nights end in: count them, as in "for 10 nights"`
 }
 
+test "a start that's always on one weekday can't run through that weekday" {
+  phrase = each(
+    "Friday before Easter break through Friday",
+    "Easter through Sunday",
+    "2 days before Easter through every Friday",
+    "2027-03-05 through Friday",
+  )
+  expect nights_of(phrase).contains("for 8 nights")
+}
+
+test "but one that only happens to be can, and any can run until it" {
+  expect nights_of("July 4 through Sunday") == "2027-07-04 2027-07-04"
+  expect nights_of("first day of Easter break through Monday") == "2027-03-29 2027-03-29"
+  expect nights_of("2027-03-05 until Friday") == "2027-03-05 2027-03-11"
+}
+
 test "a stretch of dates has at least one night" {
   expect stretch("2027-01-01 until 2027-01-02") == stretch("2027-01-01")
   expect stretch("2027-01-01 through 2027-01-02").size() == 2
