@@ -154,7 +154,7 @@ table rarity(landmark: Landmark) -> Int {
   else                 => 2
 }
 
-fn landmark(edit rng: random.Rng, around: Dates, season: Season) -> Landmark {
+pub fn landmark(edit rng: random.Rng, around: Dates, season: Season) -> Landmark {
   near = date(season.usual_start + rng.between(-25, 25))
   match rng.below(10) {
     0 => :on(rng.between(around.first - 60, around.last + 60))

@@ -164,3 +164,27 @@ test "an end that's moved a week further gives other stays, or is refused" (seed
     expect (changed, other.unroll(as_stretch(checked), listed).occurrences) != (changed, stays)
   }
 }
+
+// This doesn't ask what kind of day the start is. It walks the calendar to see where it falls.
+test "a stay through a weekday is refused just if it would always be one night" (seed: u64) {
+  var rng = random.new(seed)
+  first = rng.between(0, 40_000)
+  years = Dates { first, last: first + 20 * 365 }
+  listed = draft_nights.breaks(edit rng, years)
+  landmark =
+    draft_nights.landmark(edit rng, Dates { first: first + 99, last: first + 999 }, :spring)
+  start = draft_nights.moved(edit rng, landmark)
+  starts = model_nights.read(:lasting(start, 1), years, listed).stays.map(stay => stay.dates.first)
+  for weekday in 1..=7 {
+    end = draft_nights.Day { landmark: :weekly(weekday) }
+    phrase = draft_nights.Nights.between(start, end, false).phrase()
+    is_one_night = starts.all(day => draft_nights.date(day).weekday() == weekday)
+    expect (phrase, is_refused(phrase)) == (phrase, is_one_night)
+    expect not is_refused(draft_nights.Nights.between(start, end, true).phrase())
+  }
+}
+
+fn is_refused(phrase: Str) -> Bool {
+  _ = read(phrase) catch _ { return true }
+  false
+}
