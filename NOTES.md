@@ -19,8 +19,6 @@
   after one. So `every Friday until Friday` is a week. A long stay that's meant can be written with
   `except:`, or with fixed dates (see below). So `July 1 through June 15`, as a slip for July 15,
   passes. The alternative is to have every stay of over half a year marked as meant.
-- **Is `every Friday through Friday` a week?** It's taken as one night. It could be refused as
-  unclear instead.
 - **Are two lines of one name that touch or overlap one break?** Taken as two, as teacher days side
   by side are. So a winter break that's typed as two lines, split at New Year, has two years' turns.
 - **What could lie outside the dates that a calendar covers?** A break in any season, since the
@@ -52,6 +50,8 @@
 - A stay that began before the dates checked still counts inside them, but limits see only the
   nights that are checked.
 - February 29 and a month's fifth Friday are skipped when they don't come, and can't end a stay.
+- `every Monday` as an end counts as a weekday alone, as `Monday` does. One that's moved, as in
+  `1 day after Sunday`, doesn't, and is taken as written.
 - An end can't be a day of the week that's moved by a week or more (`July 4 until 1 week after
   Monday`), unless the start is counted from that same day and comes first.
 - A stay whose end is missing gives no nights. One that just missed its end, or is over half a year

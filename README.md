@@ -94,10 +94,15 @@ A break's name alone is its last day after `through` or `after`, and elsewhere i
 A stay ends when its second DAY next comes. But if both are counted from the same day or break, as
 in `1 day before teacher day through teacher day`, each stay keeps its own end.
 
-`spring break until Monday`, or `through` a weekday, is refused if it would end before the last night
-of any break of that name, in any calendar. Write `first day of spring break until Monday` or
-`spring break until Monday after spring break`. `teacher day until Monday` holds its whole break, so
-it's fine.
+Two ways to end on a weekday are refused, in a clause or a limit, since they'd lose nights:
+- `spring break until Monday`, or `through` a weekday, if it would end before the last night of any
+  break of that name, in any calendar. Write `first day of spring break until Monday` or
+  `spring break until Monday after spring break`. `teacher day until Monday` holds its whole break,
+  so it's fine.
+- `through` the weekday that the start's own words always put it on, as in
+  `every Friday through Friday`, `Easter through Sunday` or `2027-07-02 through Friday`. Write
+  `until Friday` or `for 8 nights`. `July 4 through Sunday` is fine, and is one night in a year when
+  July 4 is a Sunday.
 
 **Priorities.** In `A > B, C > D`, each clause wins over all that follow a later `>`. Nothing else
 is a priority: not the order of the clauses, not being a holiday, and not a chain of separate lines.

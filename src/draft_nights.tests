@@ -115,7 +115,8 @@ pub fn breaks(edit rng: random.Rng, around: Dates) -> List<Break> {
 pub fn weekly(edit rng: random.Rng) -> Nights {
   start = moved(edit rng, :weekly(rng.between(1, 7)))
   if rng.chance(0.4) { return :lasting(start, rng.between(1, 9)) }
-  :between(start, Day { landmark: :weekly(rng.between(1, 7)) }, rng.chance(0.5))
+  end = Day { landmark: :weekly(rng.between(1, 7)) }
+  :between(start, end, rng.chance(0.5) or is_same_weekday(start, end))
 }
 
 pub fn any_kind(edit rng: random.Rng, around: Dates) -> Nights {
@@ -130,7 +131,9 @@ pub fn any_kind(edit rng: random.Rng, around: Dates) -> Nights {
       other = if rng.chance(0.7) { season } else { Season.all[rng.below(3)] }
       from = if rng.chance(0.15) { start.landmark } else { landmark(edit rng, around, other) }
       end = moved(edit rng, from)
-      if can_end(start, end) { return :between(start, end, rng.chance(0.5)) }
+      if can_end(start, end) {
+        return :between(start, end, rng.chance(0.5) or is_same_weekday(start, end))
+      }
     }
   }
 }
@@ -145,6 +148,22 @@ fn can_end(start: Day, end: Day) -> Bool {
 
   end.landmark is not :yearly(2, 29) | :counted(5, _, _)
     and rarity(end.landmark) <= rarity(start.landmark)
+}
+
+// Whether the end is just the weekday that the start is always on. The program refuses "through"
+// it.
+fn is_same_weekday(start: Day, end: Day) -> Bool {
+  :weekly(wanted) = end.landmark else return false
+  if end.steps != 0 { return false }
+  if start.weekday is some(weekday) { return weekday == wanted }
+  from: Int = match start.landmark {
+    :on(day) => date(day).weekday()
+    :counted(_, weekday, _) | :weekly(weekday) => weekday
+    :easter => 7
+    else => return false
+  }
+
+  (from + start.steps - wanted) % 7 == 0
 }
 
 table rarity(landmark: Landmark) -> Int {

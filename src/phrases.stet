@@ -61,7 +61,9 @@ fn span_from(start: DayRule, rest: [Str], periods: PeriodsByName) -> Span {
     ["through" | "until", ..] => {
       end = day_rule(rest[1..], periods) else fail not_a_day(rest[1..])
       check_end(start, end)
-      if rest[0] == "through" { :through(start, end) } else { :until(start, end) }
+      if rest[0] == "until" { return :until(start, end) }
+      check_not_same_weekday(start, end)
+      :through(start, end)
     }
     else => fail BadPhrase {
       message: "\"{rest.join(" ")}\" is unclear: write \"through\" the last night, \"until\" the "
@@ -85,6 +87,18 @@ fn check_end(start: DayRule, end: DayRule) {
   if not is_week_clear(start, end) {
     fail BadPhrase {
       message: "it's unclear which week the nights end in: count them, as in \"for 10 nights\"",
+    }
+  }
+}
+
+// "Every Friday through Friday" would be one night, where a week is likelier to be meant.
+fn check_not_same_weekday(start: DayRule, last_night: DayRule) {
+  weekday = last_night.weekday_alone() else return
+  if start.fixed_weekday() == weekday {
+    day = weekday.title
+    fail BadPhrase {
+      message: "these nights start on a {day}, so \"through {day}\" is just that night: for a week "
+        + "write \"until {day}\", or \"for 8 nights\" to include the next {day}",
     }
   }
 }

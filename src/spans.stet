@@ -56,8 +56,24 @@ pub fn Span.weekly_start(self) -> Weekday? {
     :period(_, _) => return none
   }
 
-  :weekly(weekday) = start.landmark else return none
-  days.weekday(start.shift.apply(days.on_or_after(0, weekday)))
+  if start.landmark is :weekly(_) { start.fixed_weekday() } else { none }
+}
+
+// The day of the week that the rule's own words put it on every time, if they do.
+pub fn DayRule.fixed_weekday(self) -> Weekday? {
+  count = match @shift {
+    :by_days(count) => count
+    :weekday_after(_, weekday) | :weekday_before(_, weekday) => return weekday
+  }
+
+  from = match @landmark {
+    :once(day) => days.weekday(day)
+    :yearly_weekday(_, weekday, _) | :monthly(_, weekday) | :weekly(weekday) => weekday
+    :easter => Weekday.sunday
+    :yearly(_, _) | :first_day_of(_) | :last_day_of(_) => return none
+  }
+
+  days.weekday(days.on_or_after(0, from) + count)
 }
 
 // Returns none unless the rule is just a day of the week, and isn't moved.
