@@ -183,3 +183,78 @@ test "a weekday through the same weekday is refused, in a limit" with scenarios 
     expect run_command("plan") == refusal("line 12: {one_night}")
   })
 }
+
+const school_year = "2027-09-01 through 2028-08-31"
+
+fn split_break(line: Int, other: Int) -> CommandResult {
+  refusal(
+    "line {line}: this \"winter break\" touches or overlaps the one on line {other}: "
+      + "write the whole break as one line"
+  )
+}
+
+test "a break that's split at New Year is refused, even across two calendars" with scenarios {
+  special = "nights: winter break\n with: Sam, in odd years\n with: Alex, in even years"
+  calendars = """
+    calendar: Oak 2027
+      covers: 2027-01-01 through 2027-12-31
+      winter break: 2027-12-18 through 2027-12-31
+    calendar: Oak 2028
+      covers: 2028-01-01 through 2028-08-31
+      winter break: 2028-01-01 through 2028-01-03
+    """
+  with_special(school_year, special, calendars, () => {
+    expect run_command("plan") == split_break(17, 14)
+  })
+}
+
+test "a break whose two lines overlap is refused" with scenarios {
+  calendar = """
+    calendar: Oak
+      covers: {school_year}
+      winter break: 2027-12-18 through 2028-01-02
+      winter break: 2027-12-20 through 2028-01-03
+    """
+  with_special(school_year, "nights: first half of winter break\n with: Sam", calendar, () => {
+    expect run_command("plan") == split_break(14, 13)
+  })
+}
+
+test "lines can repeat, be single days side by side, or be for other children" with scenarios {
+  text = """
+    parents: Alex, Sam
+    children: Mia, Leo
+    check: {school_year}
+    clause: Base
+      nights: every Monday through Sunday
+      with: Alex
+    clause: Special
+      nights: winter break
+      nights: teacher day
+      with: Sam
+    priority: Special > Base
+    calendar: Oak
+      for: Mia
+      covers: {school_year}
+      winter break: 2027-12-18 through 2028-01-02
+      winter break: 2027-12-18 through 2028-01-02
+      teacher day: 2028-02-17
+      teacher day: 2028-02-18
+    calendar: Elm
+      for: Leo
+      covers: {school_year}
+      winter break: 2027-12-20 through 2028-01-03
+      teacher day: 2028-02-18
+    """
+  with_plan(text, () => {
+    expect run_command("plan") == CommandResult {
+      stdout: """
+        Checked the nights of Wed 2027-09-01 through Thu 2028-08-31.
+          Mia: 348 with Alex, 18 with Sam, 0 unassigned, 0 in conflict
+          Leo: 350 with Alex, 16 with Sam, 0 unassigned, 0 in conflict
+        No findings.
+
+        """,
+    }
+  })
+}
