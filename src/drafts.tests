@@ -25,6 +25,10 @@ pub data Clause {
 
 pub data Calendar { only_child: Int?, covers: List<Dates>, breaks: List<Break> }
 
+pub fn Calendar.shares_a_child(self, other: Calendar) -> Bool {
+  @only_child is none or other.only_child is none or @only_child == other.only_child
+}
+
 // A limit on time apart, or else on the nights between handovers.
 pub data Limit { is_apart: Bool, nights: Int, only_child: Int?, from: Int?, except: List<Nights> }
 

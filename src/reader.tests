@@ -1,5 +1,5 @@
 import random
-import ./draft_nights { Dates }
+import ./draft_nights { Break, Dates }
 import ./drafts
 
 const opening = "parents: Ann, Mary Jo\nchildren: Kit, Lou\ncheck: 2027-01-01 through 2027-12-31\n"
@@ -169,9 +169,8 @@ const places_for_nights: [Str] = [
   "limit: at least 2 nights between handovers\n for: Kit\n for: Lou\n except:",
 ]
 
-fn calendar_of(children: Str, name: Str, listed: [Dates]) -> Text {
-  lines = listed.map(dates => " {name}: {dates.phrase()}\n").join("")
-  "calendar: School\n for: {children}\n covers: 2027-01-01 through 2027-12-31\n{lines}"
+fn calendar_for(children: Str) -> Text {
+  "calendar: School\n for: {children}\n covers: 2027-01-01 through 2027-12-31\n"
 }
 
 // Whether each break has a stay, by this plan's first clause, that holds all of its nights.
@@ -190,7 +189,7 @@ test "a break's name up to a weekday is refused just if it would lose a night of
   for at, children in ["Kit", "Lou", "Kit, Lou"] {
     first = 15_000 + 5000 * at + rng.below(1000)
     last = first + rng.below(if rng.chance(0.3) { 10 } else { 2 })
-    calendars.add(calendar_of(children, name, [Dates { first, last }]))
+    calendars.add("{calendar_for(children)} {name}: {Dates { first, last }.phrase()}\n")
     calendars.add(" other break: {Dates { first, last: first + 20 }.phrase()}\n")
   }
 
@@ -210,6 +209,82 @@ test "a break's name up to a weekday is refused just if it would lose a night of
       expect mistake_in(text).starts_with("7: ")
       expect mistake_in(text)
         .ends_with("\"{from_first_day}\" if that's meant, or else \"{to_after}\"")
+    }
+  }
+}
+
+test "a break of over two days is refused wherever it's cut in two" (seed: u64) {
+  var rng = random.new(seed), draft = drafts.generate(seed)
+  home = rng.below(draft.calendars.size)
+  long = draft.calendars[home].breaks.filter(each => each.dates.size() > 2)
+  whole = rng.choice(long) else return
+  cut = rng.between(whole.dates.first + 1, whole.dates.last)
+
+  // The second piece goes anywhere in the same calendar, or in another that shares a child.
+  draft.calendars[home].breaks.retain(each => each != whole)
+  draft.calendars[home].breaks.push(Break {
+    ..whole,
+    dates: Dates { ..whole.dates, last: cut - 1 },
+  })
+
+  other = rng.below(draft.calendars.size)
+  is_shared = draft.calendars[home].shares_a_child(draft.calendars[other])
+  edit breaks = draft.calendars[if is_shared { other } else { home }].breaks
+  breaks.insert(rng.below(breaks.size + 1), Break {
+    ..whole,
+    dates: Dates { ..whole.dates, first: cut },
+  })
+
+  expect mistake_in("parents: Ann, Bo\n{draft.sections(["Ann", "Bo"])}").ends_with("as one line")
+}
+
+data Listed { line: Int, children: Text, name: Text, dates: Dates }
+
+// Whether the lines are of one child's break, and have between them an unbroken run of nights.
+fn Listed.is_split_from(self, other: Listed) -> Bool {
+  run = Dates {
+    first: min(@dates.first, other.dates.first),
+    last: max(@dates.last, other.dates.last),
+  }
+
+  @name == other.name
+    and ["Kit", "Lou"].any(child => @children.contains(child) and other.children.contains(child))
+    and List
+      .filled_by(run.size(), at => run.first + at)
+      .all(day => @dates.has(day) or other.dates.has(day))
+    and @dates != other.dates
+    and @dates.size() + other.dates.size() > 2
+}
+
+test "calendars are refused just if two lines split a break, and those two are named" (seed: u64) {
+  var rng = random.new(seed)
+  for _ in 0..20 {
+    var text = copy opening, listed = List<Listed>()
+    for _ in 0..rng.between(1, 3) {
+      children = ["Kit", "Lou", "Kit, Lou"][rng.below(3)]
+      text.add(calendar_for(children))
+      for _ in 0..rng.between(1, 4) {
+        name = ["spring break", "day off"][rng.below(2)]
+        first = 20_800 + rng.below(12)
+        dates = Dates { first, last: first + max(rng.between(-2, 4), 0) }
+        text.add(" {name}: {dates.phrase()}\n")
+        listed.push(Listed { line: text.lines().size, children, name, dates })
+      }
+    }
+
+    allowed = listed.flat_map(later => {
+      listed
+        .filter(earlier => earlier.line < later.line and earlier.is_split_from(later))
+        .map(
+          earlier => "{later.line}: this \"{later.name}\" touches or overlaps the one on line "
+            + "{earlier.line}: write the whole break as one line"
+        )
+    })
+
+    expect if allowed.is_empty() {
+      mistake_in(text) == "none"
+    } else {
+      allowed.has(mistake_in(text))
     }
   }
 }
