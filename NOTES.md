@@ -19,8 +19,6 @@
   after one. So `every Friday until Friday` is a week. A long stay that's meant can be written with
   `except:`, or with fixed dates (see below). So `July 1 through June 15`, as a slip for July 15,
   passes. The alternative is to have every stay of over half a year marked as meant.
-- **Are two lines of one name that touch or overlap one break?** Taken as two, as teacher days side
-  by side are. So a winter break that's typed as two lines, split at New Year, has two years' turns.
 - **What could lie outside the dates that a calendar covers?** A break in any season, since the
   checker doesn't know when spring is. It's only taken to be at most five weeks shorter than the
   shortest listed under its name, and a yearly stay that runs from it to some other day to be at
@@ -40,6 +38,8 @@
 6. A plan is never called clear if a line of it wasn't understood, or a school calendar ran out.
 7. A stay written as a break's name until or through a weekday holds every night of that break, or
    the plan is refused.
+8. Cutting a break's line in two never quietly changes where a child sleeps, unless both pieces are
+   single days.
 
 ## Other rules
 - A priority only sets a clause aside in favor of one that names the other parent. A clause that's

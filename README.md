@@ -117,6 +117,10 @@ to cover that much more than the dates checked, at each end. Spell a break the s
 since another spelling names another break. A break that a clause or a limit names has to come
 every year. For one that doesn't, write its dates in place of its name.
 
+Write each break as one line, even if it runs past New Year or past its calendar's `covers:`. Two
+lines of one name for the same child are refused if they overlap or touch, in one calendar or two,
+unless they have just the same dates or are both single days.
+
 ## What's proved, and what's tested
 
 The proofs start from the plan as it was read, and from the dates that each phrase for nights

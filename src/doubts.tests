@@ -1,5 +1,7 @@
 import random
 import ./draft_nights { Break, Dates, Landmark, Nights, Season }
+import ./drafts
+import ./outline { Mistake }
 import ./reader
 import ./runs
 
@@ -208,10 +210,23 @@ test "a year's break that's left out, misnamed or put in the wrong year is notic
   checked = Dates { first: lost.dates.first, last: lost.dates.first }
   expect find(plan_with(:whole(lost.season), checked, covers, listed)).by_cause.is_empty()
 
-  match each("left out", "misnamed", "wrong year") {
+  match each("left out", "misnamed", "copied from another year", "wrong year") {
     "left out" => _ = listed.remove(at)
     "misnamed" => listed[at].season = Season.all[(Int(lost.season) + 1) % 3]
-    else => listed[at].dates = Dates { first: lost.dates.first - 365, last: lost.dates.last - 365 }
+    "copied from another year" => listed[at].dates = listed[(at + 3) % listed.size].dates
+    else => {
+      dates = Dates { first: lost.dates.first - 365, last: lost.dates.last - 365 }
+      moved = Break { ..lost, dates }
+      splits_another = listed.any(other => {
+        drafts.meet(other, moved) and other != moved and other.dates.size() + dates.size() > 2
+      })
+
+      listed[at] = moved
+      if splits_another {
+        expect plan_with(:whole(lost.season), checked, covers, listed) fails Mistake { .. }
+        return
+      }
+    }
   }
 
   expect find(plan_with(:whole(lost.season), checked, covers, listed)).by_cause.size == 1

@@ -72,11 +72,12 @@ fn one_or_both(edit rng: random.Rng, chance_of_one: F64) -> Int? {
 
 // The first calendar lists every season, since a plan that names an unknown break is refused.
 fn generate_calendars(edit rng: random.Rng, checked: Dates) -> List<Calendar> {
-  List.filled_by(rng.between(1, 3), place => {
+  var calendars = List<Calendar>()
+  for place in 0..rng.between(1, 3) {
     left_out = if place > 0 and rng.chance(0.5) { rng.choice(Season.all) } else { none }
     var breaks = draft_nights.breaks(edit rng, checked).filter(each => each.season != left_out)
     if rng.chance(0.5) { _ = breaks.remove(rng.below(breaks.size)) }
-    Calendar {
+    var calendar = Calendar {
       only_child: one_or_both(edit rng, 0.5),
       covers: List.filled_by(rng.between(1, 2), _ => {
         first = checked.first - rng.between(-60, 400)
@@ -84,7 +85,26 @@ fn generate_calendars(edit rng: random.Rng, checked: Dates) -> List<Calendar> {
       }),
       breaks,
     }
-  })
+
+    listed =
+      calendars.filter(other => other.shares_a_child(calendar)).flat_map(other => other.breaks)
+    calendar.breaks = calendar.breaks.filter_map(each => agreeing_with(listed, each))
+    calendars.push(calendar)
+  }
+
+  calendars
+}
+
+// A split break is refused, so one that meets a listed one takes its dates, or else is left out.
+fn agreeing_with(listed: [Break], drawn: Break) -> Break? {
+  met = listed.first_where(other => meet(other, drawn)) else return drawn
+  if listed.all(other => other == met or not meet(other, met)) { met } else { none }
+}
+
+pub fn meet(one: Break, other: Break) -> Bool {
+  one.season == other.season
+    and one.dates.first <= other.dates.last + 1
+    and other.dates.first <= one.dates.last + 1
 }
 
 fn generate_clause(edit rng: random.Rng, checked: Dates) -> Clause {

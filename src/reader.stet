@@ -7,6 +7,7 @@ import ./phrases { PeriodsByName }
 import ./plan { Calendar, Clause, Limit, Plan, Share }
 import ./ruling { Parent, Priority }
 import ./spans { Period, Span }
+import ./splits
 
 const headings: [Str] = ["parents", "children", "check", "calendar", "clause", "priority", "limit"]
 
@@ -33,7 +34,7 @@ pub fn read_plan(text: Str) -> Plan {
 
   priorities = read_priorities(headed(sections, "priority"), clause_names)
   limits = headed(sections, "limit").map(section => read_limit(section, vocabulary))
-  Plan {
+  agreed = Plan {
     parents: [first, second],
     children: children.names,
     checked,
@@ -42,6 +43,9 @@ pub fn read_plan(text: Str) -> Plan {
     calendars,
     limits,
   }
+
+  check_no_break_is_split(agreed, headed(sections, "calendar"), children)
+  agreed
 }
 
 fn headed(sections: [Section], key: Str) -> List<Section> {
@@ -63,8 +67,12 @@ fn read_calendar(section: Section, children: Names) -> Calendar {
   Calendar {
     children: children.chosen_by(section.lines("for")),
     covers: section.required_lines("covers").map(line => line.parse(phrases.stretch)),
-    periods: section.details.filter(line => line.key is not "for" | "covers").map(read_period),
+    periods: period_lines(section).map(read_period),
   }
+}
+
+fn period_lines(calendar: Section) -> List<Line> {
+  calendar.details.filter(line => line.key is not "for" | "covers")
 }
 
 fn read_period(line: Line) -> Period {
@@ -73,6 +81,25 @@ fn read_period(line: Line) -> Period {
   }
 
   Period { name: line.key, nights: line.parse(phrases.stretch) }
+}
+
+fn check_no_break_is_split(agreed: Plan, calendars: [Section], children: Names) {
+  for child in 0..agreed.children.size {
+    (one, other) = splits.find(agreed.periods_of(child)) else continue
+    lines = calendars
+      .filter(section => children.chosen_by(section.lines("for")).has(child))
+      .flat_map(period_lines)
+    numbers = (line_number_of(one, lines), line_number_of(other, lines))
+    fail Mistake {
+      line: max(numbers.0, numbers.1),
+      message: "this \"{one.name}\" touches or overlaps the one on line "
+        + "{min(numbers.0, numbers.1)}: write the whole break as one line",
+    }
+  }
+}
+
+fn line_number_of(period: Period, lines: [Line]) -> Int {
+  lines.first_where(line => read_period(line) == period)?.number else panic("it was read from one")
 }
 
 // The names that a clause or a limit can refer to.
