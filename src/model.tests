@@ -31,6 +31,20 @@ pub fn homes(draft: Draft, child: Int, names: [Str; 2]) -> List<Text> {
   })
 }
 
+// The seasons that a calendar lists and no line of nights mentions, whichever child it's for.
+pub fn unused_names(draft: Draft) -> List<Text> {
+  written = draft.clauses.flat_map(clause => clause.nights + clause.only + clause.except)
+    + draft.limits.flat_map(limit => limit.except)
+  var names = List<Text>()
+  for each in draft.calendars.flat_map(calendar => calendar.breaks) {
+    if not written.any(nights => seasons_in(nights).has(each.season)) {
+      names.push_unique("\"{each.season.phrase()}\"")
+    }
+  }
+
+  names
+}
+
 data Say { clause: Int, parent: Int }
 
 fn calendars(draft: Draft, child: Int) -> List<Calendar> {

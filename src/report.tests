@@ -1,3 +1,4 @@
+import random
 import time { Date }
 import ./draft_nights { Season }
 import ./drafts { Draft }
@@ -343,6 +344,21 @@ test "the listing of the nights, and their totals, are the model's too" (seed: u
     expect text(agreed, schedules, []).lines()[1 + child]
       == "  {drafts.children[child]}: {ann} with Ann, {bo} with Bo, {gaps} unassigned, {conflicts} in conflict"
   }
+}
+
+test "the report names just the breaks that nothing uses, in the order first listed" (seed: u64) {
+  var rng = random.new(seed), draft = drafts.generate(seed)
+  for edit calendar in draft.calendars { rng.shuffle(edit calendar.breaks) }
+  agreed = reader.read_plan("parents: Ann, Bo\n{draft.sections(["Ann", "Bo"])}")
+  unused = match model.unused_names(draft) {
+    [] => ""
+    [only] => "Not used by any clause or limit: {only}.\n"
+    [one, other] => "Not used by any clause or limit: {one} and {other}.\n"
+    three => "Not used by any clause or limit: {three[0]}, {three[1]} and {three[2]}.\n"
+  }
+
+  expect text(agreed, schedule.for_each_child(agreed), [])
+    .ends_with(" in conflict\n{unused}No findings.\n")
 }
 
 test "swapping the parents' names changes nothing else in the findings" (seed: u64) {
