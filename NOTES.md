@@ -26,8 +26,7 @@
 - **Does every break that's named come each year?** Taken as yes, so that a slip in one year's line
   is noticed. It's missing if a run of covered dates without it, plus its shortest length, comes to
   over 400 days. That overlooks one of several in a year, and one within some weeks of a calendar's
-  edge. Reporting each name that nothing uses would catch those, but a calendar may be typed in
-  whole.
+  edge.
 
 ## Rules that must always hold
 1. Every night, each child is in exactly one home, or we're told that it's a gap or a conflict.
@@ -40,6 +39,7 @@
    the plan is refused.
 8. Cutting a break's line in two never quietly changes where a child sleeps, unless both pieces are
    single days.
+9. Every name in a calendar is used by a clause or a limit, or the report says that it isn't.
 
 ## Other rules
 - A priority only sets a clause aside in favor of one that names the other parent. A clause that's

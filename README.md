@@ -26,6 +26,11 @@ Each pair of clauses is reported once, with all its dates. This is the first of
 | MISSING BREAK | A calendar skips a year of a break that's needed, perhaps by a slip in its name or its dates. |
 | UNCLEAR END | A stay has no end, or its end comes just before its start, so it runs on to the next year's or month's. |
 
+If the calendars list names that nothing in the plan uses, the report says so just before its last
+line. That isn't a finding, but look there for a slip in a name:
+
+    Not used by any clause or limit: "techer day" and "picture day".
+
 The exit code is 0 with no findings, 1 with some, 2 if the plan or the command line can't be read,
 and 3 if the output was lost.
 

@@ -60,11 +60,14 @@ test "an empty plan, or a wrong option, exits with 2" with scenarios {
 test "a plan whose only finding is a doubt exits with 1" with scenarios {
   visit = "clause: Visit\n with: Bo\n nights: "
   calendar = "calendar: Oak\n covers: 2026-09-01 through 2027-03-07\n fall break: 2026-10-12"
-  doubtful = each("Easter until Easter", "Friday before fall break for 10 nights")
+  (doubtful, unused) = each(
+    ("Easter until Easter", "Not used by any clause or limit: \"fall break\".\n"),
+    ("Friday before fall break for 10 nights", ""),
+  )
   with_plan("{one_week}\n{calendar}\n{visit}{doubtful}\npriority: Visit > Weekdays", () => {
     ran = run_command("plan")
     expect ran.exit_code == 1
-    expect ran.stdout.ends_with("0 unassigned, 0 in conflict\n1 finding.\n")
+    expect ran.stdout.ends_with("0 unassigned, 0 in conflict\n{unused}1 finding.\n")
   })
 }
 

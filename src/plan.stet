@@ -34,6 +34,15 @@ pub fn Plan.periods_of(self, child: ChildId) -> List<Period> {
   @calendars_of(child).flat_map(calendar => calendar.periods)
 }
 
+// The names in the calendars that no clause or limit uses, for any child, in the order first
+// listed.
+pub fn Plan.unused_period_names(self) -> List<Text> {
+  written = @clauses.flat_map(clause => clause.spans()) + @limits.flat_map(limit => limit.except)
+  used = Set.of(written.flat_map(span => span.period_names()))
+  listed = @calendars.flat_map(calendar => calendar.periods).map(period => period.name)
+  Set.of(listed).keys().filter(name => not used.has(name))
+}
+
 // `covers` has the dates for which the calendar is known.
 pub data Calendar { children: List<ChildId>, covers: List<Stretch>, periods: List<Period> }
 

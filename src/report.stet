@@ -59,6 +59,11 @@ pub fn text(agreed: Plan, schedules: [Schedule], found: [Text]) -> Text {
     summary.add("  {agreed.children[child]}: {totals(agreed, nights)}\n")
   }
 
+  unused = agreed.unused_period_names().map(name => "\"{name}\"")
+  if not unused.is_empty() {
+    summary.add("Not used by any clause or limit: {wording.listed(unused)}.\n")
+  }
+
   verdict = if found.is_empty() { "No findings." } else { "{found.size.with_noun("finding")}." }
   (found + ["{summary}{verdict}\n"]).join("\n")
 }
