@@ -148,17 +148,23 @@ unrolls into. They stop before the findings are put into words. Between those, t
 - If there are no findings, there's no gap, conflict or breach, no unclear end was found in a
   clause, and a calendar covers every night checked for each break that a child's clauses or limits
   name.
+- Every plan is checked for a split break as it's read. That check fails just when two lines of one
+  name for one child overlap or touch, and aren't the same dates or both single days.
+- The unused names are just those that a calendar lists and no clause or limit uses.
 
 Only tested:
-- Reading the plan, and that no line of it is passed over.
+- Reading the plan, that no line of it is passed over, and the line numbers in a refusal.
+- The two refusals of a weekday as an end. Random breaks have to keep every night or be refused, and
+  random starts are followed for twenty years to see if they're always on one weekday.
 - Turning phrases into dates, and finding unclear ends. Random phrases of every kind are compared
   with a walk through the calendar.
 - Finding the covered nights that a break could reach from beyond a calendar's edge. Random
   calendars are cut short, and every night that changes has to be reported. NOTES.md says what's
   assumed of such a break.
 - Finding a missing break, and that no calendar or end is doubted without cause.
-- The printed report, with each pair in it once, `--nights` and the exit code. On random plans of up
-  to three years, the report is compared with a separate, plain checker (but for those nights near a
-  calendar's edge), and with the report after the parents' names are swapped.
+- The printed report, with each pair in it once and each unused name once and in order, `--nights`
+  and the exit code. On random plans of up to three years, the report is compared with a separate,
+  plain checker (but for those nights near a calendar's edge), and with the report after the
+  parents' names are swapped.
 
 Checked at run time: arithmetic and indexes. A slip there stops the program with no verdict.

@@ -92,7 +92,7 @@ fn add_missing_calendars(edit found: Tally<Doubt>, agreed: Plan, child: ChildId)
 
   periods = agreed.periods_of(child)
   used = spans_of(agreed, child)
-  needed = names_in(used)
+  needed = spans.names_in(used)
   unknown = needed.flat_map(name => unknown_dates(agreed, child, name))
   for done, name in needed {
     invariant every earlier in needed[..done] {
@@ -138,14 +138,6 @@ fn spans_of(agreed: Plan, child: ChildId) -> List<Span> {
     + agreed.limits.filter(limit => limit.children.has(child)).flat_map(limit => limit.except)
 }
 
-fn names_in(used: [Span]) -> List<Text> {
-  claim every name: Text {
-    result.has(name) == any span in used { span.uses_period(name) }
-  }
-
-  Set.of(used.flat_map(span => span.period_names())).keys()
-}
-
 fn covered_dates(agreed: Plan, child: ChildId, name: Text) -> List<Stretch> {
   claim every day: Int {
     is_covered(agreed, child, name, day)
@@ -170,7 +162,7 @@ fn unknown_dates(agreed: Plan, child: ChildId, name: Text) -> List<Period> {
 fn add_missing_breaks(edit found: Tally<Doubt>, agreed: Plan, child: ChildId) {
   claim found.includes(old found)
 
-  for name in names_in(spans_of(agreed, child)) {
+  for name in spans.names_in(spans_of(agreed, child)) {
     for night, is_skipped in schedule.flags(skipped_years(agreed, child, name), agreed.checked) {
       if is_skipped {
         found.add([:missing_break(name)], ChildNight { child, night })

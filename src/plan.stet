@@ -34,13 +34,40 @@ pub fn Plan.periods_of(self, child: ChildId) -> List<Period> {
   @calendars_of(child).flat_map(calendar => calendar.periods)
 }
 
+spec fn Plan.lists_period(self, name: Text) -> Bool {
+  any calendar in @calendars {
+    any period in calendar.periods { period.name == name }
+  }
+}
+
+spec fn Plan.has_span(self, span: Span) -> Bool {
+  (any clause in @clauses {
+    clause.nights.has(span) or clause.only.has(span) or clause.except.has(span)
+  }) or any limit in @limits { limit.except.has(span) }
+}
+
 // The names in the calendars that no clause or limit uses, for any child, in the order first
 // listed.
 pub fn Plan.unused_period_names(self) -> List<Text> {
-  written = @clauses.flat_map(clause => clause.spans()) + @limits.flat_map(limit => limit.except)
-  used = Set.of(written.flat_map(span => span.period_names()))
-  listed = @calendars.flat_map(calendar => calendar.periods).map(period => period.name)
-  Set.of(listed).keys().filter(name => not used.has(name))
+  claim every name: Text {
+    result.has(name)
+      == (@lists_period(name) and not any span: Span { @has_span(span) and span.uses_period(name) })
+  }
+
+  used = Set.of(spans.names_in(@spans()))
+  Set.of(@listed_period_names()).keys().filter(name => not used.has(name))
+}
+
+fn Plan.listed_period_names(self) -> List<Text> {
+  claim every name: Text { result.has(name) == @lists_period(name) }
+
+  @calendars.flat_map(calendar => calendar.periods).map(period => period.name)
+}
+
+fn Plan.spans(self) -> List<Span> {
+  claim every span: Span { result.has(span) == @has_span(span) }
+
+  @clauses.flat_map(clause => clause.spans()) + @limits.flat_map(limit => limit.except)
 }
 
 // `covers` has the dates for which the calendar is known.

@@ -12,6 +12,8 @@ import ./splits
 const headings: [Str] = ["parents", "children", "check", "calendar", "clause", "priority", "limit"]
 
 pub fn read_plan(text: Str) -> Plan {
+  claim if succeeds { has_whole_breaks(result) }
+
   sections = outline.sections(text)
   for section in sections { section.heading.check_key(headings) }
 
@@ -83,7 +85,15 @@ fn read_period(line: Line) -> Period {
   Period { name: line.key, nights: line.parse(phrases.stretch) }
 }
 
+spec fn has_whole_breaks(agreed: Plan) -> Bool {
+  every child in 0..agreed.children.size {
+    agreed.periods_of(child) returns _ and splits.are_all_whole(agreed.periods_of(child))
+  }
+}
+
 fn check_no_break_is_split(agreed: Plan, calendars: [Section], children: Names) {
+  claim succeeds == has_whole_breaks(agreed)
+
   for child in 0..agreed.children.size {
     (one, other) = splits.find(agreed.periods_of(child)) else continue
     lines = calendars

@@ -114,6 +114,15 @@ fn DayRule.period_names(self) -> List<Text> {
   if @landmark is :first_day_of(name) | :last_day_of(name) { [name] } else { [] }
 }
 
+// The names of the breaks that the spans use, each once.
+pub fn names_in(used: [Span]) -> List<Text> {
+  claim every name: Text {
+    result.has(name) == any span in used { span.uses_period(name) }
+  }
+
+  Set.of(used.flat_map(span => span.period_names())).keys()
+}
+
 // Returns the occurrences that have a night in `checked`, without cutting them short.
 pub fn Span.unroll(self, checked: Stretch, periods: [Period]) -> Unrolled {
   var unrolled = match self {

@@ -1,8 +1,28 @@
 // Finds a break that's been written as two lines. Each would have its own year, halves and ends.
 import ./spans { Period }
 
-// Returns two lines of one name that overlap or touch, unless they're the same or both single days.
+// Whether two lines of one name overlap or touch, and aren't the same or both single days.
+spec fn are_pieces(one: Period, other: Period) -> Bool {
+  one.name == other.name
+    and one.nights.first <= other.nights.last + 1
+    and other.nights.first <= one.nights.last + 1
+    and one.nights != other.nights
+    and (one.nights.first < one.nights.last or other.nights.first < other.nights.last)
+}
+
+pub spec fn are_all_whole(periods: [Period]) -> Bool {
+  every one in periods {
+    every other in periods { not are_pieces(one, other) }
+  }
+}
+
 pub fn find(periods: [Period]) -> (Period, Period)? {
+  claim if result is some((one, other)) {
+    periods.has(one) and periods.has(other) and are_pieces(one, other)
+  } else {
+    are_all_whole(periods)
+  }
+
   for _, named in periods.group_by(period => period.name) {
     if find_among(named) is some(pieces) { return pieces }
   }
@@ -12,8 +32,20 @@ pub fn find(periods: [Period]) -> (Period, Period)? {
 
 // If any two are pieces of one break, so are two that are next to each other by date.
 fn find_among(named: [Period]) -> (Period, Period)? {
+  proved require every one in named {
+    every other in named { one.name == other.name }
+  }
+
+  claim if result is some((one, other)) {
+    named.has(one) and named.has(other) and are_pieces(one, other)
+  } else {
+    are_all_whole(named)
+  }
+
   in_order = named.sorted_by(period => period.nights.first)
   for at in 1..in_order.size {
+    invariant are_all_whole(in_order[..min(at, in_order.size)])
+
     (earlier, later) = (in_order[at - 1].nights, in_order[at].nights)
     is_allowed = earlier == later or (earlier.size() == 1 and later.size() == 1)
     if later.first <= earlier.last + 1 and not is_allowed {
