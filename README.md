@@ -122,9 +122,40 @@ to cover that much more than the dates checked, at each end. Spell a break the s
 since another spelling names another break. A break that a clause or a limit names has to come
 every year. For one that doesn't, write its dates in place of its name.
 
-Write each break as one line, even if it runs past New Year or past its calendar's `covers:`. Two
-lines of one name for the same child are refused if they overlap or touch, in one calendar or two,
-unless they have just the same dates or are both single days.
+Write each break as one line, even if it runs past New Year. If it falls in two calendars, put the
+whole line in both. Two lines of one name for the same child are refused if they overlap or touch,
+in one calendar or two, unless they have just the same dates or are both single days.
+
+## What it can miss
+
+**A long stay may pass as meant.** `July 1 through June 15` does, even if it's a slip for July 15.
+A stay that runs on to a later end is an UNCLEAR END only if:
+- it's over half a year long, and begins under five weeks after one of its line's ends,
+- it's over three weeks long, and begins under a week after one, or
+- it's over half a year longer than its line's shortest stay in the years around.
+
+So `September 1 through June 15` is a school year, `every Friday until Friday` is a week, and
+`July 10 through July 5` is reported. The first two tests are also skipped for these, so they pass
+however close the end comes before the start:
+- fixed dates in different months, such as `July 1 through June 15`,
+- a whole year, such as `August 15 through August 14`,
+- `first Monday of every month` to a fourth or last weekday of every month, and
+- a stay that keeps its own end, such as `July 4 until 360 days after July 4`.
+
+A stay `for` some nights, or from one full date to a later one, always passes. Any other long stay
+that's meant can be written with `except:`.
+
+**MISSING BREAK only notices a whole year without the break:** a run of covered dates that, with the
+shortest break of that name, comes to over 400 days. Otherwise the calendar is trusted. So it
+overlooks one of several in a year, such as a teacher day, one within some weeks of a calendar's
+edge, and dates that are wrong by only some weeks. A slip in such a break's name shows in the line of
+unused names, but one that's left out doesn't show at all.
+
+**Beyond a calendar's edge, five weeks are assumed.** A break that isn't listed could be there in any
+season. It's taken to be at most five weeks shorter than the shortest listed under its name, and a
+yearly stay from it to some other day to be at most five weeks longer than its line's longest. If
+your school's breaks vary by more, nights that depend on one may not get NO CALENDAR, so have
+`covers:` reach well past the dates checked.
 
 ## What's proved, and what's tested
 
@@ -159,8 +190,8 @@ Only tested:
 - Turning phrases into dates, and finding unclear ends. Random phrases of every kind are compared
   with a walk through the calendar.
 - Finding the covered nights that a break could reach from beyond a calendar's edge. Random
-  calendars are cut short, and every night that changes has to be reported. NOTES.md says what's
-  assumed of such a break.
+  calendars are cut short, and every night that changes has to be reported. That rests on the five
+  weeks that are assumed above.
 - Finding a missing break, and that no calendar or end is doubted without cause.
 - The printed report, with each pair in it once and each unused name once and in order, `--nights`
   and the exit code. On random plans of up to three years, the report is compared with a separate,
