@@ -1,6 +1,6 @@
 #!/bin/sh
-# Runs the built program on the longest plan that it accepts, on a crowded one, on one that it can't
-# read, and with nowhere to write.
+# Runs the built program on the longest plan that it accepts, on a crowded one, on a long calendar,
+# on one that it can't read, and with nowhere to write.
 set -eu
 
 expect_exit() {
@@ -46,6 +46,19 @@ for id in $(seq 1400); do
 done >> crowded.plan
 (ulimit -t 15; expect_exit 1 crowded.plan)
 expect_text out '490,000 findings.'
+
+# 100,000 lines of one name, latest first, and as many names that nothing uses. This takes a second.
+printf 'parents: Ann, Bo\nchildren: Kit\ncheck: 2027-01-01 through 2027-12-31
+clause: Usual\n  nights: every Monday through Sunday\n  nights: day off until Monday\n  with: Ann
+calendar: Oak\n  covers: 0000-01-01 through 9999-12-31\n' > calendar.plan
+awk 'BEGIN { for (year = 9999; year >= 0; year--) for (month = 1; month <= 10; month++)
+  printf "  day off: %04d-%02d-01\n  trip %d %d: %04d-%02d-01\n", year, month, year, month, year, month
+}' >> calendar.plan
+(ulimit -t 15; expect_exit 0 calendar.plan)
+expect_text out '"trip 0 9" and "trip 0 10".'
+echo '  day off: 9999-10-02 through 9999-10-03' >> calendar.plan
+(ulimit -t 15; expect_exit 2 calendar.plan)
+expect_text err 'line 200010: this "day off" touches or overlaps the one on line 28:'
 
 printf 'parents: \377\n' > damaged.plan
 expect_exit 2 damaged.plan
