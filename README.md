@@ -148,12 +148,12 @@ that's meant can be written with `except:`.
 **MISSING BREAK only notices a whole year without the break:** a run of covered dates that, with the
 shortest break of that name, comes to over 400 days. Otherwise the calendar is trusted. So it
 overlooks one of several in a year, such as a teacher day, one within some weeks of a calendar's
-edge, and dates that are wrong by only some weeks. A slip in such a break's name shows in the line of
-unused names, but one that's left out doesn't show at all.
+edge, and dates that are wrong by only some weeks. A slip in such a break's name shows in the line
+of unused names, but one that's left out doesn't show at all.
 
-**Beyond a calendar's edge, five weeks are assumed.** A break that isn't listed could be there in any
-season. It's taken to be at most five weeks shorter than the shortest listed under its name, and a
-yearly stay from it to some other day to be at most five weeks longer than its line's longest. If
+**Beyond a calendar's edge, five weeks are assumed.** A break that isn't listed could be there in
+any season. It's taken to be at most five weeks shorter than the shortest listed under its name, and
+a yearly stay from it to some other day to be at most five weeks longer than its line's longest. If
 your school's breaks vary by more, nights that depend on one may not get NO CALENDAR, so have
 `covers:` reach well past the dates checked.
 
