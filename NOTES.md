@@ -1,5 +1,10 @@
 # Notes
 
+## Open questions
+- Whose is a first night that would do for two years, as January 1 does if a clause has both
+  `winter break` and `January 1 through January 31`? A `picked:` line can't say. For now it's a pick
+  for the earlier year alone, so that recording it always does what was tried.
+
 ## Rules that must always hold
 1. Every night, each child is in exactly one home, or we're told that it's a gap or a conflict.
 2. Neither of us loses a night that a clause gives us, except by a priority that we stated.
@@ -12,11 +17,15 @@
 8. Cutting a break's line in two never quietly changes where a child sleeps, unless both pieces are
    single days.
 9. Every name in a calendar is used by a clause or a limit, or the report says that it isn't.
+10. However we pick, recording it brings no conflict that POSSIBLE CONFLICT didn't list, by pair,
+    child and night.
+11. Recording a clear pick gives that parent all its nights, and brings no new breach of a limit.
 
 ## Other rules
 - A > B and B > C on separate lines don't state A > C, so A against C is still reported.
 - Clauses that overlap and name the same parent aren't in conflict.
-- A pair that both collides and leaves a gap is reported once for each.
+- A pair that collides, leaves a gap or could collide by a pick is reported once for each. A night
+  on which it already collides isn't listed again as a possible conflict.
 - A priority only sets a clause aside in favor of one that names the other parent. A clause that's
   set aside on a night is no party to that night's conflicts.
 - Priorities that run in a circle, however long, are refused as a contradiction.
@@ -44,6 +53,13 @@
 - A name counts as used if any clause or limit has it, even one for a child at another school.
 - A gap with several clauses beside it is listed under each pair of them.
 - Limits aren't tested for a child who has no settled night at all.
+- A pick is possible even if some or all of its nights aren't checked, and a `picked:` date has to
+  be a possible one even in a year that isn't checked. No pick has a night outside the years 0000 to
+  9999.
+- `starting:` has to hold for all the clause's children, each by their own calendars.
+- A risky pick can be recorded, even `within the limits`. It's then reported as any breach is.
+- A pick that only shortens a stretch that's too long is risky if what's left is still too long.
+- A year's second `picked:` is refused even if it has the same date.
 - Names and phrases ignore case and spacing. The name of a parent, a child or a clause can't have a
   comma or a `>` in it. Reading stops at the first mistake.
 - A line with a control character or a mark of text direction in it is refused, even a comment.
