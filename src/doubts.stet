@@ -10,10 +10,8 @@ pub type Doubt = no_calendar(period: Text) | missing_break(period: Text) | uncle
 
 // Whether the span is on a line of a clause or a limit that's for this child.
 spec fn is_used(span: Span, agreed: Plan, child: ChildId) -> Bool {
-  (any clause in agreed.clauses {
-    clause.children.has(child)
-      and (clause.nights.has(span) or clause.only.has(span) or clause.except.has(span))
-  }) or any limit in agreed.limits { limit.children.has(child) and limit.except.has(span) }
+  (any clause in agreed.clauses { clause.children.has(child) and clause.has_span(span) })
+    or any limit in agreed.limits { limit.children.has(child) and limit.except.has(span) }
 }
 
 spec fn is_covered(agreed: Plan, child: ChildId, name: Text, day: Int) -> Bool {
@@ -52,7 +50,7 @@ pub spec fn has_unclear_end(agreed: Plan, child: ChildId, id: ClauseId) -> Bool 
 
 spec fn is_unclear(clause: Clause, checked: Stretch, periods: [Period]) -> Bool {
   any span: Span {
-    (clause.nights.has(span) or clause.only.has(span) or clause.except.has(span))
+    clause.has_span(span)
       and span.unroll(checked, periods) returns _
       and not span.unroll(checked, periods).doubtful_starts.is_empty()
   }

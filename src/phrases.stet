@@ -243,6 +243,14 @@ pub fn turn(text: Str) -> Turn {
   }
 }
 
+pub fn pick(text: Str) -> Count {
+  phrase = key(text)
+  match phrase.words().list() {
+    [number, "night" | "nights"] => count(number)
+    else => fail BadPhrase { message: "expected a number of nights, such as \"14 nights\"" }
+  }
+}
+
 pub fn limit_rule(text: Str) -> Rule {
   phrase = key(text)
   match phrase.words().list() {

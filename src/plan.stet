@@ -41,9 +41,8 @@ spec fn Plan.lists_period(self, name: Text) -> Bool {
 }
 
 spec fn Plan.has_span(self, span: Span) -> Bool {
-  (any clause in @clauses {
-    clause.nights.has(span) or clause.only.has(span) or clause.except.has(span)
-  }) or any limit in @limits { limit.except.has(span) }
+  (any clause in @clauses { clause.has_span(span) })
+    or any limit in @limits { limit.except.has(span) }
 }
 
 // The names in the calendars that no clause or limit uses, for any child, in the order first
@@ -74,7 +73,7 @@ fn Plan.spans(self) -> List<Span> {
 pub data Calendar { children: List<ChildId>, covers: List<Stretch>, periods: List<Period> }
 
 // A clause covers the nights that are in any of `nights`, in any of `only` if it has some, and in
-// none of `except`.
+// none of `except`. If it has a `pick`, it gives just those of them that are picked.
 pub data Clause {
   name: Text,
   children: List<ChildId>,
@@ -82,9 +81,26 @@ pub data Clause {
   only: List<Span>,
   except: List<Span>,
   shares: List<Share>,
+  pick: Pick?,
 }
 
-pub fn Clause.spans(self) -> List<Span> { @nights + @only + @except }
+pub spec fn Clause.has_span(self, span: Span) -> Bool {
+  @nights.has(span)
+    or @only.has(span)
+    or @except.has(span)
+    or (@pick is some(pick) and pick.starting.has(span))
+}
+
+pub fn Clause.spans(self) -> List<Span> {
+  claim every span: Span { result.has(span) == @has_span(span) }
+
+  starting: List<Span> = @pick?.starting else []
+  @nights + @only + @except + starting
+}
+
+// Once a year, a parent picks this many nights in a row. The first is in any of `starting`, if it
+// has some.
+pub data Pick { nights: Count, starting: List<Span> }
 
 pub data Share { parent: Parent, turn: Turn }
 

@@ -4,7 +4,7 @@ import unicode
 import ./days
 import ./outline { Line, Mistake, Section }
 import ./phrases { PeriodsByName }
-import ./plan { Calendar, Clause, Limit, Plan, Share }
+import ./plan { Calendar, Clause, Limit, Pick, Plan, Share }
 import ./ruling { Parent, Priority }
 import ./spans { Period, Span }
 import ./splits
@@ -116,9 +116,9 @@ fn line_number_of(period: Period, lines: [Line]) -> Int {
 data Vocabulary { parents: Names, children: Names, periods: PeriodsByName }
 
 fn read_clause(section: Section, vocabulary: Vocabulary) -> Clause {
-  section.check_details(["nights", "with", "for", "only", "except"])
+  section.check_details(["nights", "with", "for", "only", "except", "pick", "starting"])
   nights = read_spans(section.required_lines("nights"), vocabulary.periods)
-  Clause {
+  clause = Clause {
     name: section.heading.value,
     children: vocabulary.children.chosen_by(section.lines("for")),
     only: read_spans(section.lines("only"), vocabulary.periods),
@@ -126,6 +126,42 @@ fn read_clause(section: Section, vocabulary: Vocabulary) -> Clause {
     shares: section.required_lines("with")
       .map(line => read_share(line, nights, vocabulary.parents)),
     nights,
+    pick: read_pick(section, vocabulary.periods),
+  }
+
+  if section.lines("pick") is [line] {
+    check_one_picker(line, clause.shares, section.lines("with"))
+  }
+
+  clause
+}
+
+fn read_pick(clause: Section, periods: PeriodsByName) -> Pick? {
+  match clause.lines("pick") {
+    [] => {
+      stray = try clause.details.first_where(line => line.key == "starting")
+      fail stray.mistake("\"{stray.key}:\" needs a \"pick:\" line in its clause")
+    }
+    [line] => Pick {
+      nights: line.parse(phrases.pick),
+      starting: read_spans(clause.lines("starting"), periods),
+    }
+    [_, again, ..] => fail again.mistake("this clause already has a \"pick:\" line")
+  }
+}
+
+// A year has one pick, so it can't be both parents'. Each share was read from one of `with_lines`.
+fn check_one_picker(pick_line: Line, shares: [Share], with_lines: [Line]) {
+  for at, share in shares {
+    rival = shares[..at].find_where(other => {
+      other.parent != share.parent
+        and (other.turn, share.turn) is not (:odd_years, :even_years) | (:even_years, :odd_years)
+    }) else continue
+
+    fail pick_line.mistake(
+      "line {with_lines[rival].number} and line {with_lines[at].number} give this pick to both "
+        + "parents: write a clause for each, or give one odd years and the other even years"
+    )
   }
 }
 

@@ -288,3 +288,41 @@ test "calendars are refused just if two lines split a break, and those two are n
     }
   }
 }
+
+// The lines given start at line 6.
+fn mistake_in_july(lines: Str) -> Text {
+  mistake_after_opening("clause: A\n nights: July 1 through July 31\n {lines}")
+}
+
+test mistake_in_july {
+  "pick: 1 Night\n with: Ann"                   => "none"
+  "pick: 0 nights\n with: Ann"                  => `6: expected a number from 1 to 3652425, but found "0"`
+  "pick: 2 weeks\n with: Ann"                   => `6: expected a number of nights, such as "14 nights"`
+  "with: Ann\n starting: Friday"                => `7: "starting:" needs a "pick:" line in its clause`
+  "pick: 7 nights\n pick: 7 nights\n with: Ann" => `7: this clause already has a "pick:" line`
+}
+
+test "a pick is for both parents only if one has odd years and the other even years" {
+  turns = ["", ", in odd years", ", in even years", ", every other week from 2027-01-01"]
+  (one, other) = (each(0..4), each(0..4))
+  clause = "clause: A\n nights: Friday\n pick: 1 night\n with: Ann{turns[one]}\n"
+  expect mistake_after_opening("{clause} with: Ann{turns[other]}") == "none"
+  expect mistake_after_opening("{clause} with: Mary Jo{turns[other]}")
+    == if one * other == 2 {
+      "none"
+    } else {
+      "6: line 7 and line 8 give this pick to both parents: write a clause for each, or give one "
+        + "odd years and the other even years"
+    }
+}
+
+test "a third share can't give a year's pick to both parents" {
+  shares = "with: Ann, in odd years\n with: Mary Jo, in even years\n with: Mary Jo, in odd years"
+  expect mistake_in_july("pick: 7 nights\n {shares}").starts_with("6: line 7 and line 9 give")
+}
+
+test "a name that only says when a pick starts is used" {
+  clause = "clause: A\n nights: July 4\n pick: 1 night\n starting: day off\n with: Ann\n"
+  agreed = read_plan("{opening}{clause}{calendar_for("Kit")} day off: 2027-07-04")
+  expect agreed.unused_period_names() == []
+}

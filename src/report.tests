@@ -151,6 +151,13 @@ test "a stay with no end is a finding, even if it began before the dates checked
     """
 }
 
+test "the nights on which a pick can start need a calendar and a clear end, as others do" {
+  trip = "clause: Trip\n nights: July 4\n with: Bo\n pick: 1 night\n starting: "
+  sections = short_calendar + usually_with_ann + trip
+  expect findings_in_march("{sections}fall break").starts_with(`NO CALENDAR for "fall break"`)
+  expect findings_in_march("{sections}Easter until Easter").starts_with(`UNCLEAR END in "Trip"`)
+}
+
 const two_school_years = """
   calendar: Oak
     covers: 2026-01-01 through 2028-08-31

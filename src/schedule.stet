@@ -152,6 +152,8 @@ fn grants_of(id: ClauseId, clause: Clause, checked: Stretch, periods: [Period]) 
     }
   }
 
+  if clause.pick is not none { return [] }
+
   occurrences = unroll(clause.nights, checked, periods)
   is_within = nights_in(unroll(clause.only, checked, periods), :always, checked)
   is_excepted = nights_in(unroll(clause.except, checked, periods), :always, checked)

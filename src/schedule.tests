@@ -98,3 +98,8 @@ test "each child follows their own school's calendar" {
   expect letters(sections) == ["XXXAAAAAAAAAAA", "XXXXXXXXXAAAAA"]
   expect letters("{sections}\npriority: Winter > Usual") == ["BBBAAAAAAAAAAA", "BBBBBBBBBAAAAA"]
 }
+
+test "a clause with a pick gives nothing until it's picked" {
+  expect letters("clause: Trip\n nights: December 28 for 9 nights\n pick: 3 nights\n with: Bo")[0]
+    == "______________"
+}

@@ -27,6 +27,7 @@ pub spec fn gives(
   periods: [Period],
   day: Int,
 ) -> Bool {
+  if clause.pick is not none { return false }
   (any share in clause.shares {
     share.parent == parent and reaches(clause.nights, share.turn, checked, periods, day)
   })
