@@ -29,17 +29,40 @@ pub fn Stretch.overlap(self, other: Stretch) -> Stretch? {
   if first <= last { Stretch { first, last } } else { none }
 }
 
+// All the days that have a Date.
+pub fn dated() -> Stretch {
+  Stretch {
+    first: Date { year: 0, month: 1, day: 1 }.day_number(),
+    last: Date { year: 9999, month: 12, day: 31 }.day_number(),
+  }
+}
+
 // The runs of days that have a Date and are in none of the stretches.
 pub fn outside(stretches: [Stretch]) -> List<Stretch> {
-  var found = List<Stretch>(), first: Day = Date { year: 0, month: 1, day: 1 }.day_number()
+  var found = List<Stretch>(), first = dated().first
   for stretch in stretches.sorted_by(each => each.first) {
     if first < stretch.first { found.push(Stretch { first, last: stretch.first - 1 }) }
     first = max(first, stretch.last + 1)
   }
 
-  last = Date { year: 9999, month: 12, day: 31 }.day_number()
+  last = dated().last
   if first <= last { found.push(Stretch { first, last }) }
   found
+}
+
+// The runs of days that have a Date and are in any of the stretches.
+pub fn joined(stretches: [Stretch]) -> List<Stretch> {
+  outside(outside(stretches.filter_map(stretch => stretch.overlap(dated()))))
+}
+
+// The runs of days that are in both lists of runs, which have to be in order. It's quickest if the
+// first is the shorter.
+pub fn common(few: [Stretch], many: [Stretch]) -> List<Stretch> {
+  few.flat_map(run => {
+    start = many.partition_point(other => other.last < run.first)
+    end = many.partition_point(other => other.first <= run.last)
+    many[start..end].filter_map(other => other.overlap(run))
+  })
 }
 
 pub fn date(day: Day) -> Date { Date.from_day_number(day) }

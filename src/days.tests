@@ -27,3 +27,22 @@ test "`outside` has just the days that are in no stretch" (ends: List<(i8, i8)>,
   stretches = ends.map(((one, other)) => Stretch { first: min(one, other), last: max(one, other) })
   expect outside(stretches).any(run => run.has(day)) != stretches.any(run => run.has(day))
 }
+
+type Near = Int where 0 <= it <= 20
+
+fn stretches_of(ends: [(Near, Near)]) -> List<Stretch> {
+  ends.map(((one, other)) => Stretch { first: min(one, other), last: max(one, other) })
+}
+
+test "the runs in common are whole, in order, and have just the days in both" (
+  one: List<(Near, Near)>,
+  other: List<(Near, Near)>,
+) {
+  (left, right) = (stretches_of(one), stretches_of(other))
+  found = common(joined(left), joined(right))
+  for at in 1..found.size { expect found[at - 1].last + 1 < found[at].first }
+  for day in -1..22 {
+    expect found.any(run => run.has(day))
+      == (left.any(run => run.has(day)) and right.any(run => run.has(day)))
+  }
+}

@@ -287,3 +287,43 @@ test "names that nothing uses are listed once each, and aren't findings" with sc
     }
   })
 }
+
+// Alex has school nights, and weekends alternate. The lines about Sam's pick start at line 13.
+fn with_vacation(last_year: Int, pick: Str, limits: Str, scene: fn()) {
+  text = """
+    parents: Alex, Sam
+    children: Mia
+    check: 2027-01-01 through {last_year}-12-31
+    clause: School nights
+      nights: every Monday through Thursday
+      with: Alex
+    clause: Weekends
+      nights: every Friday until Monday
+      with: Sam, every other week from 2027-01-01
+      with: Alex, every other week from 2027-01-08
+    clause: Vacation
+      nights: summer break
+      {pick}
+      with: Sam
+    priority: Vacation > School nights, Weekends
+    {limits}
+    calendar: Oak
+      covers: 2027-01-01 through 2028-12-31
+      summer break: 2027-06-19 through 2027-08-08
+      summer break: 2028-06-17 through 2028-08-06
+    """
+  with_plan(text, scene)
+}
+
+test "a pick that would run past its break is refused" with scenarios {
+  with_vacation(2027, "pick: 14 nights\n picked: 2027-07-27", "", () => {
+    expect run_command("plan")
+      == refusal("line 14: this clause has no pick of 14 nights that can start on 2027-07-27")
+  })
+}
+
+test "a year's second pick is refused" with scenarios {
+  with_vacation(2027, "pick: 14 nights\n picked: 2027-06-19\n picked: 2027-07-26", "", () => {
+    expect run_command("plan") == refusal("line 15: line 14 already has the pick for 2027")
+  })
+}

@@ -1,5 +1,5 @@
 // What the parents have agreed.
-import ./days { Day, Stretch }
+import ./days { Day, Stretch, Year }
 import ./ruling { Parent, Priority }
 import ./spans { Count, Occurrence, Period, Span }
 
@@ -99,8 +99,8 @@ pub fn Clause.spans(self) -> List<Span> {
 }
 
 // Once a year, a parent picks this many nights in a row. The first is in any of `starting`, if it
-// has some.
-pub data Pick { nights: Count, starting: List<Span> }
+// has some. `picked` has the stays that are recorded, each in a different year.
+pub data Pick { nights: Count, starting: List<Span>, picked: List<Occurrence> = [] }
 
 pub data Share { parent: Parent, turn: Turn }
 
@@ -126,6 +126,19 @@ pub fn Turn.includes(self, occurrence: Occurrence) -> Bool {
     :odd_years => occurrence.year % 2 != 0
     :even_years => occurrence.year % 2 == 0
     :weeks(apart, from) => start >= from and ((start - from) / 7) % apart == 0
+  }
+}
+
+// Whether a pick for this year goes to the turn's parent.
+pub fn Turn.comes_in(self, year: Year) -> Bool {
+  claim result
+    == not ((self == :odd_years and year.floor_mod(2) == 0)
+      or (self == :even_years and year.floor_mod(2) == 1))
+
+  match self {
+    :always | :weeks(_, _) => true
+    :odd_years => year % 2 != 0
+    :even_years => year % 2 == 0
   }
 }
 

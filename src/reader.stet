@@ -4,9 +4,10 @@ import unicode
 import ./days
 import ./outline { Line, Mistake, Section }
 import ./phrases { PeriodsByName }
+import ./picks
 import ./plan { Calendar, Clause, Limit, Pick, Plan, Share }
 import ./ruling { Parent, Priority }
-import ./spans { Period, Span }
+import ./spans { Occurrence, Period, Span }
 import ./splits
 
 const headings: [Str] = ["parents", "children", "check", "calendar", "clause", "priority", "limit"]
@@ -36,7 +37,7 @@ pub fn read_plan(text: Str) -> Plan {
 
   priorities = read_priorities(headed(sections, "priority"), clause_names)
   limits = headed(sections, "limit").map(section => read_limit(section, vocabulary))
-  agreed = Plan {
+  var agreed = Plan {
     parents: [first, second],
     children: children.names,
     checked,
@@ -47,6 +48,13 @@ pub fn read_plan(text: Str) -> Plan {
   }
 
   check_no_break_is_split(agreed, headed(sections, "calendar"), children)
+
+  // Where a pick can start depends on the calendars, so these lines are read last.
+  for id, section in headed(sections, "clause") {
+    picked = read_picked(section.lines("picked"), agreed, agreed.clauses[id])
+    if edit agreed.clauses[id].pick is some(pick) { pick.picked = picked }
+  }
+
   agreed
 }
 
@@ -116,7 +124,7 @@ fn line_number_of(period: Period, lines: [Line]) -> Int {
 data Vocabulary { parents: Names, children: Names, periods: PeriodsByName }
 
 fn read_clause(section: Section, vocabulary: Vocabulary) -> Clause {
-  section.check_details(["nights", "with", "for", "only", "except", "pick", "starting"])
+  section.check_details(["nights", "with", "for", "only", "except", "pick", "starting", "picked"])
   nights = read_spans(section.required_lines("nights"), vocabulary.periods)
   clause = Clause {
     name: section.heading.value,
@@ -139,7 +147,7 @@ fn read_clause(section: Section, vocabulary: Vocabulary) -> Clause {
 fn read_pick(clause: Section, periods: PeriodsByName) -> Pick? {
   match clause.lines("pick") {
     [] => {
-      stray = try clause.details.first_where(line => line.key == "starting")
+      stray = try clause.details.first_where(line => line.key is "starting" | "picked")
       fail stray.mistake("\"{stray.key}:\" needs a \"pick:\" line in its clause")
     }
     [line] => Pick {
@@ -148,6 +156,24 @@ fn read_pick(clause: Section, periods: PeriodsByName) -> Pick? {
     }
     [_, again, ..] => fail again.mistake("this clause already has a \"pick:\" line")
   }
+}
+
+fn read_picked(lines: [Line], agreed: Plan, clause: Clause) -> List<Occurrence> {
+  pick = clause.pick else return []
+  var stays = List<Occurrence>()
+  for line in lines {
+    first = line.parse(phrases.date)
+    stay = picks.stay_from(agreed, clause, pick, first) else fail line.mistake(
+      "this clause has no pick of {pick.nights.with_noun("night")} that can start on {days.date(first)}"
+    )
+    if stays.find_where(other => other.year == stay.year) is some(earlier) {
+      fail line.mistake("line {lines[earlier].number} already has the pick for {stay.year}")
+    }
+
+    stays.push(stay)
+  }
+
+  stays
 }
 
 // A year has one pick, so it can't be both parents'. Each share was read from one of `with_lines`.

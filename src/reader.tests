@@ -326,3 +326,35 @@ test "a name that only says when a pick starts is used" {
   agreed = read_plan("{opening}{clause}{calendar_for("Kit")} day off: 2027-07-04")
   expect agreed.unused_period_names() == []
 }
+
+fn refusal_of_start(date: Str) -> Text {
+  mistake_in_july(
+    "pick: 7 nights\n picked: {date}\n with: Ann, in odd years\n except: July 10\n"
+      + " starting: Thursday through Sunday"
+  ).replace("this clause has no pick of 7 nights that can start on {date}", "no pick")
+}
+
+test refusal_of_start {
+  "2027-07-01" => "none"
+  "2027-07-03" => "none"
+  "2027-07-04" => "7: no pick"
+  "2027-07-11" => "none"
+  "2027-07-12" => "7: no pick"
+  "2027-07-25" => "none"
+  "2027-07-29" => "7: no pick"
+  "2028-07-01" => "7: no pick"
+  "2029-07-01" => "none"
+  "9999-12-31" => "7: no pick"
+  "July 1"     => `7: expected a date, such as 2027-03-31, but found "July 1"`
+}
+
+test "a date needs a pick, and a year has one date, even if its nights run past New Year" {
+  expect mistake_in_july("with: Ann\n picked: 2027-07-01")
+    == `7: "picked:" needs a "pick:" line in its clause`
+
+  clause = "clause: A\n nights: December 20 through January 5\n pick: 2 nights\n with: Ann\n"
+  first = "{clause} picked: 2027-12-20\n picked: "
+  expect mistake_after_opening(first + each("2027-01-02", "2028-12-20")) == "none"
+  expect mistake_after_opening(first + each("2028-01-02", "2027-12-20"))
+    == "9: line 8 already has the pick for 2027"
+}

@@ -1,10 +1,10 @@
 // Unrolls a plan into a ruling on each night of each child.
 import ./days { Day, Stretch }
-import ./plan { ChildId, Clause, Plan, Turn }
+import ./plan { ChildId, Clause, Pick, Plan, Turn }
 import ./ruling { Bid, ClauseId, Outcome, Parent, Priority, Ruling }
 import ./runs { Run }
 import ./spans { Occurrence, Period, Span }
-import ./terms { applies, gives, occurs, stands, yields }
+import ./terms { applies, gives, is_picked, occurs, stands, yields }
 
 // A night's place among those that are checked.
 pub type Night = Size
@@ -152,7 +152,12 @@ fn grants_of(id: ClauseId, clause: Clause, checked: Stretch, periods: [Period]) 
     }
   }
 
-  if clause.pick is not none { return [] }
+  if clause.pick is some(pick) {
+    return clause.shares.map(share => Grant {
+      bid: Bid { clause: id, parent: share.parent },
+      applies: picked_nights(pick, share.turn, checked),
+    })
+  }
 
   occurrences = unroll(clause.nights, checked, periods)
   is_within = nights_in(unroll(clause.only, checked, periods), :always, checked)
@@ -168,7 +173,16 @@ fn grants_of(id: ClauseId, clause: Clause, checked: Stretch, periods: [Period]) 
   })
 }
 
-fn unroll(listed: [Span], checked: Stretch, periods: [Period]) -> List<Occurrence> {
+fn picked_nights(pick: Pick, turn: Turn, checked: Stretch) -> List<Bool> {
+  claim result.size == checked.last - checked.first + 1
+  claim every night in 0..result.size {
+    result[night] == is_picked(pick, turn, checked.first + night)
+  }
+
+  flags(pick.picked.filter(stay => turn.comes_in(stay.year)).map(stay => stay.nights), checked)
+}
+
+pub fn unroll(listed: [Span], checked: Stretch, periods: [Period]) -> List<Occurrence> {
   claim every found: Occurrence { result.has(found) == occurs(found, listed, checked, periods) }
 
   listed.flat_map(span => span.unroll(checked, periods).occurrences)

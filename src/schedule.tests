@@ -103,3 +103,36 @@ test "a clause with a pick gives nothing until it's picked" {
   expect letters("clause: Trip\n nights: December 28 for 9 nights\n pick: 3 nights\n with: Bo")[0]
     == "______________"
 }
+
+test "a recorded pick gives just its stay, to the parent of the year that it's picked from" {
+  trip = """
+    clause: Trip
+      nights: December 28 for 9 nights
+      pick: 3 nights
+      with: Ann, in odd years
+      with: Bo, in even years
+    """
+  expect letters("{trip}\n picked: 2028-01-02\n picked: 2028-12-28")[0] == "______AAA_____"
+
+  // The date would do for 2028 too.
+  expect letters("{trip}\n nights: January 1 for 9 nights\n picked: 2028-01-02")[0]
+    == "______AAA_____"
+  expect letters("{trip}\n nights: January 1 for 9 nights\n picked: 2028-01-04")[0]
+    == "________BBB___"
+}
+
+test "a pick can run from one week's nights into the next's, and yields as any clause does" {
+  expect letters("""
+    clause: Trip
+      nights: every Monday for 7 nights
+      pick: 4 nights
+      picked: 2028-01-07
+      for: Lou
+      with: Bo
+    clause: Party
+      nights: January 8
+      with: Ann
+    priority: Party > Trip
+    """)
+    == ["____________A_", "___________BAB"]
+}

@@ -1,6 +1,6 @@
 // What a plan says about one child's night, in the terms that the claims use. None of this runs.
 import ./days { Stretch }
-import ./plan { ChildId, Clause, Plan, Turn }
+import ./plan { ChildId, Clause, Pick, Plan, Turn }
 import ./ruling { Bid, Parent, Priority }
 import ./spans { Occurrence, Period, Span }
 
@@ -20,6 +20,13 @@ spec fn reaches(listed: [Span], turn: Turn, checked: Stretch, periods: [Period],
   }
 }
 
+// Whether a recorded stay has this day, in a year of the turn.
+pub spec fn is_picked(pick: Pick, turn: Turn, day: Int) -> Bool {
+  any stay in pick.picked {
+    stay.nights.first <= day <= stay.nights.last and turn.comes_in(stay.year)
+  }
+}
+
 pub spec fn gives(
   clause: Clause,
   parent: Parent,
@@ -27,7 +34,12 @@ pub spec fn gives(
   periods: [Period],
   day: Int,
 ) -> Bool {
-  if clause.pick is not none { return false }
+  if clause.pick is some(pick) {
+    return any share in clause.shares {
+      share.parent == parent and is_picked(pick, share.turn, day)
+    }
+  }
+
   (any share in clause.shares {
     share.parent == parent and reaches(clause.nights, share.turn, checked, periods, day)
   })
