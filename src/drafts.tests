@@ -21,6 +21,23 @@ pub data Clause {
   only: List<Nights>,
   except: List<Nights>,
   only_child: Int?,
+  pick: Pick? = none,
+}
+
+pub data Pick { nights: Int, starting: List<Nights>, picked: List<Choice> = [] }
+
+// One way to make a year's pick.
+pub data Choice { year: Int, parent: Int, first: Int }
+
+fn Pick.lines(self) -> Text {
+  " pick: {@nights} nights\n{lines("starting", @starting)}"
+    + @picked.map(choice => " picked: {date(choice.first)}\n").join("")
+}
+
+// The phrases on all of its lines of nights.
+pub fn Clause.phrases(self) -> List<Nights> {
+  starting: List<Nights> = @pick?.starting else []
+  @nights + @only + @except + starting
 }
 
 pub data Calendar { only_child: Int?, covers: List<Dates>, breaks: List<Break> }
@@ -43,19 +60,10 @@ pub data Draft {
 pub const children: [Str; 2] = ["Kit", "Lou"]
 
 pub fn generate(seed: u64) -> Draft {
-  var rng = random.new(seed), priorities = List<(Int, Int)>()
+  var rng = random.new(seed)
   checked = draft_nights.checked(edit rng)
   clauses = List.filled_by(rng.between(1, 7), _ => generate_clause(edit rng, checked))
-
-  // The priorities follow one order, since a plan whose priorities run in a circle is refused.
-  var order = List.filled_by(clauses.size, id => Int(id))
-  rng.shuffle(edit order)
-  for place, higher in order {
-    for lower in order[place + 1..] {
-      if rng.chance(0.6) { priorities.push((higher, lower)) }
-    }
-  }
-
+  priorities = generate_priorities(edit rng, clauses.size)
   Draft {
     checked,
     calendars: generate_calendars(edit rng, checked),
@@ -64,6 +72,19 @@ pub fn generate(seed: u64) -> Draft {
     limits: rng.sample([1, 2, 3, 4, 5, 7, 12, 30], 3)
       .map(nights => generate_limit(edit rng, nights, checked)),
   }
+}
+
+// The priorities follow one order, since a plan whose priorities run in a circle is refused.
+pub fn generate_priorities(edit rng: random.Rng, clauses: Size) -> List<(Int, Int)> {
+  var order = List.filled_by(clauses, id => Int(id)), priorities = List<(Int, Int)>()
+  rng.shuffle(edit order)
+  for place, higher in order {
+    for lower in order[place + 1..] {
+      if rng.chance(0.6) { priorities.push((higher, lower)) }
+    }
+  }
+
+  priorities
 }
 
 fn one_or_both(edit rng: random.Rng, chance_of_one: F64) -> Int? {
@@ -107,7 +128,7 @@ pub fn meet(one: Break, other: Break) -> Bool {
     and other.dates.first <= one.dates.last + 1
 }
 
-fn generate_clause(edit rng: random.Rng, checked: Dates) -> Clause {
+pub fn generate_clause(edit rng: random.Rng, checked: Dates) -> Clause {
   is_weekly = rng.chance(0.5)
   nights = List.filled_by(if rng.chance(0.2) { 2 } else { 1 }, _ => {
     if is_weekly { draft_nights.weekly(edit rng) } else { draft_nights.any_kind(edit rng, checked) }
@@ -177,6 +198,7 @@ pub fn Draft.sections(self, names: [Str; 2]) -> Text {
     text.add("clause: {id}\n{lines("nights", clause.nights)}{for_line(clause.only_child)}")
     text.add(lines("only", clause.only) + lines("except", clause.except))
     for (parent, turn) in clause.shares { text.add(" with: {names[parent]}{turn.phrase()}\n") }
+    if clause.pick is some(pick) { text.add(pick.lines()) }
   }
 
   for (higher, lower) in @priorities { text.add("priority: {higher} > {lower}\n") }

@@ -33,7 +33,7 @@ pub fn homes(draft: Draft, child: Int, names: [Str; 2]) -> List<Text> {
 
 // The seasons that a calendar lists and no line of nights mentions, whichever child it's for.
 pub fn unused_names(draft: Draft) -> List<Text> {
-  written = draft.clauses.flat_map(clause => clause.nights + clause.only + clause.except)
+  written = draft.clauses.flat_map(clause => clause.phrases())
     + draft.limits.flat_map(limit => limit.except)
   var names = List<Text>()
   for each in draft.calendars.flat_map(calendar => calendar.breaks) {
@@ -55,11 +55,11 @@ fn read(draft: Draft, child: Int, nights: Nights) -> model_nights.Reading {
   model_nights.read(nights, draft.checked, calendars(draft, child).flat_map(each => each.breaks))
 }
 
-fn stays(draft: Draft, child: Int, listed: [Nights]) -> List<Stay> {
+pub fn stays(draft: Draft, child: Int, listed: [Nights]) -> List<Stay> {
   listed.flat_map(nights => read(draft, child, nights).stays)
 }
 
-fn is_turn(turn: Turn, stay: Stay) -> Bool {
+pub fn is_turn(turn: Turn, stay: Stay) -> Bool {
   match turn {
     :always => true
     :odd_years => stay.year % 2 == 1
@@ -70,9 +70,25 @@ fn is_turn(turn: Turn, stay: Stay) -> Bool {
 
 // For each night checked, what the clauses say that no priority sets aside.
 fn standing(draft: Draft, child: Int) -> List<List<Say>> {
+  said(draft, child).map(says => not_set_aside(draft, says))
+}
+
+fn said(draft: Draft, child: Int) -> List<List<Say>> {
   var nights = List.filled(draft.checked.size(), List<Say>())
   for id, clause in draft.clauses {
     if clause.only_child == 1 - child { continue }
+    if clause.pick is some(pick) {
+      for choice in pick.picked {
+        for day in choice.first..choice.first + pick.nights {
+          if draft.checked.has(day) {
+            nights[day - draft.checked.first].push_unique(Say { clause: id, parent: choice.parent })
+          }
+        }
+      }
+
+      continue
+    }
+
     (only, except) = (stays(draft, child, clause.only), stays(draft, child, clause.except))
     for stay in stays(draft, child, clause.nights) {
       for day in stay.dates.first..=stay.dates.last {
@@ -87,11 +103,13 @@ fn standing(draft: Draft, child: Int) -> List<List<Say>> {
     }
   }
 
-  nights.map(
-    says => says.filter(
-      say => says.all(
-        rival => rival.parent == say.parent or not draft.priorities.has((rival.clause, say.clause))
-      )
+  nights
+}
+
+fn not_set_aside(draft: Draft, says: [Say]) -> List<Say> {
+  says.filter(
+    say => says.all(
+      rival => rival.parent == say.parent or not draft.priorities.has((rival.clause, say.clause))
     )
   )
 }
@@ -101,7 +119,7 @@ fn doubts(draft: Draft, child: Int) -> List<(Text, Int)> {
   var found = List<(Text, Int)>(), needed = Set<Season>()
   for id, clause in draft.clauses {
     if clause.only_child == 1 - child { continue }
-    for nights in clause.nights + clause.only + clause.except {
+    for nights in clause.phrases() {
       needed.extend(seasons_in(nights))
       for day in read(draft, child, nights).unclear {
         found.push(("UNCLEAR END in \"{id}\"", max(day, draft.checked.first)))

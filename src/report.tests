@@ -1,6 +1,7 @@
 import random
 import time { Date }
 import ./draft_nights { Season }
+import ./draft_picks
 import ./drafts { Draft }
 import ./listing
 import ./model
@@ -324,7 +325,14 @@ fn facts_in(paragraph: Str, draft: Draft) -> List<Text> {
 }
 
 test "the findings say just what a plain model does, and say it once" (seed: u64) {
-  draft = drafts.generate(seed)
+  expect_model_findings(drafts.generate(seed))
+}
+
+test "they do with picks too, of which only the recorded ones give nights" (seed: u64) {
+  expect_model_findings(draft_picks.generate(seed))
+}
+
+fn expect_model_findings(draft: Draft) {
   found = findings_of("Ann, Bo", draft.sections(["Ann", "Bo"]))
   expect found.flat_map(paragraph => facts_in(paragraph, draft)).sorted()
     == model.facts(draft, ["Ann", "Bo"]).keys().sorted()

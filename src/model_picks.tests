@@ -1,0 +1,59 @@
+// A slow, plain account of picks, which shares no code with the program.
+import ./draft_nights { Dates }
+import ./drafts { Choice, Clause, Draft }
+import ./model
+
+// Every pick from some years before the dates checked to some years after, in order of date.
+pub fn choices(draft: Draft, clause: Clause) -> List<Choice> {
+  pick = clause.pick else return []
+  wide = Draft {
+    ..draft,
+    checked: Dates { first: draft.checked.first - 1200, last: draft.checked.last + 1200 },
+  }
+
+  children = children_of(clause)
+  covered = children.map(child => Set.of(otherwise_covered(wide, clause, child)))
+  starts = children.map(child => days_in(wide, child, pick.starting))
+  var found = List<Choice>()
+  for night in covered[0].keys().sorted_by(night => (night.first, night.year)) {
+    fits = covered.all(own => {
+      List
+        .filled_by(pick.nights, at => Choice { ..night, first: night.first + at })
+        .all(each => own.has(each))
+    })
+
+    can_start = pick.starting.is_empty() or starts.all(own => own.has(night.first))
+    if fits and can_start and found.last()?.first != night.first { found.push(night) }
+  }
+
+  found
+}
+
+fn children_of(clause: Clause) -> List<Int> {
+  if clause.only_child is some(child) { [child] } else { [0, 1] }
+}
+
+// Each night checked that the clause would give the child if it had no pick, as a pick of one
+// night.
+fn otherwise_covered(draft: Draft, clause: Clause, child: Int) -> List<Choice> {
+  (only, except) = (days_in(draft, child, clause.only), days_in(draft, child, clause.except))
+  var found = List<Choice>()
+  for stay in model.stays(draft, child, clause.nights) {
+    for day in stay.dates.first..=stay.dates.last {
+      if not draft.checked.has(day) or except.has(day) { continue }
+      if clause.only.size > 0 and not only.has(day) { continue }
+      for (parent, turn) in clause.shares {
+        if model.is_turn(turn, stay) { found.push(Choice { year: stay.year, parent, first: day }) }
+      }
+    }
+  }
+
+  found
+}
+
+fn days_in(draft: Draft, child: Int, listed: [draft_nights.Nights]) -> Set<Int> {
+  Set.of(
+    model.stays(draft, child, listed)
+      .flat_map(stay => List.filled_by(stay.dates.size(), at => stay.dates.first + at))
+  )
+}
