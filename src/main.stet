@@ -2,6 +2,7 @@ import cli
 import io
 import system
 import ./listing
+import ./picks
 import ./reader
 import ./report
 import ./schedule
@@ -25,9 +26,10 @@ fn main() -> u8 {
   }
 
   schedules = schedule.for_each_child(agreed)
-  found = report.paragraphs(agreed, schedules)
+  open = picks.open_years(agreed)
+  found = report.paragraphs(agreed, schedules) + report.pick_paragraphs(agreed, open)
   nights = if options.nights { listing.text(agreed, schedules) } else { "" }
-  output = nights + report.text(agreed, schedules, found)
+  output = nights + report.text(agreed, schedules, open, found)
   io.write_stdout(output) catch e { return io.report(3, "plan-gaps: output was lost: {e}") }
 
   if found.is_empty() { 0 } else { 1 }

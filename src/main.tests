@@ -327,3 +327,60 @@ test "a year's second pick is refused" with scenarios {
     expect run_command("plan") == refusal("line 15: line 14 already has the pick for 2027")
   })
 }
+
+const skiing = """
+  parents: Alex, Sam
+  children: Mia, Leo
+  check: 2027-09-01 through 2029-08-31
+  clause: Home
+    nights: every Monday through Sunday
+    with: Alex
+  clause: Skiing
+    nights: winter break
+    except: December 24 through December 25
+    pick: 8 nights
+    with: Sam
+  priority: Skiing > Home
+  calendar: Oak
+    for: Mia
+    covers: 2027-09-01 through 2029-08-31
+    winter break: 2027-12-18 through 2028-01-04
+    winter break: 2028-12-21 through 2029-01-03
+  calendar: Elm
+    for: Leo
+    covers: 2027-09-01 through 2029-08-31
+    winter break: 2027-12-22 through 2028-01-03
+    winter break: 2028-12-16 through 2029-01-01
+  """
+
+const skiing_report = """
+  NO ROOM TO PICK in "Skiing"
+    A stay of 8 nights can't be picked in 2028.
+
+  Checked the nights of Wed 2027-09-01 through Fri 2029-08-31.
+    Mia: 731 with Alex, 0 with Sam, 0 unassigned, 0 in conflict
+    Leo: 731 with Alex, 0 with Sam, 0 unassigned, 0 in conflict
+  Still to be picked: "Skiing" in 2027 and 2028.
+  1 finding.
+
+  """
+
+test "a pick has to fit the breaks of all its children" with scenarios {
+  with_plan(skiing, () => {
+    expect run_command("plan") == CommandResult { exit_code: 1, stdout: skiing_report }
+  })
+}
+
+test "the open years come before the unused names, and aren't findings" with scenarios {
+  with_plan("{skiing}\n  day off: 2028-02-18".replace("8 nights", "7 nights"), () => {
+    ran = run_command("plan")
+    expect ran.exit_code == 0
+    expect ran.stdout.ends_with("""
+      0 in conflict
+      Still to be picked: "Skiing" in 2027 and 2028.
+      Not used by any clause or limit: "day off".
+      No findings.
+
+      """)
+  })
+}

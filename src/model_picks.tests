@@ -3,6 +3,26 @@ import ./draft_nights { Dates }
 import ./drafts { Choice, Clause, Draft }
 import ./model
 
+pub data Open { clause: Int, year: Int, parent: Int, stays: List<Dates> }
+
+pub fn open_years(draft: Draft) -> List<Open> {
+  var found = List<Open>()
+  for id, clause in draft.clauses {
+    pick = clause.pick else continue
+    all_choices = choices(draft, clause)
+    covered = children_of(clause).flat_map(child => otherwise_covered(draft, clause, child))
+    for year, nights in covered.sorted_by(night => night.year).group_by(night => night.year) {
+      if pick.picked.any(choice => choice.year == year) { continue }
+      stays = all_choices
+        .filter(choice => choice.year == year)
+        .map(choice => Dates { first: choice.first, last: choice.first + pick.nights - 1 })
+      found.push(Open { clause: id, year, parent: nights[0].parent, stays })
+    }
+  }
+
+  found
+}
+
 // Every pick from some years before the dates checked to some years after, in order of date.
 pub fn choices(draft: Draft, clause: Clause) -> List<Choice> {
   pick = clause.pick else return []

@@ -1,12 +1,72 @@
 // Finds the picks that a clause allows, whatever the priorities and the other clauses.
 import ./days { Day, Stretch, Year }
 import ./plan { Clause, Pick, Plan }
+import ./ruling { ClauseId, Parent }
 import ./schedule
 import ./spans { Occurrence, Period, Span }
 
+// A year whose pick is still to be made. `stays` has the possible picks, in order.
+pub data OpenYear { clause: ClauseId, year: Year, parent: Parent, stays: List<Stretch> }
+
+// Returns them in order of clause, and then of year.
+pub fn open_years(agreed: Plan) -> List<OpenYear> {
+  var open = List<OpenYear>()
+  for id, clause in agreed.clauses {
+    pick = clause.pick else continue
+    covers = clause.children.map(child => cover(clause, agreed.checked, agreed.periods_of(child)))
+    years = years_in(covers).filter(year => not pick.picked.any(stay => stay.year == year))
+    stays = stays_by_year(agreed, clause, pick, dates_of(agreed, clause, years))
+    for year in years {
+      share = clause.shares.first_where(share => share.turn.comes_in(year))
+        else panic("a year has nights only if it's someone's turn")
+      open.push(OpenYear { clause: id, year, parent: share.parent, stays: stays.get(year) else [] })
+    }
+  }
+
+  open
+}
+
+// The dates checked, widened to hold all the clause's nights of these years.
+fn dates_of(agreed: Plan, clause: Clause, years: [Year]) -> Stretch {
+  var dates = agreed.checked
+  for child in clause.children {
+    periods = agreed.periods_of(child)
+    starts = clause.nights.flat_map(span => span.starts_in(years, periods))
+    with_starts = widened(agreed.checked, starts.map(day => Stretch { first: day, last: day }))
+    own = schedule.unroll(clause.nights, with_starts, periods)
+    dates = widened(dates, own.map(found => found.nights))
+  }
+
+  dates
+}
+
+fn widened(dates: Stretch, stretches: [Stretch]) -> Stretch {
+  var whole = dates
+  for stretch in days.joined(stretches) {
+    whole = Stretch { first: min(whole.first, stretch.first), last: max(whole.last, stretch.last) }
+  }
+
+  whole
+}
+
+fn stays_by_year(
+  agreed: Plan,
+  clause: Clause,
+  pick: Pick,
+  dates: Stretch,
+) -> Map<Year, List<Stretch>> {
+  var stays = Map<Year, List<Stretch>>()
+  for at, owner in years_by_first_night(agreed, clause, pick, dates) {
+    year = owner else continue
+    stays.get_or_insert(year, []).push(pick.nights_from(dates.first + at))
+  }
+
+  stays
+}
+
 // The stay that's recorded by picking this first night. Returns none if no pick can start on it.
 pub fn stay_from(agreed: Plan, clause: Clause, pick: Pick, first: Day) -> Occurrence? {
-  nights = Stretch { first, last: first + pick.nights - 1 }
+  nights = pick.nights_from(first)
   year = try years_by_first_night(agreed, clause, pick, try nights.overlap(days.dated()))[0]
   Occurrence { nights, year }
 }

@@ -1,4 +1,6 @@
 import random
+import ./dates { stretch }
+import ./draft_nights { Dates }
 import ./draft_picks
 import ./model_picks
 import ./reader
@@ -19,4 +21,37 @@ test "a pick can start on just the model's dates, and is for the model's year" (
         == choices.first_where(choice => choice.first == first)?.year
     }
   }
+}
+
+test "the open years, their parents and their possible picks are the model's" (seed: u64) {
+  draft = draft_picks.generate(seed)
+  agreed = reader.read_plan("parents: Ann, Bo\n{draft.sections(["Ann", "Bo"])}")
+  found = open_years(agreed).map(open => model_picks.Open {
+    clause: open.clause,
+    year: open.year,
+    parent: Int(open.parent),
+    stays: open.stays.map(stay => Dates { first: stay.first, last: stay.last }),
+  })
+
+  expect found == model_picks.open_years(draft)
+}
+
+fn stays_of(checked: Str, nights: Str) -> List<Stretch> {
+  opening = "parents: Ann, Bo\nchildren: Kit\ncheck: {checked}\n"
+  agreed = reader.read_plan("{opening}clause: A\n with: Bo\n pick: 3 nights\n nights: {nights}")
+  open_years(agreed).flat_map(open => open.stays)
+}
+
+test "an open year has all of its picks, however few of its nights are checked" {
+  expect stays_of("2027-07-01", "July 1\n nights: 400 days after May 1 for 3 nights")
+    == [stretch("2028-06-04", "2028-06-06")]
+  expect stays_of("2027-07-01", "every Monday for 7 nights").size == 362
+}
+
+test "no pick runs outside the years that have dates" {
+  nights = "December 28 for 8 nights"
+  expect stays_of("0000-01-01", nights)
+    == [stretch("0000-01-01", "0000-01-03"), stretch("0000-01-02", "0000-01-04")]
+  expect stays_of("9999-12-31", nights)
+    == [stretch("9999-12-28", "9999-12-30"), stretch("9999-12-29", "9999-12-31")]
 }

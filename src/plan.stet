@@ -1,6 +1,6 @@
 // What the parents have agreed.
 import ./days { Day, Stretch, Year }
-import ./ruling { Parent, Priority }
+import ./ruling { ClauseId, Parent, Priority }
 import ./spans { Count, Occurrence, Period, Span }
 
 // A child's place on the plan's `children` line.
@@ -32,6 +32,10 @@ pub fn Plan.periods_of(self, child: ChildId) -> List<Period> {
   }
 
   @calendars_of(child).flat_map(calendar => calendar.periods)
+}
+
+pub fn Plan.pick_of(self, clause: ClauseId) -> read Pick {
+  @clauses[clause].pick else panic("the clause has a pick")
 }
 
 spec fn Plan.lists_period(self, name: Text) -> Bool {
@@ -101,6 +105,10 @@ pub fn Clause.spans(self) -> List<Span> {
 // Once a year, a parent picks this many nights in a row. The first is in any of `starting`, if it
 // has some. `picked` has the stays that are recorded, each in a different year.
 pub data Pick { nights: Count, starting: List<Span>, picked: List<Occurrence> = [] }
+
+pub fn Pick.nights_from(self, first: Day) -> Stretch {
+  Stretch { first, last: first + @nights - 1 }
+}
 
 pub data Share { parent: Parent, turn: Turn }
 

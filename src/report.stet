@@ -1,9 +1,12 @@
 // Puts the findings into words. Nothing here is ordered or laid out by a parent or their name.
+part pick_report
+
 import ./breaches { Breach }
 import ./doubts { Doubt }
 import ./findings { Pair }
+import ./picks { OpenYear }
 import ./plan { ChildId, Limit, Plan, Rule }
-import ./ruling
+import ./ruling { ClauseId }
 import ./runs { Run }
 import ./schedule { Night, Schedule }
 import ./tally { ChildNight }
@@ -42,7 +45,7 @@ pub fn paragraphs(agreed: Plan, schedules: [Schedule]) -> List<Text> {
 
   claim if result.is_empty() {
     every child in 0..agreed.children.size {
-      every id: ruling.ClauseId { not doubts.has_unclear_end(agreed, child, id) }
+      every id: ClauseId { not doubts.has_unclear_end(agreed, child, id) }
     }
   }
 
@@ -52,13 +55,14 @@ pub fn paragraphs(agreed: Plan, schedules: [Schedule]) -> List<Text> {
     + agreed.limits.filter_map(limit => broken_limit(agreed, schedules, limit))
 }
 
-pub fn text(agreed: Plan, schedules: [Schedule], found: [Text]) -> Text {
+pub fn text(agreed: Plan, schedules: [Schedule], open: [OpenYear], found: [Text]) -> Text {
   all_nights = wording.dates(agreed, Run { start: 0, end: agreed.checked.size() })
   var summary = "Checked the nights of {all_nights}.\n"
   for child, nights in schedules {
     summary.add("  {agreed.children[child]}: {totals(agreed, nights)}\n")
   }
 
+  summary.add(still_to_be_picked(agreed, open))
   unused = agreed.unused_period_names().map(name => "\"{name}\"")
   if not unused.is_empty() {
     summary.add("Not used by any clause or limit: {wording.listed(unused)}.\n")

@@ -356,7 +356,7 @@ test "the listing of the nights, and their totals, are the model's too" (seed: u
     [ann, bo, gaps, conflicts] = ["with Ann", "with Bo", "GAP", "CONFLICT"].map(
       kind => homes.count(home => home.starts_with(kind))
     ) else panic("there are four")
-    expect text(agreed, schedules, []).lines()[1 + child]
+    expect text(agreed, schedules, [], []).lines()[1 + child]
       == "  {drafts.children[child]}: {ann} with Ann, {bo} with Bo, {gaps} unassigned, {conflicts} in conflict"
   }
 }
@@ -372,7 +372,7 @@ test "the report names just the breaks that nothing uses, in the order first lis
     three => "Not used by any clause or limit: {three[0]}, {three[1]} and {three[2]}.\n"
   }
 
-  expect text(agreed, schedule.for_each_child(agreed), [])
+  expect text(agreed, schedule.for_each_child(agreed), [], [])
     .ends_with(" in conflict\n{unused}No findings.\n")
 }
 

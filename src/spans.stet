@@ -142,6 +142,18 @@ pub fn Span.unroll(self, checked: Stretch, periods: [Period]) -> Unrolled {
   unrolled
 }
 
+// The days on which the occurrences that belong to these years would start.
+pub fn Span.starts_in(self, years: [Year], periods: [Period]) -> List<Day> {
+  starts = match self {
+    :lasting(start, _) | :through(start, _) | :until(start, _) => start.days(years, periods)
+    :period(name, part) => named(periods, name)
+      .map(period => DayInYear { day: part.of(period.nights).first, year: period.year() })
+  }
+
+  wanted = Set.of(years)
+  starts.filter(first => wanted.has(first.year)).map(first => first.day)
+}
+
 // A stay's first night. It has an `own_last_night` if its end is counted from the same day or
 // break, and otherwise takes the next end that comes.
 data Start { day: Day, year: Year, own_last_night: Day? }
