@@ -24,7 +24,7 @@ pub spec fn collides(pair: Pair, night: Ruling) -> Bool {
   }
 }
 
-fn colliding_pairs(night: Ruling) -> List<Pair> {
+pub fn colliding_pairs(night: Ruling) -> List<Pair> {
   claim every pair: Pair { result.has(pair) == collides(pair, night) }
   claim result.is_empty() == (night.outcome != :conflict)
 

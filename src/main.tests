@@ -384,3 +384,53 @@ test "the open years come before the unused names, and aren't findings" with sce
       """)
   })
 }
+
+test "a pick could collide with a holiday, or with another pick" with scenarios {
+  text = """
+    parents: Alex, Sam
+    children: Mia, Leo
+    check: 2027-01-01 through 2028-12-31
+    clause: Home
+      nights: every Monday through Sunday
+      with: Alex
+    clause: Fourth
+      nights: July 4
+      with: Alex, in odd years
+      with: Sam, in even years
+    clause: Lake
+      nights: July 1 through July 20
+      pick: 7 nights
+      with: Sam
+    clause: Camping
+      nights: July 15 through August 10
+      pick: 7 nights
+      for: Leo
+      with: Alex
+    priority: Fourth, Lake > Home
+    """
+  with_plan(text, () => {
+    expect run_command("plan") == CommandResult {
+      exit_code: 1,
+      stdout: """
+        POSSIBLE CONFLICT between "Fourth" and "Lake"
+          A pick could give these nights to different homes, and neither has priority.
+          Mia and Leo, 1 night:
+            Sun 2027-07-04
+
+        POSSIBLE CONFLICT between "Lake" and "Camping"
+          A pick could give these nights to different homes, and neither has priority.
+          Leo, 12 nights:
+            Thu 2027-07-15 through Tue 2027-07-20,
+            Sat 2028-07-15 through Thu 2028-07-20
+
+        Checked the nights of Fri 2027-01-01 through Sun 2028-12-31.
+          Mia: 730 with Alex, 1 with Sam, 0 unassigned, 0 in conflict
+          Leo: 730 with Alex, 1 with Sam, 0 unassigned, 0 in conflict
+        Still to be picked: "Lake" in 2027 and 2028.
+        Still to be picked: "Camping" in 2027 and 2028.
+        2 findings.
+
+        """,
+    }
+  })
+}

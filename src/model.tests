@@ -45,7 +45,7 @@ pub fn unused_names(draft: Draft) -> List<Text> {
   names
 }
 
-data Say { clause: Int, parent: Int }
+pub data Say { clause: Int, parent: Int }
 
 fn calendars(draft: Draft, child: Int) -> List<Calendar> {
   draft.calendars.filter(calendar => calendar.only_child != 1 - child)
@@ -73,7 +73,7 @@ fn standing(draft: Draft, child: Int) -> List<List<Say>> {
   said(draft, child).map(says => not_set_aside(draft, says))
 }
 
-fn said(draft: Draft, child: Int) -> List<List<Say>> {
+pub fn said(draft: Draft, child: Int) -> List<List<Say>> {
   var nights = List.filled(draft.checked.size(), List<Say>())
   for id, clause in draft.clauses {
     if clause.only_child == 1 - child { continue }
@@ -106,7 +106,7 @@ fn said(draft: Draft, child: Int) -> List<List<Say>> {
   nights
 }
 
-fn not_set_aside(draft: Draft, says: [Say]) -> List<Say> {
+pub fn not_set_aside(draft: Draft, says: [Say]) -> List<Say> {
   says.filter(
     say => says.all(
       rival => rival.parent == say.parent or not draft.priorities.has((rival.clause, say.clause))
@@ -181,7 +181,7 @@ fn pair(one: Say, another: Say, if_same: Str) -> Text {
   if low == high { "{if_same} \"{low}\"" } else { "between \"{low}\" and \"{high}\"" }
 }
 
-fn conflicts(says: [Say]) -> List<Text> {
+pub fn conflicts(says: [Say]) -> List<Text> {
   says.flat_map(one => {
     says
       .filter(other => other.parent != one.parent)

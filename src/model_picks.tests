@@ -1,7 +1,7 @@
 // A slow, plain account of picks, which shares no code with the program.
-import ./draft_nights { Dates }
+import ./draft_nights { Dates, date }
 import ./drafts { Choice, Clause, Draft }
-import ./model
+import ./model { Say }
 
 pub data Open { clause: Int, year: Int, parent: Int, stays: List<Dates> }
 
@@ -17,6 +17,30 @@ pub fn open_years(draft: Draft) -> List<Open> {
         .filter(choice => choice.year == year)
         .map(choice => Dates { first: choice.first, last: choice.first + pick.nights - 1 })
       found.push(Open { clause: id, year, parent: nights[0].parent, stays })
+    }
+  }
+
+  found
+}
+
+// A line for each pair, child and night that some choice of picks would put in conflict.
+pub fn possible_conflicts(draft: Draft, open: [Open]) -> Set<Text> {
+  var found = Set<Text>()
+  for child, name in drafts.children {
+    for at, says in model.said(draft, child) {
+      day = draft.checked.first + at
+      var ways = [says].map(each => copy each)
+      for each in open {
+        if draft.clauses[each.clause].only_child != 1 - child
+            and each.stays.any(stay => stay.has(day)) {
+          ways.append(ways.map(way => way + [Say { clause: each.clause, parent: each.parent }]))
+        }
+      }
+
+      conflicts = ways.map(way => model.conflicts(model.not_set_aside(draft, way)))
+      for conflict in conflicts.flat_map(each => each) {
+        if not conflicts[0].has(conflict) { found.add("POSSIBLE {conflict}, {name}, {date(day)}") }
+      }
     }
   }
 

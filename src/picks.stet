@@ -1,12 +1,14 @@
 // Finds the picks that a clause allows, whatever the priorities and the other clauses.
 import ./days { Day, Stretch, Year }
 import ./plan { Clause, Pick, Plan }
-import ./ruling { ClauseId, Parent }
+import ./ruling { Bid, ClauseId, Parent }
 import ./schedule
 import ./spans { Occurrence, Period, Span }
 
 // A year whose pick is still to be made. `stays` has the possible picks, in order.
 pub data OpenYear { clause: ClauseId, year: Year, parent: Parent, stays: List<Stretch> }
+
+pub fn OpenYear.bid(self) -> Bid { Bid { clause: @clause, parent: @parent } }
 
 // Returns them in order of clause, and then of year.
 pub fn open_years(agreed: Plan) -> List<OpenYear> {

@@ -6,6 +6,7 @@ import ./doubts { Doubt }
 import ./findings { Pair }
 import ./picks { OpenYear }
 import ./plan { ChildId, Limit, Plan, Rule }
+import ./possible_conflicts
 import ./ruling { ClauseId }
 import ./runs { Run }
 import ./schedule { Night, Schedule }

@@ -5,6 +5,7 @@ import ./draft_picks
 import ./drafts { Draft }
 import ./listing
 import ./model
+import ./model_picks
 import ./reader
 
 // March 2027 starts on a Monday.
@@ -410,4 +411,64 @@ test "the random plans have every kind of finding" {
     "TOO LONG APART", "CLOSE HANDOVERS", "NO CALENDAR", "MISSING BREAK", "UNCLEAR END",
   ]
   expect kinds.filter(kind => not all_found.contains(kind)) == []
+}
+
+fn pick_findings_of(parents: Str, sections: Str) -> List<Text> {
+  agreed = reader.read_plan("parents: {parents}\n{sections}")
+  pick_paragraphs(agreed, picks.open_years(agreed))
+}
+
+test "the possible conflicts are the model's, with each pair once and in order" (seed: u64) {
+  draft = draft_picks.generate(seed)
+  found = pick_findings_of("Ann, Bo", draft.sections(["Ann", "Bo"]))
+    .filter(paragraph => paragraph.starts_with("POSSIBLE"))
+  expect found.flat_map(paragraph => facts_in(paragraph, draft)).sorted()
+    == model_picks.possible_conflicts(draft, model_picks.open_years(draft)).keys().sorted()
+
+  // The clauses are named by their places.
+  pairs = found.map(paragraph => paragraph.cut('\n').0.split('"').filter_map(part => part.to_int()))
+  for at in 1..pairs.size { expect pairs[at - 1] < pairs[at] }
+}
+
+const one_july = "children: Kit\ncheck: 2027-07-01 through 2027-07-31\n"
+
+fn picked_from(name: Str, nights: Str, parent: Str) -> Text {
+  "clause: {name}\n nights: {nights}\n pick: 2 nights\n with: {parent}\n"
+}
+
+test "a conflict is possible even if another pick could settle it" {
+  sections = one_july
+    + usually_with_ann
+    + picked_from("Lake", "July 3 for 2 nights", "Bo")
+    + picked_from("Camp", "July 3 for 2 nights", "Ann")
+  expect pick_findings_of("Ann, Bo", "{sections}priority: Camp > Lake").join("") == """
+    POSSIBLE CONFLICT between "Usual" and "Lake"
+      A pick could give these nights to different homes, and neither has priority.
+      Kit, 2 nights:
+        Sat 2027-07-03 through Sun 2027-07-04
+
+    """
+}
+
+test "a clause that's set aside can still set a pick aside" {
+  sections = one_july
+    + usually_with_ann
+    + picked_from("Lake", "July 3 for 2 nights", "Bo")
+    + "clause: Fair\n nights: July 3 for 2 nights\n with: Ann\n"
+  expect pick_findings_of("Ann, Bo", "{sections}priority: Fair > Lake") == []
+
+  visit = "clause: Visit\n nights: July 3\n with: Bo\npriority: Visit > Fair > Lake"
+  expect pick_findings_of("Ann, Bo", sections + visit) == []
+}
+
+test "one clause's picks for two years can meet" {
+  clause =
+    picked_from("Turns", "July 3 for 367 nights", "Ann, in odd years\n with: Bo, in even years")
+  expect pick_findings_of("Ann, Bo", one_july + clause).join("") == """
+    POSSIBLE CONFLICT within "Turns"
+      Picks for two years could give these nights to both homes.
+      Kit, 1 night:
+        Sun 2027-07-04
+
+    """
 }

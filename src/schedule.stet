@@ -77,10 +77,16 @@ pub proof fn no_night_is_taken_unfairly(
 }
 
 // A bid, with a flag for each Night that says whether it's made then.
-data Grant { bid: Bid, applies: List<Bool> }
+pub data Grant { bid: Bid, applies: List<Bool> }
 
-spec fn makes(grants: [Grant], bid: Bid, night: Int) -> Bool {
+pub spec fn makes(grants: [Grant], bid: Bid, night: Int) -> Bool {
   any grant in grants { grant.bid == bid and grant.applies.get(night) == true }
+}
+
+pub fn bids_on(grants: [Grant], night: Night) -> List<Bid> {
+  claim every bid: Bid { result.has(bid) == makes(grants, bid, night) }
+
+  grants.filter_map(grant => if grant.applies[night] { some(grant.bid) } else { none })
 }
 
 pub fn for_each_child(agreed: Plan) -> List<Schedule> {
@@ -112,8 +118,7 @@ fn decide(agreed: Plan, child: ChildId, grants: [Grant], night: Night) -> Ruling
     result.in_force.has(bid) == stands(bid, agreed, child, night)
   }
 
-  bids = grants.filter_map(grant => if grant.applies[night] { some(grant.bid) } else { none })
-  prove every bid: Bid { bids.has(bid) == makes(grants, bid, night) }
+  bids = bids_on(grants, night)
   prove every bid: Bid {
     ruling.is_outranked(bid, bids, agreed.priorities) == yields(bid, agreed, child, night)
   }
@@ -121,7 +126,7 @@ fn decide(agreed: Plan, child: ChildId, grants: [Grant], night: Night) -> Ruling
   ruling.decide(bids, agreed.priorities)
 }
 
-fn grants_for(agreed: Plan, child: ChildId) -> List<Grant> {
+pub fn grants_for(agreed: Plan, child: ChildId) -> List<Grant> {
   claim every night in 0..agreed.checked.last - agreed.checked.first + 1 {
     every bid: Bid {
       makes(result, bid, night) == applies(bid, agreed, child, night)
