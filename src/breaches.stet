@@ -188,7 +188,7 @@ fn of_child(agreed: Plan, limit: Limit, child: ChildId, nights: Schedule) -> Lis
   })
 }
 
-fn runs_past(rule: Rule, nights: [Outcome], parent: Parent, exempt: [Bool]) -> List<Run> {
+pub fn runs_past(rule: Rule, nights: [Outcome], parent: Parent, exempt: [Bool]) -> List<Run> {
   require exempt.size == nights.size
 
   claim every run: Run {
@@ -206,7 +206,7 @@ fn runs_past(rule: Rule, nights: [Outcome], parent: Parent, exempt: [Bool]) -> L
 }
 
 // An exception whose end is unclear exempts nothing.
-fn exempt_nights(agreed: Plan, limit: Limit, child: ChildId) -> List<Bool> {
+pub fn exempt_nights(agreed: Plan, limit: Limit, child: ChildId) -> List<Bool> {
   claim result.size == agreed.checked.last - agreed.checked.first + 1
   claim every night in 0..result.size { result[night] == is_exempt(agreed, limit, child, night) }
 

@@ -54,6 +54,7 @@ fn generate_clause(edit rng: random.Rng, draft: Draft, season: Season) -> Clause
 
   var pick = Pick {
     nights: rng.between(1, if rng.chance(0.7) { 5 } else { 16 }),
+    is_within_limits: rng.chance(0.3),
     starting: List.filled_by(max(rng.between(-2, 2), 0), _ => {
       if rng.chance(0.7) { draft_nights.weekly(edit rng) } else { :half(season, true) }
     }),

@@ -24,13 +24,19 @@ pub data Clause {
   pick: Pick? = none,
 }
 
-pub data Pick { nights: Int, starting: List<Nights>, picked: List<Choice> = [] }
+pub data Pick {
+  nights: Int,
+  is_within_limits: Bool,
+  starting: List<Nights>,
+  picked: List<Choice> = [],
+}
 
 // One way to make a year's pick.
 pub data Choice { year: Int, parent: Int, first: Int }
 
 fn Pick.lines(self) -> Text {
-  " pick: {@nights} nights\n{lines("starting", @starting)}"
+  within = if @is_within_limits { ", within the limits" } else { "" }
+  " pick: {@nights} nights{within}\n{lines("starting", @starting)}"
     + @picked.map(choice => " picked: {date(choice.first)}\n").join("")
 }
 

@@ -6,6 +6,7 @@ import ./picks
 import ./reader
 import ./report
 import ./schedule
+import ./trials
 
 // Unrolls a parenting plan, and reports the nights on which its clauses collide, leave a child
 // unassigned or break its limits. Exits with 0 if there are none, 1 if there are some, and 2 if the
@@ -27,7 +28,8 @@ fn main() -> u8 {
 
   schedules = schedule.for_each_child(agreed)
   open = picks.open_years(agreed)
-  found = report.paragraphs(agreed, schedules) + report.pick_paragraphs(agreed, open)
+  tried = trials.try_all(agreed, schedules, open)
+  found = report.paragraphs(agreed, schedules) + report.pick_paragraphs(agreed, tried)
   nights = if options.nights { listing.text(agreed, schedules) } else { "" }
   output = nights + report.text(agreed, schedules, open, found)
   io.write_stdout(output) catch e { return io.report(3, "plan-gaps: output was lost: {e}") }

@@ -434,3 +434,74 @@ test "a pick could collide with a holiday, or with another pick" with scenarios 
     }
   })
 }
+
+const both_limits = "limit: at most 14 nights apart\nlimit: at least 2 nights between handovers"
+
+const risky_report = """
+  RISKY PICK in "Vacation"
+    Picks from these first nights break "at most 14 nights apart":
+      Sat 2027-06-19 through Mon 2027-06-21,
+      Fri 2027-07-02 through Mon 2027-07-05,
+      Fri 2027-07-16 through Mon 2027-07-19
+
+  RISKY PICK in "Vacation"
+    Picks from these first nights break "at least 2 nights between handovers":
+      Tue 2027-06-22, Thu 2027-07-01, Tue 2027-07-06, Thu 2027-07-15,
+      Tue 2027-07-20
+
+  Checked the nights of Fri 2027-01-01 through Fri 2027-12-31.
+    Mia: 286 with Alex, 79 with Sam, 0 unassigned, 0 in conflict
+  Still to be picked: "Vacation" in 2027.
+  2 findings.
+
+  """
+
+test "the risky picks are listed for each limit" with scenarios {
+  with_vacation(2027, "pick: 14 nights", both_limits, () => {
+    expect run_command("plan") == CommandResult { exit_code: 1, stdout: risky_report }
+  })
+}
+
+test "there's no room within the limits if every pick is risky" with scenarios {
+  with_vacation(
+    2027,
+    "pick: 15 nights, within the limits",
+    "limit: at most 14 nights apart",
+    () => {
+      expect run_command("plan") == CommandResult {
+        exit_code: 1,
+        stdout: """
+          NO ROOM TO PICK in "Vacation"
+            A stay of 15 nights can't be picked in 2027.
+
+          Checked the nights of Fri 2027-01-01 through Fri 2027-12-31.
+            Mia: 286 with Alex, 79 with Sam, 0 unassigned, 0 in conflict
+          Still to be picked: "Vacation" in 2027.
+          1 finding.
+
+          """,
+      }
+    },
+  )
+}
+
+test "a risky pick that's recorded breaks its limit, even if it was ruled out" with scenarios {
+  with_vacation(
+    2027,
+    "pick: 14 nights, within the limits\n picked: 2027-07-02",
+    both_limits,
+    () => {
+      ran = run_command("plan")
+      expect ran.stdout.starts_with("TOO LONG APART: more than 14 nights\n")
+      expect ran.stdout.ends_with("0 in conflict\n1 finding.\n")
+    },
+  )
+}
+
+test "Sam has 188 summer picks in the mended example, and 11 of them are risky" {
+  fixed = "second Friday after first day of summer break for 14 nights"
+  agreed = reader.read_plan(agreed_plan.replace(fixed, "summer break\n  pick: 14 nights"))
+  tried = trials.try_all(agreed, schedule.for_each_child(agreed), picks.open_years(agreed))
+  expect tried.sum(each => each.trials.size) == 188
+  expect tried.sum(each => each.trials.count(trial => not trial.risks.is_empty())) == 11
+}

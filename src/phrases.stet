@@ -243,11 +243,15 @@ pub fn turn(text: Str) -> Turn {
   }
 }
 
-pub fn pick(text: Str) -> Count {
-  phrase = key(text)
+// Returns the number of nights, and whether they're "within the limits".
+pub fn pick(text: Str) -> (Count, Bool) {
+  phrase = key(text.replace(",", " , "))
   match phrase.words().list() {
-    [number, "night" | "nights"] => count(number)
-    else => fail BadPhrase { message: "expected a number of nights, such as \"14 nights\"" }
+    [number, "night" | "nights"] => (count(number), false)
+    [number, "night" | "nights", ",", "within", "the", "limits"] => (count(number), true)
+    else => fail BadPhrase {
+      message: "expected a pick, such as \"14 nights\" or \"14 nights, within the limits\"",
+    }
   }
 }
 

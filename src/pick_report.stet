@@ -2,19 +2,25 @@
 part of report
 
 // Returns a paragraph for each finding.
-pub fn pick_paragraphs(agreed: Plan, open: [OpenYear]) -> List<Text> {
-  without_room = open.filter(each => each.stays.is_empty()).group_by(each => each.clause)
-  conflicts = possible_conflicts.find(agreed, open).by_cause
+pub fn pick_paragraphs(agreed: Plan, tried: [Tried]) -> List<Text> {
+  by_clause = tried.group_by(each => each.open.clause)
+  conflicts = possible_conflicts.find(agreed, tried.map(each => each.open)).by_cause
     .entry_list()
     .sorted_by(entry => (entry.key.earlier, entry.key.later))
-  without_room.map((clause, own) => no_room(agreed, clause, own))
+  by_clause.filter_map((clause, own) => no_room(agreed, clause, own))
     + conflicts.map(entry => possible_conflict(agreed, entry.key, entry.value))
+    + by_clause.entry_list().flat_map(entry => risky_picks(agreed, entry.key, entry.value))
 }
 
-fn no_room(agreed: Plan, clause: ClauseId, open: [OpenYear]) -> Text {
-  length = agreed.pick_of(clause).nights.with_noun("night")
+fn no_room(agreed: Plan, clause: ClauseId, tried: [Tried]) -> Text? {
+  pick = agreed.pick_of(clause)
+  without_room = tried
+    .filter(each => each.trials.all(trial => pick.is_within_limits and not trial.risks.is_empty()))
+    .map(each => each.open)
+  if without_room.is_empty() { return none }
+
   "NO ROOM TO PICK in {wording.clause(agreed, clause)}\n"
-    + "  A stay of {length} can't be picked in {years(open)}.\n"
+    + "  A stay of {pick.nights.with_noun("night")} can't be picked in {years(without_room)}.\n"
 }
 
 fn possible_conflict(agreed: Plan, pair: Pair, nights: [ChildNight]) -> Text {
@@ -27,6 +33,28 @@ fn possible_conflict(agreed: Plan, pair: Pair, nights: [ChildNight]) -> Text {
   }
 
   heading + dates_by_child(agreed, nights)
+}
+
+fn risky_picks(agreed: Plan, clause: ClauseId, tried: [Tried]) -> List<Text> {
+  var found = List<Text>()
+  if agreed.pick_of(clause).is_within_limits { return found }
+
+  for id, limit in agreed.limits {
+    risky = tried.flat_map(each => each.trials.filter(trial => trial.risks.has(id)))
+    if risky.is_empty() { continue }
+    found.push(
+      "RISKY PICK in {wording.clause(agreed, clause)}\n"
+        + "  Picks from these first nights break \"{wording.limit(limit.rule)}\":\n"
+        + first_nights(risky)
+    )
+  }
+
+  found
+}
+
+fn first_nights(listed: [Trial]) -> Text {
+  nights = listed.map(trial => Stretch { first: trial.stay.first, last: trial.stay.first })
+  wording.filled_lines(days.joined(nights).map(wording.stretch))
 }
 
 fn still_to_be_picked(agreed: Plan, open: [OpenYear]) -> Text {

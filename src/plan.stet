@@ -104,7 +104,12 @@ pub fn Clause.spans(self) -> List<Span> {
 
 // Once a year, a parent picks this many nights in a row. The first is in any of `starting`, if it
 // has some. `picked` has the stays that are recorded, each in a different year.
-pub data Pick { nights: Count, starting: List<Span>, picked: List<Occurrence> = [] }
+pub data Pick {
+  nights: Count,
+  is_within_limits: Bool,
+  starting: List<Span>,
+  picked: List<Occurrence> = [],
+}
 
 pub fn Pick.nights_from(self, first: Day) -> Stretch {
   Stretch { first, last: first + @nights - 1 }
@@ -149,6 +154,9 @@ pub fn Turn.comes_in(self, year: Year) -> Bool {
     :even_years => year % 2 == 0
   }
 }
+
+// A limit's place in the plan.
+pub type LimitId = Size
 
 // A stretch that lies wholly inside `except` doesn't break the limit.
 pub data Limit { rule: Rule, children: List<ChildId>, parents: List<Parent>, except: List<Span> }

@@ -150,9 +150,9 @@ fn read_pick(clause: Section, periods: PeriodsByName) -> Pick? {
       stray = try clause.details.first_where(line => line.key is "starting" | "picked")
       fail stray.mistake("\"{stray.key}:\" needs a \"pick:\" line in its clause")
     }
-    [line] => Pick {
-      nights: line.parse(phrases.pick),
-      starting: read_spans(clause.lines("starting"), periods),
+    [line] => {
+      (nights, is_within_limits) = line.parse(phrases.pick)
+      Pick { nights, is_within_limits, starting: read_spans(clause.lines("starting"), periods) }
     }
     [_, again, ..] => fail again.mistake("this clause already has a \"pick:\" line")
   }

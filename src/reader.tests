@@ -294,12 +294,16 @@ fn mistake_in_july(lines: Str) -> Text {
   mistake_after_opening("clause: A\n nights: July 1 through July 31\n {lines}")
 }
 
+const not_a_pick = `6: expected a pick, such as "14 nights" or "14 nights, within the limits"`
+
 test mistake_in_july {
-  "pick: 1 Night\n with: Ann"                   => "none"
-  "pick: 0 nights\n with: Ann"                  => `6: expected a number from 1 to 3652425, but found "0"`
-  "pick: 2 weeks\n with: Ann"                   => `6: expected a number of nights, such as "14 nights"`
-  "with: Ann\n starting: Friday"                => `7: "starting:" needs a "pick:" line in its clause`
-  "pick: 7 nights\n pick: 7 nights\n with: Ann" => `7: this clause already has a "pick:" line`
+  "pick: 1 Night\n with: Ann"                     => "none"
+  "pick: 0 nights\n with: Ann"                    => `6: expected a number from 1 to 3652425, but found "0"`
+  "pick: 2 weeks\n with: Ann"                     => not_a_pick
+  "pick: 7 nights ,Within the limits\n with: Ann" => "none"
+  "pick: 7 nights, within reason\n with: Ann"     => not_a_pick
+  "with: Ann\n starting: Friday"                  => `7: "starting:" needs a "pick:" line in its clause`
+  "pick: 7 nights\n pick: 7 nights\n with: Ann"   => `7: this clause already has a "pick:" line`
 }
 
 test "a pick is for both parents only if one has odd years and the other even years" {

@@ -2,6 +2,7 @@
 part pick_report
 
 import ./breaches { Breach }
+import ./days { Stretch }
 import ./doubts { Doubt }
 import ./findings { Pair }
 import ./picks { OpenYear }
@@ -11,6 +12,7 @@ import ./ruling { ClauseId }
 import ./runs { Run }
 import ./schedule { Night, Schedule }
 import ./tally { ChildNight }
+import ./trials { Tried, Trial }
 import ./wording
 
 spec fn is_kept(limit: Limit, agreed: Plan, schedules: [Schedule]) -> Bool {

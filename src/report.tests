@@ -415,7 +415,11 @@ test "the random plans have every kind of finding" {
 
 fn pick_findings_of(parents: Str, sections: Str) -> List<Text> {
   agreed = reader.read_plan("parents: {parents}\n{sections}")
-  pick_paragraphs(agreed, picks.open_years(agreed))
+  pick_paragraphs(agreed, tried_in(agreed))
+}
+
+fn tried_in(agreed: Plan) -> List<Tried> {
+  trials.try_all(agreed, schedule.for_each_child(agreed), picks.open_years(agreed))
 }
 
 test "the possible conflicts are the model's, with each pair once and in order" (seed: u64) {
@@ -471,4 +475,21 @@ test "one clause's picks for two years can meet" {
         Sun 2027-07-04
 
     """
+}
+
+test "a pick that's risky can start before the dates checked" {
+  trip = picked_from("Lake", "June 29 through July 2", "Bo") + "priority: Lake > Usual\n"
+  limit = "limit: at most 1 nights apart\n from: Bo"
+  expect pick_findings_of("Ann, Bo", one_july + usually_with_ann + trip + limit).join("") == """
+    RISKY PICK in "Lake"
+      Picks from these first nights break "at most 1 night apart":
+        Wed 2027-06-30 through Thu 2027-07-01
+
+    """
+}
+
+test "a pick that gives a child their first settled night brings every breach that was untested" {
+  sections = one_july + picked_from("Lake", "July 3 for 2 nights", "Bo")
+  found = pick_findings_of("Ann, Bo", "{sections}limit: at most 30 nights apart\n from: Ann")
+  expect found.join("").ends_with("\"at most 30 nights apart\":\n    Sat 2027-07-03\n")
 }

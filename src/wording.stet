@@ -1,20 +1,31 @@
 // How dates, names and lists are written for the parents.
-import ./days
-import ./plan { Plan }
+import ./days { Day, Stretch }
+import ./plan { Plan, Rule }
 import ./ruling { ClauseId, Parent }
 import ./runs { Run }
-import ./schedule { Night }
 
 const page_width = 80
 
-fn date(agreed: Plan, night: Night) -> Text {
-  day = agreed.checked.first + night
-  "{days.weekday(day).title.first_bytes(3)} {days.date(day)}"
+fn date(day: Day) -> Text { "{days.weekday(day).title.first_bytes(3)} {days.date(day)}" }
+
+pub fn stretch(nights: Stretch) -> Text {
+  first = date(nights.first)
+  if nights.size() == 1 { first } else { "{first} through {date(nights.last)}" }
 }
 
 pub fn dates(agreed: Plan, run: Run) -> Text {
-  first = date(agreed, run.start)
-  if run.size() == 1 { first } else { "{first} through {date(agreed, run.end - 1)}" }
+  stretch(Stretch {
+    first: agreed.checked.first + run.start,
+    last: agreed.checked.first + run.end - 1,
+  })
+}
+
+pub fn limit(rule: Rule) -> Text {
+  match rule {
+    :most_nights_apart(most) => "at most {most.with_noun("night")} apart"
+    :least_nights_between_handovers(least) =>
+      "at least {least.with_noun("night")} between handovers"
+  }
 }
 
 pub fn clause(agreed: Plan, id: ClauseId) -> Text { "\"{agreed.clauses[id].name}\"" }
