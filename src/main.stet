@@ -14,6 +14,7 @@ import ./trials
 data Options {
   plan: cli.File,  // the file that holds the plan
   nights: Bool,    // also list where each child spends every night
+  picks: Bool,     // also list the picks that can be booked in each open year
 }
 
 Options is cli.Cli { plan as "PLAN" }
@@ -31,7 +32,8 @@ fn main() -> u8 {
   tried = trials.try_all(agreed, schedules, open)
   found = report.paragraphs(agreed, schedules) + report.pick_paragraphs(agreed, tried)
   nights = if options.nights { listing.text(agreed, schedules) } else { "" }
-  output = nights + report.text(agreed, schedules, open, found)
+  clear = if options.picks { report.clear_picks(agreed, tried) } else { "" }
+  output = nights + clear + report.text(agreed, schedules, open, found)
   io.write_stdout(output) catch e { return io.report(3, "plan-gaps: output was lost: {e}") }
 
   if found.is_empty() { 0 } else { 1 }

@@ -368,6 +368,14 @@ const skiing_report = """
 test "a pick has to fit the breaks of all its children" with scenarios {
   with_plan(skiing, () => {
     expect run_command("plan") == CommandResult { exit_code: 1, stdout: skiing_report }
+    expect run_command("plan --picks").stdout == """
+      Picks of "Skiing" in 2027, for Sam: 2 of 2 clear
+          Sun 2027-12-26 through Mon 2027-12-27
+
+      Picks of "Skiing" in 2028, for Sam: 0 of 0 clear
+
+      {skiing_report}
+      """
   })
 }
 
@@ -459,6 +467,14 @@ const risky_report = """
 test "the risky picks are listed for each limit" with scenarios {
   with_vacation(2027, "pick: 14 nights", both_limits, () => {
     expect run_command("plan") == CommandResult { exit_code: 1, stdout: risky_report }
+    expect run_command("plan --picks").stdout == """
+      Picks of "Vacation" in 2027, for Sam: 22 of 38 clear
+          Wed 2027-06-23 through Wed 2027-06-30,
+          Wed 2027-07-07 through Wed 2027-07-14,
+          Wed 2027-07-21 through Mon 2027-07-26
+
+      {risky_report}
+      """
   })
 }
 
@@ -504,4 +520,74 @@ test "Sam has 188 summer picks in the mended example, and 11 of them are risky" 
   tried = trials.try_all(agreed, schedule.for_each_child(agreed), picks.open_years(agreed))
   expect tried.sum(each => each.trials.size) == 188
   expect tried.sum(each => each.trials.count(trial => not trial.risks.is_empty())) == 11
+}
+
+test "--picks lists just the open years, and leaves out what's risky" with scenarios {
+  pick = "pick: 14 nights, within the limits\n starting: every Friday\n picked: 2027-07-09"
+  with_vacation(2028, pick, "limit: at most 14 nights apart", () => {
+    expect run_command("plan --picks") == CommandResult {
+      stdout: """
+        Picks of "Vacation" in 2028, for Sam: 3 of 5 clear
+            Fri 2028-06-23, Fri 2028-07-07, Fri 2028-07-21
+
+        Checked the nights of Fri 2027-01-01 through Sun 2028-12-31.
+          Mia: 561 with Alex, 170 with Sam, 0 unassigned, 0 in conflict
+        Still to be picked: "Vacation" in 2028.
+        No findings.
+
+        """,
+    }
+  })
+}
+
+test "a pick isn't clear if it yields a night, or has one that isn't checked" with scenarios {
+  text = """
+    parents: Alex, Sam
+    children: Mia
+    check: 2027-07-01 through 2027-07-28
+    clause: Home
+      nights: every Monday through Sunday
+      with: Alex
+    clause: Birthday
+      nights: July 3
+      with: Alex
+    clause: First choice
+      nights: July 1 through July 31
+      pick: 7 nights
+      picked: 2027-07-12
+      with: Alex, in odd years
+      with: Sam, in even years
+    clause: Second choice
+      nights: July 1 through July 31
+      pick: 7 nights
+      with: Sam, in odd years
+      with: Alex, in even years
+    priority: Birthday > First choice > Second choice > Home
+    """
+  with_plan(text, () => {
+    expect run_command("plan --nights --picks") == CommandResult {
+      stdout: """
+        Nights of Mia
+          Thu 2027-07-01 through Fri 2027-07-02  with Alex, by "Home"
+          Sat 2027-07-03                         with Alex, by "Home" and "Birthday"
+          Sun 2027-07-04 through Sun 2027-07-11  with Alex, by "Home"
+          Mon 2027-07-12 through Sun 2027-07-18  with Alex, by "Home" and "First choice"
+          Mon 2027-07-19 through Wed 2027-07-28  with Alex, by "Home"
+
+        Picks of "Second choice" in 2027, for Sam: 6 of 25 clear
+            Sun 2027-07-04 through Mon 2027-07-05,
+            Mon 2027-07-19 through Thu 2027-07-22
+
+        Checked the nights of Thu 2027-07-01 through Wed 2027-07-28.
+          Mia: 28 with Alex, 0 with Sam, 0 unassigned, 0 in conflict
+        Still to be picked: "Second choice" in 2027.
+        No findings.
+
+        """,
+    }
+  })
+}
+
+test "--picks adds nothing for a plan that has none" with scenarios {
+  with_plan(draft_plan, () => { expect run_command("plan --picks") == run_command("plan") })
 }

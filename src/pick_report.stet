@@ -52,6 +52,24 @@ fn risky_picks(agreed: Plan, clause: ClauseId, tried: [Tried]) -> List<Text> {
   found
 }
 
+// Has a paragraph for each open year, which says what can be booked.
+pub fn clear_picks(agreed: Plan, tried: [Tried]) -> Text {
+  var listed = ""
+  for each in tried {
+    clear = each.trials.filter(trial => trial.is_clear())
+    listed.add(
+      "Picks of {wording.clause(agreed, each.open.clause)} in {each.open.year}, "
+        + "for {wording.parent(agreed, each.open.parent)}: "
+        + "{clear.size} of {each.trials.size} clear\n"
+    )
+
+    if not clear.is_empty() { listed.add(first_nights(clear)) }
+    listed.add("\n")
+  }
+
+  listed
+}
+
 fn first_nights(listed: [Trial]) -> Text {
   nights = listed.map(trial => Stretch { first: trial.stay.first, last: trial.stay.first })
   wording.filled_lines(days.joined(nights).map(wording.stretch))

@@ -8,8 +8,11 @@ import ./ruling { Bid, Outcome }
 import ./runs { Run }
 import ./schedule { Grant, Schedule }
 
-// `risks` has the limits of which the pick would bring a new breach.
-pub data Trial { stay: Stretch, risks: List<LimitId> }
+// `risks` has the limits of which the pick would bring a new breach. `is_settled` says whether all
+// its nights would be checked and settled with its parent, for all the clause's children.
+pub data Trial { stay: Stretch, risks: List<LimitId>, is_settled: Bool }
+
+pub fn Trial.is_clear(self) -> Bool { @is_settled and @risks.is_empty() }
 
 // An open year, with a trial of each of its picks.
 pub data Tried { open: OpenYear, trials: List<Trial> }
@@ -43,16 +46,17 @@ pub fn try_all(agreed: Plan, schedules: [Schedule], open: [OpenYear]) -> List<Tr
 }
 
 fn try_pick(agreed: Plan, baselines: [Baseline], bid: Bid, stay: Stretch) -> Trial {
-  var trial = Trial { stay, risks: [] }
-  checked = stay.overlap(agreed.checked) else return trial
+  checked = stay.overlap(agreed.checked) else return Trial { stay, risks: [], is_settled: false }
   run = Run {
     start: checked.first - agreed.checked.first,
     end: checked.last - agreed.checked.first + 1,
   }
 
+  var trial = Trial { stay, risks: [], is_settled: checked == stay }
   for child in agreed.clauses[bid.clause].children {
     before = baselines[child]
     during = before.outcomes_with(agreed, bid, run)
+    if during.any(night => night != :home(bid.parent)) { trial.is_settled = false }
     for id, limit in agreed.limits {
       if limit.children.has(child)
           and risks.brings_breach(limit, before.exempt[id], before.outcomes, run, during) {
