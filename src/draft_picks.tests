@@ -7,8 +7,11 @@ import ./model_picks
 pub fn generate(seed: u64) -> Draft {
   var rng = random.new(seed), draft = drafts.generate(rng.next())
   draft.checked.last = min(draft.checked.last, draft.checked.first + 450)
-  draft.limits.truncate(rng.below(4))
-  draft.clauses.truncate(rng.below(4))
+  draft.limits.truncate(rng.below(8))
+  draft.clauses.truncate(rng.below(3))
+  if rng.chance(0.6) {
+    draft.clauses.push(each_week(rng.between(1, 4), rng.below(2)))
+  }
 
   // Picks that are for one season are the likeliest to meet.
   season = Season.all[rng.below(3)]
@@ -21,20 +24,23 @@ pub fn generate(seed: u64) -> Draft {
   draft.priorities = drafts.generate_priorities(edit rng, draft.clauses.size)
   if rng.chance(0.8) {
     usual = draft.clauses.size
-    draft.clauses.push(Clause {
-      nights: [:lasting(Day { landmark: :weekly(1) }, 7)],
-      shares: [(rng.below(2), :always)],
-      only: [],
-      except: [],
-      only_child: none,
-    })
-
+    draft.clauses.push(each_week(7, rng.below(2)))
     for id in 0..usual {
       if rng.chance(0.9) { draft.priorities.push((id, usual)) }
     }
   }
 
   draft
+}
+
+fn each_week(nights: Int, parent: Int) -> Clause {
+  Clause {
+    nights: [:lasting(Day { landmark: :weekly(5) }, nights)],
+    shares: [(parent, :always)],
+    only: [],
+    except: [],
+    only_child: none,
+  }
 }
 
 fn generate_clause(edit rng: random.Rng, draft: Draft, season: Season) -> Clause {

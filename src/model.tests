@@ -211,11 +211,7 @@ fn breaches(
   var found = List<Text>()
   if limit.only_child == 1 - child { return found }
   if not nights.any(says => is_with(says, 0) or is_with(says, 1)) { return found }
-  exempt = limit.except.flat_map(phrase => {
-    reading = read(draft, child, phrase)
-    reading.stays.filter(stay => not reading.unclear.has(stay.dates.first))
-  })
-
+  exempt = exempt_stays(draft, child, limit)
   for parent, name in names {
     if limit.from == 1 - parent { continue }
     var end: Int = 0
@@ -249,6 +245,13 @@ fn breaches(
   found
 }
 
+pub fn exempt_stays(draft: Draft, child: Int, limit: Limit) -> List<Stay> {
+  limit.except.flat_map(phrase => {
+    reading = read(draft, child, phrase)
+    reading.stays.filter(stay => not reading.unclear.has(stay.dates.first))
+  })
+}
+
 fn longest_with(nights: [List<Say>], parent: Int) -> Int {
   var longest = 0, so_far = 0
   for says in nights {
@@ -265,6 +268,6 @@ fn clauses(nights: [List<Say>]) -> Text {
   if names.is_empty() { last } else { "{names.join(", ")} and {last}" }
 }
 
-fn is_with(says: [Say], parent: Int) -> Bool {
+pub fn is_with(says: [Say], parent: Int) -> Bool {
   says.size > 0 and says.all(say => say.parent == parent)
 }

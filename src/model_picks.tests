@@ -1,7 +1,8 @@
 // A slow, plain account of picks, which shares no code with the program.
 import ./draft_nights { Dates, date }
-import ./drafts { Choice, Clause, Draft }
+import ./drafts { Choice, Clause, Draft, Limit }
 import ./model { Say }
+import ./model_nights { Stay }
 
 pub data Open { clause: Int, year: Int, parent: Int, stays: List<Dates> }
 
@@ -45,6 +46,114 @@ pub fn possible_conflicts(draft: Draft, open: [Open]) -> Set<Text> {
   }
 
   found
+}
+
+// What recording a pick alone would do. `risks` has the places of the limits that it newly breaks.
+pub data Verdict { first: Int, risks: Set<Int>, is_clear: Bool }
+
+pub fn verdicts(draft: Draft, open: Open) -> List<Verdict> {
+  var found = open.stays.map(stay => Verdict {
+    first: stay.first,
+    risks: Set(),
+    is_clear: draft.checked.has(stay.first) and draft.checked.has(stay.last),
+  })
+
+  for child in children_of(draft.clauses[open.clause]) {
+    said = model.said(draft, child)
+    before = said.map(says => home(draft, says))
+    exempt = draft.limits.map(limit => model.exempt_stays(draft, child, limit))
+    known = List.filled_by(exempt.size, id => breaches(draft, draft.limits[id], exempt[id], before))
+    for at, stay in open.stays {
+      var after = copy before
+      for day in max(stay.first, draft.checked.first)..min(stay.last, draft.checked.last) + 1 {
+        night = day - draft.checked.first
+        after[night] = home(draft, said[night] + [Say { clause: open.clause, parent: open.parent }])
+        if after[night] != open.parent { found[at].is_clear = false }
+      }
+
+      for id, limit in draft.limits {
+        if limit.only_child == 1 - child { continue }
+        if not known[id].has_all(breaches(draft, limit, exempt[id], after)) {
+          found[at].risks.add(id)
+          found[at].is_clear = false
+        }
+      }
+    }
+  }
+
+  found
+}
+
+// The parent who has a night, if it's settled.
+fn home(draft: Draft, says: [Say]) -> Int? {
+  standing = model.not_set_aside(draft, says)
+  [0, 1].first_where(parent => model.is_with(standing, parent))
+}
+
+// The parent, the first night and the length of each stretch that breaks the limit.
+fn breaches(draft: Draft, limit: Limit, exempt: [Stay], homes: [Int?]) -> Set<(Int, Int, Int)> {
+  var found = Set<(Int, Int, Int)>()
+  if homes.all(each => each is none) { return found }
+  for parent in 0..2 {
+    if limit.from == 1 - parent { continue }
+    var end: Int = 0
+    for stretch in homes.chunks_by(each => each == parent) {
+      start = end
+      end += stretch.size
+      is_broken = if limit.is_apart {
+        stretch[0] != parent and stretch.size > limit.nights
+      } else {
+        stretch[0] == parent
+          and stretch.size < limit.nights
+          and [start - 1, end].all(side => 0 <= side < homes.size and homes[side] == 1 - parent)
+      }
+
+      if not is_broken { continue }
+      days = List.filled_by(stretch.size, at => draft.checked.first + start + at)
+      if not days.all(day => exempt.any(stay => stay.dates.has(day))) {
+        found.add((parent, start, stretch.size))
+      }
+    }
+  }
+
+  found
+}
+
+// The findings of no room and of risky picks, in order, each as its two lines and its dates.
+pub fn findings(draft: Draft, tried: [(Open, List<Verdict>)]) -> List<(Text, List<Int>)> {
+  var no_room = List<(Text, List<Int>)>(), risky = List<(Text, List<Int>)>()
+  for id, clause in draft.clauses {
+    pick = clause.pick else continue
+    own = tried.filter(each => each.0.clause == id)
+    var years = own
+      .filter(
+        each => not each.1.any(verdict => verdict.risks.is_empty() or not pick.is_within_limits)
+      )
+      .map(each => "{each.0.year}")
+    if years.pop() is some(last) {
+      listed = if years.is_empty() { last } else { "{years.join(", ")} and {last}" }
+      stay = "A stay of {pick.nights.with_noun("night")}"
+      no_room.push(("NO ROOM TO PICK in \"{id}\"\n  {stay} can't be picked in {listed}.", []))
+    }
+
+    for place, limit in draft.limits {
+      days =
+        own.flat_map(each => each.1).filter(each => each.risks.has(place)).map(each => each.first)
+      if pick.is_within_limits or days.is_empty() { continue }
+      count = limit.nights.with_noun("night")
+      rule = if limit.is_apart {
+        "at most {count} apart"
+      } else {
+        "at least {count} between handovers"
+      }
+
+      risky.push(
+        ("RISKY PICK in \"{id}\"\n  Picks from these first nights break \"{rule}\":", days.sorted())
+      )
+    }
+  }
+
+  no_room + risky
 }
 
 // Every pick from some years before the dates checked to some years after, in order of date.

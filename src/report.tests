@@ -493,3 +493,53 @@ test "a pick that gives a child their first settled night brings every breach th
   found = pick_findings_of("Ann, Bo", "{sections}limit: at most 30 nights apart\n from: Ann")
   expect found.join("").ends_with("\"at most 30 nights apart\":\n    Sat 2027-07-03\n")
 }
+
+// Splits a paragraph into the lines above its dates, and those dates.
+fn heading_and_days(paragraph: Str) -> (Text, List<Int>) {
+  (heading, listed) = paragraph.trim_end().cut_text("\n    ")
+  (heading, (listed else "").split(',').list().flat_map(dates_in).map(night => night.day_number()))
+}
+
+test "the picks that are risky, clear or without room are the model's" (seed: u64) {
+  draft = draft_picks.generate(seed)
+  agreed = reader.read_plan("parents: Ann, Bo\n{draft.sections(["Ann", "Bo"])}")
+  tried = tried_in(agreed)
+  expected = model_picks.open_years(draft).map(open => (open, model_picks.verdicts(draft, open)))
+  found = pick_paragraphs(agreed, tried)
+  expect found
+    .map(
+      paragraph => ["NO R", "POSS", "RISK"].find_where(kind => paragraph.starts_with(kind)) else 3
+    )
+    .is_sorted()
+  expect found
+      .filter(paragraph => not paragraph.starts_with("POSSIBLE"))
+      .map(each => heading_and_days(each))
+    == model_picks.findings(draft, expected)
+
+  listed = clear_picks(agreed, tried).split_text("\n\n").filter(each => not each.is_empty())
+  expect listed.map(heading_and_days) == expected.map(((open, verdicts)) => {
+    clear = verdicts.filter(verdict => verdict.is_clear).map(verdict => verdict.first)
+    whose = "Picks of \"{open.clause}\" in {open.year}, for {["Ann", "Bo"][open.parent]}"
+    ("{whose}: {clear.size} of {verdicts.size} clear", clear)
+  })
+}
+
+test "swapping the parents' names changes nothing in the findings about picks" (seed: u64) {
+  draft = draft_picks.generate(seed)
+  found = pick_findings_of("Ann, Bo", draft.sections(["Ann", "Bo"]))
+  expect pick_findings_of("Bo, Ann", draft.sections(["Bo", "Ann"])) == found
+  expect pick_findings_of("Ann, Bo", draft.sections(["Bo", "Ann"])) == found
+}
+
+test "the random plans have every kind of finding about picks, and clear picks too" {
+  var all_found = ""
+  for seed in 0..20 {
+    draft = draft_picks.generate(u64(seed))
+    agreed = reader.read_plan("parents: Ann, Bo\n{draft.sections(["Ann", "Bo"])}")
+    tried = tried_in(agreed)
+    all_found.add(pick_paragraphs(agreed, tried).join("") + clear_picks(agreed, tried))
+  }
+
+  kinds = ["NO ROOM", "POSSIBLE CONFLICT", "apart\":", "handovers\":", "clear\n    ", "clear\n\n"]
+  expect kinds.filter(kind => not all_found.contains(kind)) == []
+}

@@ -1,0 +1,80 @@
+import random
+import ./draft_picks
+import ./drafts { Choice, Draft }
+import ./findings
+import ./possible_conflicts
+import ./reader
+
+fn read(draft: Draft) -> Plan {
+  reader.read_plan("parents: Ann, Bo\n{draft.sections(["Ann", "Bo"])}")
+}
+
+fn tried_in(agreed: Plan) -> List<Tried> {
+  try_all(agreed, schedule.for_each_child(agreed), picks.open_years(agreed))
+}
+
+// Adds a `picked:` line.
+fn record(edit draft: Draft, open: OpenYear, stay: Stretch) {
+  edit pick = draft.clauses[open.clause].pick else panic("it has a pick")
+  pick.picked.push(Choice { year: open.year, parent: Int(open.parent), first: stay.first })
+}
+
+// Each stretch that breaks the limit, by its child, parent and dates.
+fn stretches(
+  agreed: Plan,
+  schedules: [Schedule],
+  id: LimitId,
+) -> Set<(ChildId, ruling.Parent, Run)> {
+  Set.of(
+    breaches.find(agreed, schedules, agreed.limits[id])
+      .entry_list()
+      .flat_map(entry => entry.value.map(child => (child, entry.key.parent, entry.key.run)))
+  )
+}
+
+test "writing a pick into the plan does just what its trial said" (seed: u64) {
+  var rng = random.new(seed)
+  draft = draft_picks.generate(seed)
+  agreed = read(draft)
+  before = schedule.for_each_child(agreed)
+  for each in tried_in(agreed) {
+    clear = each.trials.filter(trial => trial.is_clear())
+    for trial in rng.sample(each.trials, 2) + rng.sample(clear, 1) {
+      var changed = copy draft
+      record(edit changed, each.open, trial.stay)
+      recorded = read(changed)
+      after = schedule.for_each_child(recorded)
+      for id in 0..agreed.limits.size {
+        expect trial.risks.has(id)
+          != stretches(agreed, before, id).has_all(stretches(recorded, after, id))
+      }
+
+      nights = List.filled_by(trial.stay.size(), at => trial.stay.first + at - agreed.checked.first)
+      expect trial.is_settled == agreed.clauses[each.open.clause].children.all(child => {
+        nights.all(night => after[child].rulings.get(night)?.outcome == :home(each.open.parent))
+      })
+    }
+  }
+}
+
+test "however the open years are picked, each new conflict was listed as possible" (seed: u64) {
+  var rng = random.new(seed)
+  draft = draft_picks.generate(seed)
+  agreed = read(draft)
+  open = picks.open_years(agreed)
+  known = findings.conflicts(schedule.for_each_child(agreed)).by_cause
+  possible = possible_conflicts.find(agreed, open).by_cause
+  for _ in 0..5 {
+    var changed = copy draft
+    for each in open {
+      if rng.chance(0.8) and rng.choice(each.stays) is some(stay) {
+        record(edit changed, each, stay)
+      }
+    }
+
+    for pair, nights in findings.conflicts(schedule.for_each_child(read(changed))).by_cause {
+      listed = Set.of((known.get(pair) else []) + (possible.get(pair) else []))
+      expect nights.filter(at => not listed.has(at)) == []
+    }
+  }
+}
