@@ -238,3 +238,12 @@ proof fn near_runs_are_seen(
   claim breaks(run, parent, limit, exempt, nights)
     == breaks(moved, parent, limit, exempt[near.start..near.end], nights[near.start..near.end])
 }
+
+pub proof fn is_spliced(before: [Outcome], stay: Run, during: [Outcome], after: [Outcome]) {
+  require stay.end <= before.size, during.size == stay.end - stay.start, after.size == before.size
+  require every at in 0..after.size {
+    after[at] == if stay.start <= at < stay.end { during[at - stay.start] } else { before[at] }
+  }
+
+  claim after == before[..stay.start] + during + before[stay.end..]
+}

@@ -1,26 +1,193 @@
 // Tries each pick of each open year, as though it alone were recorded.
 import ./breaches
 import ./days { Stretch }
+import ./if_picked
+import ./notices { Notice }
 import ./picks { OpenYear }
 import ./plan { ChildId, LimitId, Plan }
 import ./risks
 import ./ruling { Bid, Outcome }
 import ./runs { Run }
-import ./schedule { Grant, Schedule }
+import ./schedule { Grant, Night, Schedule }
+import ./terms { applies }
 
-// `risks` has the limits of which the pick would bring a new breach. `is_settled` says whether all
+// `risks` has the limits of which the pick would bring a new breach, once for each child whom it
+// would affect. `is_settled` says whether all
 // its nights would be checked and settled with its parent, for all the clause's children.
 pub data Trial { stay: Stretch, risks: List<LimitId>, is_settled: Bool }
 
-pub fn Trial.is_clear(self) -> Bool { @is_settled and @risks.is_empty() }
+pub fn Trial.is_clear(self) -> Bool {
+  claim result == (@is_settled and every id: LimitId { not @risks.has(id) })
+
+  @is_settled and @risks.is_empty()
+}
 
 // An open year, with a trial of each of its picks.
 pub data Tried { open: OpenYear, trials: List<Trial> }
 
+// Whether the trial has just the limits that its pick is risky for, and says rightly if it's
+// settled.
+spec fn Trial.is_accurate(self, bid: Bid, agreed: Plan, schedules: [Schedule]) -> Bool {
+  bid.clause < agreed.clauses.size
+    and @describes(agreed.clauses[bid.clause].children, bid, agreed, schedules)
+}
+
+spec fn Trial.describes(
+  self,
+  children: [ChildId],
+  bid: Bid,
+  agreed: Plan,
+  schedules: [Schedule],
+) -> Bool {
+  (every id: LimitId {
+    @risks.has(id) == any child in children { is_risk(id, bid, @stay, agreed, schedules, child) }
+  })
+    and @is_settled
+      == (agreed.checked.first <= @stay.first
+        and @stay.last <= agreed.checked.last
+        and every child in children { is_won(bid, @stay, agreed, child) })
+}
+
+spec fn is_risk(
+  id: LimitId,
+  bid: Bid,
+  stay: Stretch,
+  agreed: Plan,
+  schedules: [Schedule],
+  child: ChildId,
+) -> Bool {
+  id < agreed.limits.size
+    and agreed.limits[id].children.has(child)
+    and child < schedules.size
+    and if_picked.is_risky(agreed.limits[id], bid, stay, agreed, child, schedules[child])
+}
+
+spec fn is_won(bid: Bid, stay: Stretch, agreed: Plan, child: ChildId) -> Bool {
+  every night in stay.first - agreed.checked.first..stay.last - agreed.checked.first + 1 {
+    if_picked.outcome(bid, agreed, child, night) == :home(bid.parent)
+  }
+}
+
+spec fn all_follow(schedules: [Schedule], agreed: Plan) -> Bool {
+  schedules.size == agreed.children.size and every child in 0..schedules.size {
+    agreed.periods_of(child) returns _ and schedules[child].follows(agreed, child)
+  }
+}
+
+// Recording a pick breaks just the limits that its trial names. So a clear one brings no new
+// breach, and it gives its parent all its nights.
+pub proof fn recording_does_as_tried(
+  agreed: Plan,
+  notice: Notice,
+  recorded: Plan,
+  before: [Schedule],
+  after: [Schedule],
+  trial: Trial,
+) {
+  require notices.records(recorded, agreed, [notice]),
+    all_follow(before, agreed),
+    all_follow(after, recorded)
+  require trial.stay == notice.stay.nights, trial.is_accurate(notice.bid, agreed, before)
+
+  spec children = agreed.clauses[notice.bid.clause].children
+
+  require every child in children { child < before.size }
+
+  claim every id in 0..agreed.limits.size {
+    trial.risks.has(id) == any child in agreed.limits[id].children {
+      child < before.size
+        and if_picked.has_new_breach(
+          agreed.limits[id],
+          child,
+          agreed,
+          before[child],
+          recorded,
+          after[child],
+        )
+    }
+  }
+
+  spec (first, last) =
+    (trial.stay.first - agreed.checked.first, trial.stay.last - agreed.checked.first)
+  claim trial.is_settled
+    == (0 <= first and trial.stay.last <= agreed.checked.last and every child in children {
+      every night in first..last + 1 {
+        after[child].rulings[night].outcome == :home(notice.bid.parent)
+      }
+    })
+
+  prove every child in 0..before.size {
+    every id in 0..agreed.limits.size {
+      if_picked.has_new_breach(
+        agreed.limits[id],
+        child,
+        agreed,
+        before[child],
+        recorded,
+        after[child],
+      )
+        == (children.has(child)
+          and if_picked.is_risky(
+            agreed.limits[id],
+            notice.bid,
+            trial.stay,
+            agreed,
+            child,
+            before[child],
+          ))
+    }
+  } by {
+    if_picked.recording_has_these_risks(
+      agreed,
+      notice,
+      recorded,
+      child,
+      before[child],
+      after[child],
+      agreed.limits[id],
+    )
+  }
+
+  prove every child in children {
+    every night in 0..after[child].rulings.size {
+      if first <= night <= last {
+        after[child].rulings[night].outcome == if_picked.outcome(notice.bid, agreed, child, night)
+      }
+    }
+  } by {
+    if_picked.recording_has_these_outcomes(
+      agreed,
+      notice,
+      recorded,
+      child,
+      before[child],
+      after[child],
+    )
+  }
+}
+
 // One child's nights while nobody has given notice. `exempt` has each limit's exceptions.
 data Baseline { grants: List<Grant>, outcomes: List<Outcome>, exempt: List<List<Bool>> }
 
+spec fn Baseline.is_of(self, agreed: Plan, child: ChildId, nights: Schedule) -> Bool {
+  @outcomes == nights.outcomes()
+    and @outcomes.size == agreed.checked.last - agreed.checked.first + 1
+    and (every night in 0..@outcomes.size {
+      every bid: Bid {
+        schedule.makes(@grants, bid, night) == applies(bid, agreed, child, night)
+      }
+    })
+    and @exempt.size == agreed.limits.size
+    and every id in 0..@exempt.size {
+      @exempt[id] == if_picked.exemptions(agreed, agreed.limits[id], child)
+    }
+}
+
 fn Baseline.new(agreed: Plan, child: ChildId, nights: Schedule) -> Baseline {
+  require nights.rulings.size == agreed.checked.size()
+
+  claim result.is_of(agreed, child, nights)
+
   Baseline {
     grants: schedule.grants_for(agreed, child),
     outcomes: nights.rulings.map(night => night.outcome),
@@ -28,42 +195,148 @@ fn Baseline.new(agreed: Plan, child: ChildId, nights: Schedule) -> Baseline {
   }
 }
 
-// The outcomes that the run's nights would have with one more bid.
-fn Baseline.outcomes_with(self, agreed: Plan, bid: Bid, run: Run) -> List<Outcome> {
-  List.filled_by(run.size(), at => {
-    ruling.decide(schedule.bids_on(@grants, run.start + at) + [bid], agreed.priorities).outcome
-  })
+// The outcome that a night would have with one more bid.
+fn outcome_with(
+  extra: Bid,
+  agreed: Plan,
+  child: ChildId,
+  grants: [Grant],
+  night: Night,
+) -> Outcome {
+  proved require every bid: Bid {
+    schedule.makes(grants, bid, night) == applies(bid, agreed, child, night)
+  }
+
+  claim result == if_picked.outcome(extra, agreed, child, night)
+
+  bids = schedule.bids_on(grants, night) + [extra]
+  prove every bid: Bid {
+    bids.has(bid) == (bid == extra or applies(bid, agreed, child, night))
+  }
+
+  prove every parent: ruling.Parent {
+    ruling.prevails(parent, bids, agreed.priorities)
+      == if_picked.prevails(parent, extra, agreed, child, night)
+  }
+
+  decided = ruling.decide(bids, agreed.priorities).outcome
+  proof if_picked.is_the_outcome(decided, extra, agreed, child, night)
+  decided
 }
 
 pub fn try_all(agreed: Plan, schedules: [Schedule], open: [OpenYear]) -> List<Tried> {
+  claim result.size == open.size
+  claim every at in 0..open.size { result[at].is_of(open[at], agreed, schedules) }
+
   if open.is_empty() { return [] }
 
   baselines = List.filled_by(schedules.size, child => Baseline(agreed, child, schedules[child]))
-  open.map(each => Tried {
-    open: each,
-    trials: each.stays.map(stay => try_pick(agreed, baselines, each.bid(), stay)),
-  })
+  open.map(each => try_year(agreed, schedules, baselines, each))
 }
 
-fn try_pick(agreed: Plan, baselines: [Baseline], bid: Bid, stay: Stretch) -> Trial {
+// Whether it has an accurate trial of each of the year's picks.
+spec fn Tried.is_of(self, open: OpenYear, agreed: Plan, schedules: [Schedule]) -> Bool {
+  @open == open and @trials.size == open.stays.size and every at in 0..@trials.size {
+    @trials[at].stay == open.stays[at] and @trials[at].is_accurate(open.bid(), agreed, schedules)
+  }
+}
+
+spec fn are_of(baselines: [Baseline], agreed: Plan, schedules: [Schedule]) -> Bool {
+  baselines.size == schedules.size
+    and every child in 0..schedules.size { baselines[child].is_of(agreed, child, schedules[child]) }
+}
+
+fn try_year(agreed: Plan, schedules: [Schedule], baselines: [Baseline], open: OpenYear) -> Tried {
+  proved require are_of(baselines, agreed, schedules)
+
+  claim result.is_of(open, agreed, schedules)
+
+  Tried {
+    open,
+    trials: open.stays.map(stay => try_pick(agreed, schedules, baselines, open.bid(), stay)),
+  }
+}
+
+fn try_pick(
+  agreed: Plan,
+  schedules: [Schedule],
+  baselines: [Baseline],
+  bid: Bid,
+  stay: Stretch,
+) -> Trial {
+  proved require are_of(baselines, agreed, schedules)
+
+  claim result.stay == stay and result.is_accurate(bid, agreed, schedules)
+
+  children = agreed.clauses[bid.clause].children
+  var trial = Trial { stay, risks: [], is_settled: stay.overlap(agreed.checked) == stay }
+  for done, child in children {
+    invariant trial.stay == stay and trial.describes(children[..done], bid, agreed, schedules)
+
+    own = try_for_child(agreed, schedules, child, baselines[child], bid, stay)
+    trial.risks.append(own.risks)
+    trial.is_settled = trial.is_settled and own.is_settled
+  }
+
+  trial
+}
+
+fn try_for_child(
+  agreed: Plan,
+  schedules: [Schedule],
+  child: ChildId,
+  before: Baseline,
+  bid: Bid,
+  stay: Stretch,
+) -> Trial {
+  proved require child < schedules.size and before.is_of(agreed, child, schedules[child])
+
+  claim every id: LimitId {
+    result.risks.has(id) == is_risk(id, bid, stay, agreed, schedules, child)
+  }
+
+  claim result.is_settled
+    == (agreed.checked.first <= stay.first
+      and stay.last <= agreed.checked.last
+      and is_won(bid, stay, agreed, child))
+
+  spec after = if_picked.outcomes(bid, stay, agreed, child, schedules[child])
+  prove if stay.overlap(agreed.checked) is none { after == before.outcomes }
   checked = stay.overlap(agreed.checked) else return Trial { stay, risks: [], is_settled: false }
   run = Run {
     start: checked.first - agreed.checked.first,
     end: checked.last - agreed.checked.first + 1,
   }
 
-  var trial = Trial { stay, risks: [], is_settled: checked == stay }
-  for child in agreed.clauses[bid.clause].children {
-    before = baselines[child]
-    during = before.outcomes_with(agreed, bid, run)
-    if during.any(night => night != :home(bid.parent)) { trial.is_settled = false }
-    for id, limit in agreed.limits {
-      if limit.children.has(child)
-          and risks.brings_breach(limit, before.exempt[id], before.outcomes, run, during) {
-        trial.risks.push_unique(id)
+  during = List.filled_by(
+    run.size(),
+    at => outcome_with(bid, agreed, child, before.grants, run.start + at),
+  )
+  prove every night in 0..after.size {
+    after[night]
+      == if run.start <= night < run.end {
+        during[night - run.start]
+      } else {
+        before.outcomes[night]
       }
+  }
+
+  proof risks.is_spliced(before.outcomes, run, during, after)
+  var broken = List<LimitId>()
+  for id, limit in agreed.limits {
+    invariant every other: LimitId {
+      broken.has(other) == (other < id and is_risk(other, bid, stay, agreed, schedules, child))
+    }
+
+    if limit.children.has(child)
+        and risks.brings_breach(limit, before.exempt[id], before.outcomes, run, during) {
+      broken.push(id)
     }
   }
 
-  trial
+  Trial {
+    stay,
+    risks: broken,
+    is_settled: checked == stay and during.all(night => night == :home(bid.parent)),
+  }
 }
