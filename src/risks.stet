@@ -39,18 +39,16 @@ pub fn brings_breach(
   claim result
     == is_risky(limit, exempt, before, before[..stay.start] + during + before[stay.end..])
 
-  spec whole = before[..stay.start] + during + before[stay.end..]
-  prove if during == before[stay.start..stay.end] { whole == before }
   if during == before[stay.start..stay.end] { return false }
 
   near = surroundings(before, stay)
   after = before[near.start..stay.start] + during + before[stay.end..near.end]
-  prove after == whole[near.start..near.end]
+  spec whole = before[..stay.start] + during + before[stay.end..]
   proof only_the_surroundings_matter(limit, exempt, before, whole, stay, near)
   has_new_breach(limit, exempt[near.start..near.end], before[near.start..near.end], after)
 }
 
-// Widens the stay until it has a night in each home on each side, or reaches the last night there.
+// Widens the stay until it has a night in each home on each side, or there are no more nights.
 // No stretch that touches the stay goes further, and the others don't change.
 fn surroundings(nights: [Outcome], stay: Run) -> Run {
   require stay.end <= nights.size

@@ -12,8 +12,8 @@ import ./schedule { Grant, Night, Schedule }
 import ./terms { applies }
 
 // `risks` has the limits of which the pick would bring a new breach, once for each child whom it
-// would affect. `is_settled` says whether all
-// its nights would be checked and settled with its parent, for all the clause's children.
+// would affect. `is_settled` says whether all its nights would be checked and settled with its
+// parent, for all the clause's children.
 pub data Trial { stay: Stretch, risks: List<LimitId>, is_settled: Bool }
 
 pub fn Trial.is_clear(self) -> Bool {
@@ -28,17 +28,7 @@ pub data Tried { open: OpenYear, trials: List<Trial> }
 // Whether the trial has just the limits that its pick is risky for, and says rightly if it's
 // settled.
 spec fn Trial.is_accurate(self, bid: Bid, agreed: Plan, schedules: [Schedule]) -> Bool {
-  bid.clause < agreed.clauses.size
-    and @describes(agreed.clauses[bid.clause].children, bid, agreed, schedules)
-}
-
-spec fn Trial.describes(
-  self,
-  children: [ChildId],
-  bid: Bid,
-  agreed: Plan,
-  schedules: [Schedule],
-) -> Bool {
+  children = agreed.clauses.get(bid.clause)?.children else return false
   (every id: LimitId {
     @risks.has(id) == any child in children { is_risk(id, bid, @stay, agreed, schedules, child) }
   })
@@ -268,11 +258,8 @@ fn try_pick(
 
   claim result.stay == stay and result.is_accurate(bid, agreed, schedules)
 
-  children = agreed.clauses[bid.clause].children
   var trial = Trial { stay, risks: [], is_settled: stay.overlap(agreed.checked) == stay }
-  for done, child in children {
-    invariant trial.stay == stay and trial.describes(children[..done], bid, agreed, schedules)
-
+  for child in agreed.clauses[bid.clause].children {
     own = try_for_child(agreed, schedules, child, baselines[child], bid, stay)
     trial.risks.append(own.risks)
     trial.is_settled = trial.is_settled and own.is_settled
@@ -281,6 +268,7 @@ fn try_pick(
   trial
 }
 
+// The trial that the pick would have if its clause were for this child alone.
 fn try_for_child(
   agreed: Plan,
   schedules: [Schedule],
@@ -301,7 +289,6 @@ fn try_for_child(
       and is_won(bid, stay, agreed, child))
 
   spec after = if_picked.outcomes(bid, stay, agreed, child, schedules[child])
-  prove if stay.overlap(agreed.checked) is none { after == before.outcomes }
   checked = stay.overlap(agreed.checked) else return Trial { stay, risks: [], is_settled: false }
   run = Run {
     start: checked.first - agreed.checked.first,
@@ -312,14 +299,6 @@ fn try_for_child(
     run.size(),
     at => outcome_with(bid, agreed, child, before.grants, run.start + at),
   )
-  prove every night in 0..after.size {
-    after[night]
-      == if run.start <= night < run.end {
-        during[night - run.start]
-      } else {
-        before.outcomes[night]
-      }
-  }
 
   proof risks.is_spliced(before.outcomes, run, during, after)
   var broken = List<LimitId>()
