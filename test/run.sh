@@ -1,6 +1,6 @@
 #!/bin/sh
 # Runs the built program on the longest plan that it accepts, on a crowded one, on a long calendar,
-# on one that it can't read, and with nowhere to write.
+# on many picks, on one that it can't read, and with nowhere to write.
 set -eu
 
 expect_exit() {
@@ -60,6 +60,30 @@ echo '  day off: 9999-10-02 through 9999-10-03' >> calendar.plan
 (ulimit -t 15; expect_exit 2 calendar.plan)
 expect_text err 'line 200010: this "day off" touches or overlaps the one on line 28:'
 
+# Three children, three limits and four summer picks for Bo, from 2027 through the year given.
+write_picks() {
+  printf 'parents: Ann, Bo\nchildren: Kit, Lou, Max\ncheck: 2027-01-01 through %d-12-31
+limit: at most 14 nights apart\nlimit: at most 17 nights apart
+limit: at least 2 nights between handovers
+clause: Usual\n  nights: every Monday through Sunday\n  with: Ann\n' "$1"
+  for id in 1 2 3 4; do
+    printf 'clause: Trip %d\n  nights: June 10 through August 31\n  pick: 14 nights\n  with: Bo
+priority: Trip %d > Usual\n' "$id" "$id"
+  done
+}
+
+# Bo has no other night, so each pick is tried against all eighteen years. This takes a second or two.
+write_picks 2044 > picks.plan
+(ulimit -t 15; expect_exit 1 picks.plan --picks)
+[ "$(grep -c ': 0 of 70 clear$' out)" = 72 ]
+
+# With weekends, only the nights near a pick are looked at. Five centuries take about a second.
+write_picks 2526 > picks.plan
+printf 'clause: Weekends\n  nights: every Friday until Monday\n  with: Bo
+priority: Weekends > Usual\n' >> picks.plan
+(ulimit -t 15; expect_exit 1 picks.plan --picks)
+[ "$(grep -c ' of 70 clear$' out)" = 2000 ]
+
 printf 'parents: \377\n' > damaged.plan
 expect_exit 2 damaged.plan
 expect_text err 'UTF-8'
@@ -80,6 +104,12 @@ clause: Far
 PLAN
 expect_exit 1 far.plan
 expect_text out 'NO CALENDAR for "long break"'
+
+# The longest pick, from the longest stay, has one start.
+printf 'parents: Ann, Bo\nchildren: Kit\ncheck: 2027-01-01 through 2027-12-31
+clause: Far\n  nights: 0000-01-01 for 3652425 nights\n  pick: 3652425 nights\n  with: Ann\n' > pick.plan
+expect_exit 1 pick.plan --picks
+expect_text out 'Picks of "Far" in 0, for Ann: 0 of 1 clear'
 
 if [ -w /dev/full ]; then
   code=0
