@@ -164,7 +164,8 @@ fn read_picked(lines: [Line], agreed: Plan, clause: Clause) -> List<Occurrence> 
   for line in lines {
     first = line.parse(phrases.date)
     stay = picks.stay_from(agreed, clause, pick, first) else fail line.mistake(
-      "this clause has no pick of {pick.nights.with_noun("night")} that can start on {days.date(first)}"
+      "this clause has no pick of {pick.nights.with_noun("night")} that can start on "
+        + "{days.date(first)}"
     )
     if stays.find_where(other => other.year == stay.year) is some(earlier) {
       fail line.mistake("line {lines[earlier].number} already has the pick for {stay.year}")

@@ -72,7 +72,7 @@ priority: Trip %d > Usual\n' "$id" "$id"
   done
 }
 
-# Bo has no other night, so each pick is tried against all eighteen years. This takes a second or two.
+# Bo has no other night, so each pick is tried against all eighteen years. This takes a second.
 write_picks 2044 > picks.plan
 (ulimit -t 15; expect_exit 1 picks.plan --picks)
 [ "$(grep -c ': 0 of 70 clear$' out)" = 72 ]
@@ -107,7 +107,8 @@ expect_text out 'NO CALENDAR for "long break"'
 
 # The longest pick, from the longest stay, has one start.
 printf 'parents: Ann, Bo\nchildren: Kit\ncheck: 2027-01-01 through 2027-12-31
-clause: Far\n  nights: 0000-01-01 for 3652425 nights\n  pick: 3652425 nights\n  with: Ann\n' > pick.plan
+clause: Far\n  nights: 0000-01-01 for 3652425 nights\n  pick: 3652425 nights\n  with: Ann
+' > pick.plan
 expect_exit 1 pick.plan --picks
 expect_text out 'Picks of "Far" in 0, for Ann: 0 of 1 clear'
 
