@@ -6,6 +6,7 @@ which its clauses collide, leave a child without a home, or break the parents' o
     stet build
     tmp/main examples/draft.plan             # the findings
     tmp/main examples/agreed.plan --nights   # where each child spends every night, too
+    tmp/main our.plan --picks                # which vacation weeks can be booked, too
 
 Each pair of clauses is reported once, with all its dates. This is the first of
 [the draft's findings](examples/draft.findings):
@@ -25,6 +26,9 @@ Each pair of clauses is reported once, with all its dates. This is the first of
 | NO CALENDAR | A clause or a limit needs a school break, and no calendar covers these nights, or the dates from which a break could reach them. |
 | MISSING BREAK | A calendar skips a year of a break that's needed, perhaps by a slip in its name or its dates. |
 | UNCLEAR END | A stay has no end, or its end comes just before its start, so it runs on to the next year's or month's. |
+| NO ROOM TO PICK | An open year has no possible pick, or only risky ones if it's `within the limits`. |
+| POSSIBLE CONFLICT | Picks for open years, alone or together, could put two clauses in conflict. |
+| RISKY PICK | Picks from these first nights would bring a new breach of a limit. |
 
 If the calendars list names that nothing in the plan uses, the report says so just before its last
 line. That isn't a finding, but look there for a slip in a name:
@@ -109,6 +113,37 @@ Two ways to end on a weekday are refused, in a clause or a limit, since they'd l
   `until Friday` or `for 8 nights`. `July 4 through Sunday` is fine, and is one night in a year when
   July 4 is a Sunday.
 
+**Picks** are for terms such as "two weeks in summer, by notice".
+
+    clause: Vacation
+      nights: summer break
+      pick: 14 nights
+      starting: every Friday
+      picked: 2028-07-07
+      with: Sam
+
+| Line | Meaning |
+|-|-|
+| `pick: 14 nights` | Once a year, the parent picks that many nights in a row, from those that the clause would otherwise cover for all its children, whatever the priorities. A clause can have one such line. |
+| `pick: 14 nights, within the limits` | The same, but risky picks have been ruled out, so they aren't reported. |
+| `starting:` | The nights on which a pick can start. It's read like `only:`. |
+| `picked:` | One year's first night, on which a pick has to be able to start. The clause gives just that stay in that year, and priorities apply as usual. |
+
+Years go as for odd and even years, and a pick can be for both parents only if one has the odd years
+and the other the even. A year is *open* if it has no `picked:`, and the clause would otherwise
+cover a child's checked night from it. The clause gives nothing then, so the other findings, the
+totals and `--nights` are as though nobody gave notice. The open years follow the totals:
+
+    Still to be picked: "Vacation" in 2027 and 2028.
+
+Every pick of every open year is tried. It's *risky* if recording it alone brings a stretch that
+breaks a limit, and wasn't there before with the same child, parent and dates. It's *clear* if it
+isn't risky, and all its nights would be checked and settled with its parent, for all the clause's
+children. `--picks` counts the clear picks and the possible ones, and lists the clear first nights:
+
+    Picks of "Vacation" in 2028, for Sam: 3 of 5 clear
+        Fri 2028-06-23, Fri 2028-07-07, Fri 2028-07-21
+
 **Priorities.** In `A > B, C > D`, each clause wins over all that follow a later `>`. Nothing else
 is a priority: not the order of the clauses, not being a holiday, and not a chain of separate lines.
 
@@ -127,6 +162,10 @@ whole line in both. Two lines of one name for the same child are refused if they
 in one calendar or two, unless they have just the same dates or are both single days.
 
 ## What it can miss
+
+**Limits are tried against one open pick at a time.** Two picks that are each clear can break a
+limit together, or one can take nights from the other. So record each pick as it's made, and run the
+check again before the next.
 
 **A long stay may pass as meant.** `July 1 through June 15` does, even if it's a slip for July 15.
 A stay that runs on to a later end is an UNCLEAR END only if:
@@ -163,9 +202,9 @@ The proofs start from the plan as it was read, and from the dates that each phra
 unrolls into. They stop before the findings are put into words. Between those, these are proved:
 - Each child has one ruling for each night checked: one home, a gap or a conflict.
 - That ruling comes from just the clauses that are for that child and have that night, by the
-  child's own calendars and each clause's turns, `only:` and `except:`. It's a gap just when there's
-  no such clause. A parent gets only a night that one of them gives, and loses one to the other home
-  only by a stated priority between two of them.
+  child's own calendars and each clause's turns, `only:` and `except:`, or by its recorded stays if
+  it has a pick. It's a gap just when there's no such clause. A parent gets only a night that one of
+  them gives, and loses one to the other home only by a stated priority between two of them.
 - A night is listed under a pair of clauses as a conflict just when both are still in force on it,
   for different parents. It's listed as a gap just when it is one, under just the pairs of clauses
   on either side. No conflict or gap is left out.
@@ -182,6 +221,15 @@ unrolls into. They stop before the findings are put into words. Between those, t
 - Every plan is checked for a split break as it's read. That check fails just when two lines of one
   name for one child overlap or touch, and aren't the same dates or both single days.
 - The unused names are just those that a calendar lists and no clause or limit uses.
+- Whichever of the possible picks are recorded, and however many, each conflict was either there
+  before or listed as possible, by pair, child and night.
+- A pick is risky for just the limits of which recording it alone brings a new breach. It's clear
+  just when there are none, and its nights are then all checked and with its parent, for all the
+  clause's children.
+
+Those last two start from the open years and possible picks that were found. They take it that a
+`picked:` line adds just that stay for that year's one parent, and the first that priorities don't
+run in a circle. Finding the picks, and reading and refusing those lines, is only tested.
 
 Only tested:
 - Reading the plan, that no line of it is passed over, and the line numbers in a refusal.
@@ -193,6 +241,9 @@ Only tested:
   calendars are cut short, and every night that changes has to be reported. That rests on the five
   weeks that are assumed above.
 - Finding a missing break, and that no calendar or end is doubted without cause.
+- The open years and their possible picks, NO ROOM TO PICK, that no possible conflict is listed
+  without cause, the findings about picks after a swap of names, and `--picks`. Random plans are
+  compared with a plain checker that tries every pick, and random picks are written into them.
 - The printed report, with each pair in it once and each unused name once and in order, `--nights`
   and the exit code. On random plans of up to three years, the report is compared with a separate,
   plain checker (but for those nights near a calendar's edge), and with the report after the
