@@ -1,9 +1,7 @@
 # Notes
 
 ## Open questions
-- Whose is a first night that would do for two years, as January 1 does if a clause has both
-  `winter break` and `January 1 through January 31`? A `picked:` line can't say. For now it's a pick
-  for the earlier year alone, so that recording it always does what was tried.
+None.
 
 ## Rules that must always hold
 1. Every night, each child is in exactly one home, or we're told that it's a gap or a conflict.
@@ -17,9 +15,12 @@
 8. Cutting a break's line in two never quietly changes where a child sleeps, unless both pieces are
    single days.
 9. Every name in a calendar is used by a clause or a limit, or the report says that it isn't.
-10. However we pick, recording it brings no conflict that POSSIBLE CONFLICT didn't list, by pair,
-    child and night.
-11. Recording a clear pick gives that parent all its nights, and brings no new breach of a limit.
+10. However we pick, a whole pick or a shorter stay, recording it brings no conflict that POSSIBLE
+    CONFLICT didn't list, by pair, child and night.
+11. Recording a clear pick, which is a whole one, gives that parent all its nights, and brings no
+    new breach of a limit.
+12. A recorded stay gives no night beyond those that we wrote down.
+13. Writing out the whole pick's length gives the same report as the date alone.
 
 ## Other rules
 - A > B and B > C on separate lines don't state A > C, so A against C is still reported.
@@ -53,9 +54,10 @@
 - A name counts as used if any clause or limit has it, even one for a child at another school.
 - A gap with several clauses beside it is listed under each pair of them.
 - Limits aren't tested for a child who has no settled night at all.
-- A pick is possible even if some or all of its nights aren't checked, and a `picked:` date has to
-  be a possible one even in a year that isn't checked. No pick has a night outside the years 0000 to
-  9999.
+- A pick is possible even if some or all of its nights aren't checked, and a `picked:` stay has to
+  fit even in a year that isn't checked. No pick has a night outside the years 0000 to 9999.
+- A shorter stay can be recorded in a year that has NO ROOM TO PICK, which is then no longer
+  reported.
 - `starting:` has to hold for all the clause's children, each by their own calendars.
 - A risky pick can be recorded, even `within the limits`. It's then reported as any breach is.
 - A pick that only shortens a stretch that's too long is risky if what's left is still too long.
