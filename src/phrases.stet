@@ -255,6 +255,25 @@ pub fn pick(text: Str) -> (Count, Bool) {
   }
 }
 
+// The nights on a `picked:` line, where a date alone stands for the whole pick.
+pub fn picked(text: Str, whole: Count) -> Stretch {
+  phrase = key(text)
+  (first, nights) = match phrase.words().list() {
+    [start, "for", number, "night" | "nights"] => (date(start), count_up_to(whole, number))
+    [_, "for", ..] => fail BadPhrase {
+      message: "expected a stay, such as \"2028-07-07 for 10 nights\"",
+    }
+    else => (date(text), whole)
+  }
+
+  Stretch { first, last: first + nights - 1 }
+}
+
+fn count_up_to(whole: Count, word: Str) -> Count {
+  if count_or_none(word) is some(nights) and nights <= whole { return nights }
+  fail BadPhrase { message: "expected a number from 1 to the pick's {whole}, but found \"{word}\"" }
+}
+
 pub fn limit_rule(text: Str) -> Rule {
   phrase = key(text)
   match phrase.words().list() {

@@ -1,5 +1,5 @@
 // Finds the picks that a clause allows, whatever the priorities and the other clauses.
-import ./days { Day, Stretch, Year }
+import ./days { Stretch, Year }
 import ./plan { Clause, Pick, Plan }
 import ./ruling { Bid, ClauseId, Parent }
 import ./schedule
@@ -17,11 +17,13 @@ pub fn open_years(agreed: Plan) -> List<OpenYear> {
     pick = clause.pick else continue
     covers = clause.children.map(child => cover(clause, agreed.checked, agreed.periods_of(child)))
     years = years_in(covers).filter(year => not pick.picked.any(stay => stay.year == year))
-    stays = stays_by_year(agreed, clause, pick, dates_of(agreed, clause, years))
+    longest = longest_stays(agreed, clause, pick, dates_of(agreed, clause, years))
     for year in years {
       share = clause.shares.first_where(share => share.turn.comes_in(year))
         else panic("a year has nights only if it's someone's turn")
-      open.push(OpenYear { clause: id, year, parent: share.parent, stays: stays.get(year) else [] })
+      own: List<Stretch> = longest.get(year) else []
+      stays = own.filter(stay => stay.size() == pick.nights)
+      open.push(OpenYear { clause: id, year, parent: share.parent, stays })
     }
   }
 
@@ -51,31 +53,23 @@ fn widened(dates: Stretch, stretches: [Stretch]) -> Stretch {
   whole
 }
 
-fn stays_by_year(
+// The stay that's recorded by picking these nights. Returns none if they fit no year.
+pub fn stay_of(agreed: Plan, clause: Clause, pick: Pick, nights: Stretch) -> Occurrence? {
+  for year, stays in longest_stays(agreed, clause, pick, try nights.overlap(days.dated())) {
+    if stays.has(nights) { return Occurrence { nights, year } }
+  }
+
+  none
+}
+
+// The stays within the dates that can be recorded for each year, in order, but for those that are
+// inside a longer one. One that fits two years is the earlier's, since `picked:` can't say which.
+fn longest_stays(
   agreed: Plan,
   clause: Clause,
   pick: Pick,
   dates: Stretch,
 ) -> Map<Year, List<Stretch>> {
-  var stays = Map<Year, List<Stretch>>()
-  for at, owner in years_by_first_night(agreed, clause, pick, dates) {
-    year = owner else continue
-    stays.get_or_insert(year, []).push(pick.nights_from(dates.first + at))
-  }
-
-  stays
-}
-
-// The stay that's recorded by picking this first night. Returns none if no pick can start on it.
-pub fn stay_from(agreed: Plan, clause: Clause, pick: Pick, first: Day) -> Occurrence? {
-  nights = pick.nights_from(first)
-  year = try years_by_first_night(agreed, clause, pick, try nights.overlap(days.dated()))[0]
-  Occurrence { nights, year }
-}
-
-// For each of the dates, the year whose pick can start on it and end within them. A date that would
-// do for two years is the earlier's, since `picked:` couldn't say which is meant.
-fn years_by_first_night(agreed: Plan, clause: Clause, pick: Pick, dates: Stretch) -> List<Year?> {
   var starts: List<Stretch> = [dates], covers = List<Cover>()
   for child in clause.children {
     periods = agreed.periods_of(child)
@@ -83,21 +77,27 @@ fn years_by_first_night(agreed: Plan, clause: Clause, pick: Pick, dates: Stretch
     covers.push(cover(clause, dates, periods))
   }
 
-  var years = List<Year?>.filled(dates.size(), none)
+  // For each of the dates, the most nights from it that fit an earlier year.
+  var taken = List<Int>.filled(dates.size(), 0)
+  var by_year = Map<Year, List<Stretch>>()
   for year in years_in(covers) {
-    var room: List<Stretch> = [dates]
+    var room: List<Stretch> = [dates], stays = List<Stretch>()
     for own in covers { room = days.common(room, own.get(year) else []) }
-    fitting = room
-      .filter(run => run.size() >= pick.nights)
-      .map(run => Stretch { first: run.first, last: run.last - pick.nights + 1 })
-    for run in days.common(fitting, starts) {
-      for edit owner in years[run.first - dates.first..=run.last - dates.first] {
-        if owner is none { owner = year }
+    for run in room {
+      for firsts in days.common([run], starts) {
+        for first in firsts.first..=firsts.last {
+          stay = Stretch { first, last: min(first + pick.nights - 1, run.last) }
+          if stay.size() <= taken[first - dates.first] { continue }
+          taken[first - dates.first] = stay.size()
+          if stays.last()?.last != stay.last { stays.push(stay) }
+        }
       }
     }
+
+    by_year[year] = stays
   }
 
-  years
+  by_year
 }
 
 // The runs of nights that a clause would give one child if it had no pick, under their years.

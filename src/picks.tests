@@ -17,7 +17,7 @@ test "a pick can start on just the model's dates, and is for the model's year" (
       .filter(day => draft.checked.first - 400 <= day <= draft.checked.last + 400)
     for _ in 0..20 {
       first = (rng.choice(near) else draft.checked.first) + rng.between(-8, 8)
-      expect stay_from(agreed, clause, pick, first)?.year
+      expect stay_of(agreed, clause, pick, Stretch { first, last: first + pick.nights - 1 })?.year
         == choices.first_where(choice => choice.first == first)?.year
     }
   }

@@ -102,17 +102,13 @@ pub fn Clause.spans(self) -> List<Span> {
   @nights + @only + @except + starting
 }
 
-// Once a year, a parent picks this many nights in a row. The first is in any of `starting`, if it
-// has some. `picked` has the stays that are recorded, each in a different year.
+// Once a year, a parent picks up to this many nights in a row. The first is in any of `starting`,
+// if it has some. `picked` has the stays that are recorded, each in a different year.
 pub data Pick {
   nights: Count,
   is_within_limits: Bool,
   starting: List<Span>,
   picked: List<Occurrence> = [],
-}
-
-pub fn Pick.nights_from(self, first: Day) -> Stretch {
-  Stretch { first, last: first + @nights - 1 }
 }
 
 pub data Share { parent: Parent, turn: Turn }

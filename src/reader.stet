@@ -162,10 +162,10 @@ fn read_picked(lines: [Line], agreed: Plan, clause: Clause) -> List<Occurrence> 
   pick = clause.pick else return []
   var stays = List<Occurrence>()
   for line in lines {
-    first = line.parse(phrases.date)
-    stay = picks.stay_from(agreed, clause, pick, first) else fail line.mistake(
-      "this clause has no pick of {pick.nights.with_noun("night")} that can start on "
-        + "{days.date(first)}"
+    nights = line.parse(text => phrases.picked(text, pick.nights))
+    stay = picks.stay_of(agreed, clause, pick, nights) else fail line.mistake(
+      "this clause has no pick of {nights.size().with_noun("night")} that can start on "
+        + "{days.date(nights.first)}"
     )
     if stays.find_where(other => other.year == stay.year) is some(earlier) {
       fail line.mistake("line {lines[earlier].number} already has the pick for {stay.year}")

@@ -362,3 +362,53 @@ test "a date needs a pick, and a year has one date, even if its nights run past 
   expect mistake_after_opening(first + each("2028-01-02", "2027-12-20"))
     == "9: line 8 already has the pick for 2027"
 }
+
+fn refusal_of_stay(stay: Str) -> Text {
+  mistake_in_july(
+    "pick: 7 nights\n picked: {stay}\n with: Ann, in odd years\n except: July 10\n"
+      + " starting: Thursday through Sunday"
+  )
+}
+
+const not_a_stay = `7: expected a stay, such as "2028-07-07 for 10 nights"`
+
+test refusal_of_stay {
+  "2027-07-01 for 1 night"      => "none"
+  "2027-07-01  For 7 NIGHTS"    => "none"
+  "2027-07-04 for 6 nights"     => "none"
+  "2027-07-30 for 2 nights"     => "none"
+  "2027-07-04 for 7 nights"     => "7: this clause has no pick of 7 nights that can start on 2027-07-04"
+  "2027-07-30 for 3 nights"     => "7: this clause has no pick of 3 nights that can start on 2027-07-30"
+  "2027-07-12 for 1 night"      => "7: this clause has no pick of 1 night that can start on 2027-07-12"
+  "2028-07-01 for 2 nights"     => "7: this clause has no pick of 2 nights that can start on 2028-07-01"
+  "2027-07-01 for 0 nights"     => `7: expected a number from 1 to the pick's 7, but found "0"`
+  "2027-07-01 for -1 nights"    => `7: expected a number from 1 to the pick's 7, but found "-1"`
+  "2027-07-01 for 8 nights"     => `7: expected a number from 1 to the pick's 7, but found "8"`
+  "2027-07-01 for two nights"   => `7: expected a number from 1 to the pick's 7, but found "two"`
+  "2027-07-01 for 1 week"       => not_a_stay
+  "2027-07-01 for 2"            => not_a_stay
+  "2027-07-01 for 2 nights too" => not_a_stay
+  "Friday for 2 nights"         => `7: expected a date, such as 2027-03-31, but found "friday"`
+}
+
+// The year of a stay, where the first two nights of January could be either year's.
+fn year_of_stay(stay: Str) -> Int {
+  nights = " nights: December 20 through January 2\n nights: January 1 through January 31\n"
+  agreed = read_plan("{opening}clause: A\n{nights} pick: 7 nights\n with: Ann\n picked: {stay}")
+  agreed.pick_of(0).picked[0].year
+}
+
+test year_of_stay {
+  "2028-01-01 for 1 night"  => 2027
+  "2028-01-01 for 2 nights" => 2027
+  "2028-01-01 for 3 nights" => 2028
+  "2028-01-01"              => 2028
+  "2028-01-03 for 1 night"  => 2028
+}
+
+test "a shorter stay can end on the last date that there is, but not after it" {
+  clause = "clause: A\n nights: December 28 for 8 nights\n pick: 7 nights\n with: Ann\n"
+  expect mistake_after_opening("{clause} picked: 9999-12-30 for 2 nights") == "none"
+  expect mistake_after_opening("{clause} picked: 9999-12-30 for 3 nights")
+    == "8: this clause has no pick of 3 nights that can start on 9999-12-30"
+}
