@@ -67,8 +67,10 @@ fn generate_clause(edit rng: random.Rng, draft: Draft, season: Season) -> Clause
   }
 
   clause.pick = pick
-  if rng.chance(0.3) and rng.choice(model_picks.choices(draft, clause)) is some(choice) {
-    pick.picked.push(choice)
+  if rng.chance(0.3) {
+    least = if rng.chance(0.5) { pick.nights } else { 1 }
+    choices = model_picks.choices(draft, clause).filter(choice => choice.nights >= least)
+    if rng.choice(choices) is some(choice) { pick.picked.push(choice) }
     clause.pick = pick
   }
 

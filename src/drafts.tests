@@ -31,13 +31,20 @@ pub data Pick {
   picked: List<Choice> = [],
 }
 
-// One way to make a year's pick.
-pub data Choice { year: Int, parent: Int, first: Int }
+// One way to make a year's pick, whole or shorter.
+pub data Choice { year: Int, parent: Int, first: Int, nights: Int }
+
+pub fn Choice.dates(self) -> Dates { Dates { first: @first, last: @first + @nights - 1 } }
 
 fn Pick.lines(self) -> Text {
   within = if @is_within_limits { ", within the limits" } else { "" }
   " pick: {@nights} nights{within}\n{lines("starting", @starting)}"
-    + @picked.map(choice => " picked: {date(choice.first)}\n").join("")
+    + @picked.map(choice => @picked_line(choice)).join("")
+}
+
+fn Pick.picked_line(self, choice: Choice) -> Text {
+  length = if choice.nights == @nights { "" } else { " for {choice.nights.with_noun("night")}" }
+  " picked: {date(choice.first)}{length}\n"
 }
 
 // The phrases on all of its lines of nights.

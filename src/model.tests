@@ -79,7 +79,7 @@ pub fn said(draft: Draft, child: Int) -> List<List<Say>> {
     if clause.only_child == 1 - child { continue }
     if clause.pick is some(pick) {
       for choice in pick.picked {
-        for day in choice.first..choice.first + pick.nights {
+        for day in choice.first..choice.first + choice.nights {
           if draft.checked.has(day) {
             nights[day - draft.checked.first].push_unique(Say { clause: id, parent: choice.parent })
           }

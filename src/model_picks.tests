@@ -15,8 +15,8 @@ pub fn open_years(draft: Draft) -> List<Open> {
     for year, nights in covered.sorted_by(night => night.year).group_by(night => night.year) {
       if pick.picked.any(choice => choice.year == year) { continue }
       stays = all_choices
-        .filter(choice => choice.year == year)
-        .map(choice => Dates { first: choice.first, last: choice.first + pick.nights - 1 })
+        .filter(choice => choice.year == year and choice.nights == pick.nights)
+        .map(choice => choice.dates())
       found.push(Open { clause: id, year, parent: nights[0].parent, stays })
     }
   }
@@ -156,7 +156,8 @@ pub fn findings(draft: Draft, tried: [(Open, List<Verdict>)]) -> List<(Text, Lis
   no_room + risky
 }
 
-// Every pick from some years before the dates checked to some years after, in order of date.
+// Every stay that can be recorded, whole or shorter, from some years before the dates checked to
+// some years after, in order of date.
 pub fn choices(draft: Draft, clause: Clause) -> List<Choice> {
   pick = clause.pick else return []
   wide = Draft {
@@ -167,16 +168,16 @@ pub fn choices(draft: Draft, clause: Clause) -> List<Choice> {
   children = children_of(clause)
   covered = children.map(child => Set.of(otherwise_covered(wide, clause, child)))
   starts = children.map(child => days_in(wide, child, pick.starting))
-  var found = List<Choice>()
+  var found = List<Choice>(), seen = Set<(Int, Int)>()
   for night in covered[0].keys().sorted_by(night => (night.first, night.year)) {
-    fits = covered.all(own => {
-      List
-        .filled_by(pick.nights, at => Choice { ..night, first: night.first + at })
-        .all(each => own.has(each))
-    })
+    if pick.starting.size > 0 and not starts.all(own => own.has(night.first)) { continue }
+    for nights in 1..=pick.nights {
+      last = Choice { ..night, first: night.first + nights - 1 }
+      if not covered.all(own => own.has(last)) { break }
 
-    can_start = pick.starting.is_empty() or starts.all(own => own.has(night.first))
-    if fits and can_start and found.last()?.first != night.first { found.push(night) }
+      // A stay that fits two years is the earlier's.
+      if seen.add((night.first, nights)) { found.push(Choice { ..night, nights }) }
+    }
   }
 
   found
@@ -196,7 +197,9 @@ fn otherwise_covered(draft: Draft, clause: Clause, child: Int) -> List<Choice> {
       if not draft.checked.has(day) or except.has(day) { continue }
       if clause.only.size > 0 and not only.has(day) { continue }
       for (parent, turn) in clause.shares {
-        if model.is_turn(turn, stay) { found.push(Choice { year: stay.year, parent, first: day }) }
+        if model.is_turn(turn, stay) {
+          found.push(Choice { year: stay.year, parent, first: day, nights: 1 })
+        }
       }
     }
   }

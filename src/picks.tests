@@ -5,7 +5,7 @@ import ./draft_picks
 import ./model_picks
 import ./reader
 
-test "a pick can start on just the model's dates, and is for the model's year" (seed: u64) {
+test "just the model's stays can be recorded, and each is for the model's year" (seed: u64) {
   var rng = random.new(seed)
   draft = draft_picks.generate(seed)
   agreed = reader.read_plan("parents: Ann, Bo\n{draft.sections(["Ann", "Bo"])}")
@@ -17,8 +17,11 @@ test "a pick can start on just the model's dates, and is for the model's year" (
       .filter(day => draft.checked.first - 400 <= day <= draft.checked.last + 400)
     for _ in 0..20 {
       first = (rng.choice(near) else draft.checked.first) + rng.between(-8, 8)
-      expect stay_of(agreed, clause, pick, Stretch { first, last: first + pick.nights - 1 })?.year
-        == choices.first_where(choice => choice.first == first)?.year
+      for nights in [pick.nights, rng.between(1, pick.nights + 1)] {
+        stay = Stretch { first, last: first + nights - 1 }
+        expect stay_of(agreed, clause, pick, stay)?.year
+          == choices.first_where(choice => choice.first == first and choice.nights == nights)?.year
+      }
     }
   }
 }

@@ -1,6 +1,8 @@
 import random
-import ./draft_nights { Break, Dates }
+import ./draft_nights { Break, Dates, date }
+import ./draft_picks
 import ./drafts
+import ./model_picks
 
 const opening = "parents: Ann, Mary Jo\nchildren: Kit, Lou\ncheck: 2027-01-01 through 2027-12-31\n"
 
@@ -411,4 +413,27 @@ test "a shorter stay can end on the last date that there is, but not after it" {
   expect mistake_after_opening("{clause} picked: 9999-12-30 for 2 nights") == "none"
   expect mistake_after_opening("{clause} picked: 9999-12-30 for 3 nights")
     == "8: this clause has no pick of 3 nights that can start on 9999-12-30"
+}
+
+test "a stay has just the nights written, and a date alone is the whole pick" (seed: u64) {
+  var rng = random.new(seed), draft = draft_picks.generate(seed)
+  for edit clause in draft.clauses {
+    if edit clause.pick is some(pick) { pick.picked.clear() }
+  }
+
+  text = "parents: Ann, Bo\n{draft.sections(["Ann", "Bo"])}"
+  for id, clause in draft.clauses {
+    choices = model_picks.choices(draft, clause)
+    whole = choices.filter(choice => choice.nights == clause.pick?.nights)
+    for choice in rng.sample(choices, 2) + rng.sample(whole, 1) {
+      heading = "clause: {id}\n"
+      line = "{heading} picked: {date(choice.first)}"
+      agreed = read_plan(text.replace(heading, "{line} for {choice.nights} nights\n"))
+      expect agreed.pick_of(id).picked.map(stay => (stay.nights.first, stay.nights.size()))
+        == [(choice.first, choice.nights)]
+      if whole.has(choice) {
+        expect read_plan(text.replace(heading, "{line}\n")) == agreed
+      }
+    }
+  }
 }

@@ -16,7 +16,12 @@ fn tried_in(agreed: Plan) -> List<Tried> {
 // Adds a `picked:` line.
 fn record(edit draft: Draft, open: OpenYear, stay: Stretch) {
   edit pick = draft.clauses[open.clause].pick else panic("it has a pick")
-  pick.picked.push(Choice { year: open.year, parent: Int(open.parent), first: stay.first })
+  pick.picked.push(Choice {
+    year: open.year,
+    parent: Int(open.parent),
+    first: stay.first,
+    nights: stay.size(),
+  })
 }
 
 // Each stretch that breaks the limit, by its child, parent and dates.
