@@ -4,6 +4,7 @@ import ./drafts { Choice, Clause, Draft, Limit }
 import ./model { Say }
 import ./model_nights { Stay }
 
+// `stays` has the whole picks.
 pub data Open { clause: Int, year: Int, parent: Int, stays: List<Dates> }
 
 pub fn open_years(draft: Draft) -> List<Open> {
@@ -24,16 +25,23 @@ pub fn open_years(draft: Draft) -> List<Open> {
   found
 }
 
-// A line for each pair, child and night that some choice of picks would put in conflict.
+// A line for each pair, child and night that some choice of stays, whole or shorter, would put in
+// conflict.
 pub fn possible_conflicts(draft: Draft, open: [Open]) -> Set<Text> {
+  offered = open.map(each => {
+    Set.of(
+      choices_for(draft, each.clause, each.year)
+        .flat_map(choice => List.filled_by(choice.nights, at => choice.first + at))
+    )
+  })
+
   var found = Set<Text>()
   for child, name in drafts.children {
     for at, says in model.said(draft, child) {
       day = draft.checked.first + at
       var ways = [says].map(each => copy each)
-      for each in open {
-        if draft.clauses[each.clause].only_child != 1 - child
-            and each.stays.any(stay => stay.has(day)) {
+      for place, each in open {
+        if draft.clauses[each.clause].only_child != 1 - child and offered[place].has(day) {
           ways.append(ways.map(way => way + [Say { clause: each.clause, parent: each.parent }]))
         }
       }
@@ -181,6 +189,10 @@ pub fn choices(draft: Draft, clause: Clause) -> List<Choice> {
   }
 
   found
+}
+
+pub fn choices_for(draft: Draft, clause: Int, year: Int) -> List<Choice> {
+  choices(draft, draft.clauses[clause]).filter(choice => choice.year == year)
 }
 
 fn children_of(clause: Clause) -> List<Int> {

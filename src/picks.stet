@@ -5,10 +5,21 @@ import ./ruling { Bid, ClauseId, Parent }
 import ./schedule
 import ./spans { Occurrence, Period, Span }
 
-// A year whose pick is still to be made. `stays` has the possible picks, in order.
-pub data OpenYear { clause: ClauseId, year: Year, parent: Parent, stays: List<Stretch> }
+// A year whose pick is still to be made. `stays` has the possible whole picks, in order. Any stay
+// that can be recorded for the year is inside one of those, or one of `shorter_stays`.
+pub data OpenYear {
+  clause: ClauseId,
+  year: Year,
+  parent: Parent,
+  stays: List<Stretch>,
+  shorter_stays: List<Stretch>,
+}
 
 pub fn OpenYear.bid(self) -> Bid { Bid { clause: @clause, parent: @parent } }
+
+pub spec fn OpenYear.has_stay(self, stay: Stretch) -> Bool {
+  @stays.has(stay) or @shorter_stays.has(stay)
+}
 
 // Returns them in order of clause, and then of year.
 pub fn open_years(agreed: Plan) -> List<OpenYear> {
@@ -22,8 +33,13 @@ pub fn open_years(agreed: Plan) -> List<OpenYear> {
       share = clause.shares.first_where(share => share.turn.comes_in(year))
         else panic("a year has nights only if it's someone's turn")
       own: List<Stretch> = longest.get(year) else []
-      stays = own.filter(stay => stay.size() == pick.nights)
-      open.push(OpenYear { clause: id, year, parent: share.parent, stays })
+      open.push(OpenYear {
+        clause: id,
+        year,
+        parent: share.parent,
+        stays: own.filter(stay => stay.size() == pick.nights),
+        shorter_stays: own.filter(stay => stay.size() < pick.nights),
+      })
     }
   }
 

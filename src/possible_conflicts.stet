@@ -9,10 +9,11 @@ import ./schedule { Grant, Schedule, makes }
 import ./tally { ChildNight, Tally }
 import ./terms { applies, stands, yields }
 
-// Whether a possible pick that would make the bid has this day.
+// Whether a possible pick or a shorter stay that would make the bid has this day.
 spec fn has_day(bid: Bid, open: [OpenYear], day: Int) -> Bool {
   any each in open {
-    each.bid() == bid and any stay in each.stays { stay.first <= day <= stay.last }
+    each.bid() == bid
+      and any stay: Stretch { each.has_stay(stay) and stay.first <= day <= stay.last }
   }
 }
 
@@ -53,8 +54,9 @@ spec fn could_collide(pair: Pair, agreed: Plan, open: [OpenYear], at: ChildNight
     }
 }
 
-// However many picks are recorded, a conflict was there before or was listed as possible. This
-// supposes that the priorities don't run in a circle, so that they leave some clause standing.
+// However many picks are recorded, whole or shorter, a conflict was there before or was listed as
+// possible. This supposes that the priorities don't run in a circle, so that they leave some clause
+// standing.
 pub proof fn no_conflict_is_unforeseen(
   agreed: Plan,
   open: [OpenYear],
@@ -68,7 +70,11 @@ pub proof fn no_conflict_is_unforeseen(
   require notices.records(recorded, agreed, given)
   require every notice in given {
     any each in open {
-      each.bid() == notice.bid and each.stays.has(notice.stay.nights)
+      each.bid() == notice.bid and any stay: Stretch {
+        each.has_stay(stay)
+          and stay.first <= notice.stay.nights.first
+          and notice.stay.nights.last <= stay.last
+      }
     }
   }
 
@@ -201,7 +207,8 @@ fn nights_offered(bid: Bid, open: [OpenYear], checked: Stretch) -> List<Bool> {
   claim result.size == checked.last - checked.first + 1
   claim every night in 0..result.size { result[night] == has_day(bid, open, checked.first + night) }
 
-  schedule.flags(open.filter(each => each.bid() == bid).flat_map(each => each.stays), checked)
+  own = open.filter(each => each.bid() == bid)
+  schedule.flags(own.flat_map(each => each.stays + each.shorter_stays), checked)
 }
 
 // Whether the bids would collide as the pair, if they were both among those made.

@@ -477,6 +477,36 @@ test "one clause's picks for two years can meet" {
     """
 }
 
+fn possible_conflict_with_usual(dates: Str) -> Text {
+  "POSSIBLE CONFLICT between \"Usual\" and \"Lake\"\n"
+    + "  A pick could give these nights to different homes, and neither has priority.\n"
+    + "  Kit, {dates}\n"
+}
+
+test "a conflict is possible on a night that only a shorter stay could have" {
+  lake = picked_from("Lake", "July 3 through July 10\n starting: Saturday", "Bo")
+  expect pick_findings_of("Ann, Bo", one_july + usually_with_ann + lake) == [
+    possible_conflict_with_usual(
+      "3 nights:\n    Sat 2027-07-03 through Sun 2027-07-04, Sat 2027-07-10"
+    ),
+  ]
+}
+
+test "a year with no room for a whole pick can still have a possible conflict" {
+  lake = picked_from("Lake", "July 3", "Bo")
+  expect pick_findings_of("Ann, Bo", one_july + usually_with_ann + lake) == [
+    "NO ROOM TO PICK in \"Lake\"\n  A stay of 2 nights can't be picked in 2027.\n",
+    possible_conflict_with_usual("1 night:\n    Sat 2027-07-03"),
+  ]
+}
+
+test "a shorter stay that's an earlier year's brings no possible conflict in the later one" {
+  january = "children: Kit\ncheck: 2027-01-01 through 2027-01-31\n"
+  nights = "December 30 through January 1\n nights: January 1\n picked: 2026-12-30"
+  expect pick_findings_of("Ann, Bo", january + usually_with_ann + picked_from("Lake", nights, "Bo"))
+    == []
+}
+
 test "a pick that's risky can start before the dates checked" {
   trip = picked_from("Lake", "June 29 through July 2", "Bo") + "priority: Lake > Usual\n"
   limit = "limit: at most 1 nights apart\n from: Bo"

@@ -2,6 +2,7 @@ import random
 import ./draft_picks
 import ./drafts { Choice, Draft }
 import ./findings
+import ./model_picks
 import ./possible_conflicts
 import ./reader
 
@@ -69,12 +70,16 @@ test "however the open years are picked, each new conflict was listed as possibl
   open = picks.open_years(agreed)
   known = findings.conflicts(schedule.for_each_child(agreed)).by_cause
   possible = possible_conflicts.find(agreed, open).by_cause
-  for _ in 0..5 {
+  any_length = open.map(each => {
+    model_picks.choices_for(draft, each.clause, each.year)
+      .map(choice => Stretch { first: choice.first, last: choice.dates().last })
+  })
+
+  for round in 0..10 {
     var changed = copy draft
-    for each in open {
-      if rng.chance(0.8) and rng.choice(each.stays) is some(stay) {
-        record(edit changed, each, stay)
-      }
+    for at, each in open {
+      stay = if round < 5 { rng.choice(each.stays) } else { rng.choice(any_length[at]) }
+      if rng.chance(0.8) and stay is some(nights) { record(edit changed, each, nights) }
     }
 
     for pair, nights in findings.conflicts(schedule.for_each_child(read(changed))).by_cause {
