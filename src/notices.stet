@@ -60,3 +60,14 @@ pub proof fn only_their_bids_are_added(
         or any notice in given { notice.bid == bid and notice.is_for(agreed, child, night) })
   }
 }
+
+// On a night outside all its recorded stays, a clause with a pick gives nothing to anyone.
+pub proof fn no_other_night_is_given(agreed: Plan, bid: Bid, child: ChildId, night: Int) {
+  require applies(bid, agreed, child, night)
+
+  claim if agreed.clauses[bid.clause].pick is some(pick) {
+    any stay in pick.picked {
+      stay.nights.first <= agreed.checked.first + night <= stay.nights.last
+    }
+  }
+}

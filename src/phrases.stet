@@ -257,6 +257,8 @@ pub fn pick(text: Str) -> (Count, Bool) {
 
 // The nights on a `picked:` line, where a date alone stands for the whole pick.
 pub fn picked(text: Str, whole: Count) -> Stretch {
+  claim if succeeds { result.last - result.first < whole }
+
   phrase = key(text)
   (first, nights) = match phrase.words().list() {
     [start, "for", number, "night" | "nights"] => (date(start), count_up_to(whole, number))

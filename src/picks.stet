@@ -71,6 +71,8 @@ fn widened(dates: Stretch, stretches: [Stretch]) -> Stretch {
 
 // The stay that's recorded by picking these nights. Returns none if they fit no year.
 pub fn stay_of(agreed: Plan, clause: Clause, pick: Pick, nights: Stretch) -> Occurrence? {
+  claim if result is some(stay) { stay.nights == nights }
+
   for year, stays in longest_stays(agreed, clause, pick, try nights.overlap(days.dated())) {
     if stays.has(nights) { return Occurrence { nights, year } }
   }

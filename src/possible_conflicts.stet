@@ -90,6 +90,12 @@ pub proof fn no_conflict_is_unforeseen(
   }
 
   notices.only_their_bids_are_added(recorded, agreed, given, at.child, at.night)
+  prove every notice in given {
+    if notice.is_for(agreed, at.child, at.night) {
+      is_offered(notice.bid, agreed, open, at.child, at.night)
+    }
+  }
+
   prove findings.collides(pair, before.rulings[at.night]) or could_collide(pair, agreed, open, at)
 }
 

@@ -158,10 +158,21 @@ fn read_pick(clause: Section, periods: PeriodsByName) -> Pick? {
   }
 }
 
+// Whether there's a stay for each line, with just the nights that its phrase names.
+spec fn are_as_written(stays: [Occurrence], lines: [Line], pick: Pick) -> Bool {
+  stays.size == lines.size and every at in 0..lines.size {
+    phrases.picked(lines[at].value, pick.nights) returns nights and stays[at].nights == nights
+  }
+}
+
 fn read_picked(lines: [Line], agreed: Plan, clause: Clause) -> List<Occurrence> {
+  claim if succeeds and clause.pick is some(pick) { are_as_written(result, lines, pick) }
+
   pick = clause.pick else return []
   var stays = List<Occurrence>()
-  for line in lines {
+  for done, line in lines {
+    invariant are_as_written(stays, lines[..done], pick)
+
     nights = line.parse(text => phrases.picked(text, pick.nights))
     stay = picks.stay_of(agreed, clause, pick, nights) else fail line.mistake(
       "this clause has no pick of {nights.size().with_noun("night")} that can start on "
