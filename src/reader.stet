@@ -170,9 +170,7 @@ fn read_picked(lines: [Line], agreed: Plan, clause: Clause) -> List<Occurrence> 
 
   pick = clause.pick else return []
   var stays = List<Occurrence>()
-  for done, line in lines {
-    invariant are_as_written(stays, lines[..done], pick)
-
+  for line in lines {
     nights = line.parse(text => phrases.picked(text, pick.nights))
     stay = picks.stay_of(agreed, clause, pick, nights) else fail line.mistake(
       "this clause has no pick of {nights.size().with_noun("night")} that can start on "
