@@ -112,6 +112,11 @@ clause: Far\n  nights: 0000-01-01 for 3652425 nights\n  pick: 3652425 nights\n  
 expect_exit 1 pick.plan --picks
 expect_text out 'Picks of "Far" in 0, for Ann: 0 of 1 clear'
 
+# The longest stay that's shorter can start a night later.
+echo '  picked: 0000-01-02 for 3652424 nights' >> pick.plan
+expect_exit 0 pick.plan --picks
+expect_text out 'Kit: 365 with Ann, 0 with Bo'
+
 if [ -w /dev/full ]; then
   code=0
   "$PROGRAM" far.plan > /dev/full 2> err || code=$?
