@@ -26,9 +26,9 @@ Each pair of clauses is reported once, with all its dates. This is the first of
 | NO CALENDAR | A clause or a limit needs a school break, and no calendar covers these nights, or the dates from which a break could reach them. |
 | MISSING BREAK | A calendar skips a year of a break that's needed, perhaps by a slip in its name or its dates. |
 | UNCLEAR END | A stay has no end, or its end comes just before its start, so it runs on to the next year's or month's. |
-| NO ROOM TO PICK | An open year has no possible pick, or only risky ones if it's `within the limits`. |
-| POSSIBLE CONFLICT | Picks for open years, alone or together, could put two clauses in conflict. |
-| RISKY PICK | Picks from these first nights would bring a new breach of a limit. |
+| NO ROOM TO PICK | An open year has no possible whole pick, or only risky ones if it's `within the limits`. |
+| POSSIBLE CONFLICT | Picks for open years, whole or shorter, alone or together, could put two clauses in conflict. |
+| RISKY PICK | Whole picks from these first nights would bring a new breach of a limit. |
 
 If the calendars list names that nothing in the plan uses, the report says so just before its last
 line. That isn't a finding, but look there for a slip in a name:
@@ -113,7 +113,7 @@ Two ways to end on a weekday are refused, in a clause or a limit, since they'd l
   `until Friday` or `for 8 nights`. `July 4 through Sunday` is fine, and is one night in a year when
   July 4 is a Sunday.
 
-**Picks** are for terms such as "two weeks in summer, by notice".
+**Picks** are for terms such as "up to two weeks in summer, by notice".
 
     clause: Vacation
       nights: summer break
@@ -124,10 +124,18 @@ Two ways to end on a weekday are refused, in a clause or a limit, since they'd l
 
 | Line | Meaning |
 |-|-|
-| `pick: 14 nights` | Once a year, the parent picks that many nights in a row, from those that the clause would otherwise cover for all its children, whatever the priorities. A clause can have one such line. |
+| `pick: 14 nights` | Once a year, the parent picks up to that many nights in a row, from those that the clause would otherwise cover for all its children, whatever the priorities. A clause can have one such line. |
 | `pick: 14 nights, within the limits` | The same, but risky picks have been ruled out, so they aren't reported. |
 | `starting:` | The nights on which a pick can start. It's read like `only:`. |
-| `picked:` | One year's first night, on which a pick has to be able to start. The clause gives just that stay in that year, and priorities apply as usual. |
+| `picked: 2028-07-07` | One year's first night, on which a whole pick has to be able to start. The clause gives just that stay in that year, and priorities and limits apply as usual. |
+| `picked: 2028-07-07 for 10 nights` | The same, for a stay from 1 night up to the whole pick. Only those nights have to fit, so a week can be the last of summer. |
+
+A year has one `picked:`. A shorter stay uses it up, and the unused nights aren't carried over.
+
+**A stay that fits two years is the earlier year's,** since `picked:` can't say which is meant. Say
+that a clause has both `winter break` and `January 1 through January 31`, and the break's last night
+is January 2. Then `picked: 2028-01-01 for 2 nights` is 2027's pick, for that year's parent, and is
+refused if 2027 already has one. `for 3 nights` only fits 2028, so it's that year's.
 
 Years go as for odd and even years, and a pick can be for both parents only if one has the odd years
 and the other the even. A year is *open* if it has no `picked:`, and the clause would otherwise
@@ -136,13 +144,17 @@ totals and `--nights` are as though nobody gave notice. The open years follow th
 
     Still to be picked: "Vacation" in 2027 and 2028.
 
-Every pick of every open year is tried. It's *risky* if recording it alone brings a stretch that
-breaks a limit, and wasn't there before with the same child, parent and dates. It's *clear* if it
-isn't risky, and all its nights would be checked and settled with its parent, for all the clause's
-children. `--picks` counts the clear picks and the possible ones, and lists the clear first nights:
+Every whole pick of every open year is tried. It's *risky* if recording it alone brings a stretch
+that breaks a limit, and wasn't there before with the same child, parent and dates. It's *clear* if
+it isn't risky, and all its nights would be checked and settled with its parent, for all the
+clause's children. `--picks` counts the clear picks and the possible ones, and lists the clear first
+nights:
 
     Picks of "Vacation" in 2028, for Sam: 3 of 5 clear
         Fri 2028-06-23, Fri 2028-07-07, Fri 2028-07-21
+
+`--picks`, RISKY PICK and NO ROOM TO PICK go by whole picks. POSSIBLE CONFLICT also has the nights
+that only a shorter stay could reach, so that no stay brings a conflict without warning.
 
 **Priorities.** In `A > B, C > D`, each clause wins over all that follow a later `>`. Nothing else
 is a priority: not the order of the clauses, not being a holiday, and not a chain of separate lines.
@@ -166,6 +178,9 @@ in one calendar or two, unless they have just the same dates or are both single 
 **Limits are tried against one open pick at a time.** Two picks that are each clear can break a
 limit together, or one can take nights from the other. So record each pick as it's made, and run the
 check again before the next.
+
+**A shorter stay is only tried against the limits once it's recorded.** It can break one even from a
+first night that's listed as clear, as when a single night puts two handovers too close.
 
 **A long stay may pass as meant.** `July 1 through June 15` does, even if it's a slip for July 15.
 A stay that runs on to a later end is an UNCLEAR END only if:
@@ -221,15 +236,19 @@ unrolls into. They stop before the findings are put into words. Between those, t
 - Every plan is checked for a split break as it's read. That check fails just when two lines of one
   name for one child overlap or touch, and aren't the same dates or both single days.
 - The unused names are just those that a calendar lists and no clause or limit uses.
-- Whichever of the possible picks are recorded, and however many, each conflict was either there
-  before or listed as possible, by pair, child and night.
-- A pick is risky for just the limits of which recording it alone brings a new breach. It's clear
-  just when there are none, and its nights are then all checked and with its parent, for all the
-  clause's children.
+- A clause with a pick gives no night outside its recorded stays. The stay that's made from a
+  `picked:` line has just the nights that its phrase was read as, and no more than `pick:` allows.
+  Reading the phrase, and putting the stay in its clause, is only tested.
+- Whichever of the possible picks or shorter stays are recorded, and however many, each conflict was
+  either there before or listed as possible, by pair, child and night.
+- A whole pick is risky for just the limits of which recording it alone brings a new breach. It's
+  clear just when there are none, and its nights are then all checked and with its parent, for all
+  the clause's children.
 
-Those last two start from the open years and possible picks that were found. They take it that a
-`picked:` line adds just that stay for that year's one parent, and the first that priorities don't
-run in a circle. Finding the picks, and reading and refusing those lines, is only tested.
+Those last two start from the open years, possible picks and shorter stays that were found. They
+take it that a `picked:` line adds just that stay for that year's one parent, and the first that
+priorities don't run in a circle. Finding the picks and shorter stays, and reading and refusing
+those lines, is only tested.
 
 Only tested:
 - Reading the plan, that no line of it is passed over, and the line numbers in a refusal.
@@ -244,6 +263,8 @@ Only tested:
 - The open years and their possible picks, NO ROOM TO PICK, that no possible conflict is listed
   without cause, the findings about picks after a swap of names, and `--picks`. Random plans are
   compared with a plain checker that tries every pick, and random picks are written into them.
+- Which shorter stays fit, and for which year, and that writing out a whole pick's length gives the
+  same plan as its date alone, and so the same report. Both are tried on random plans.
 - The printed report, with each pair in it once and each unused name once and in order, `--nights`
   and the exit code. On random plans of up to three years, the report is compared with a separate,
   plain checker (but for those nights near a calendar's edge), and with the report after the
