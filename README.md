@@ -220,9 +220,9 @@ unrolls into. They stop before the findings are put into words. Between those, t
   child's own calendars and each clause's turns, `only:` and `except:`, or by its recorded stays if
   it has a pick. It's a gap just when there's no such clause. A parent gets only a night that one of
   them gives, and loses one to the other home only by a stated priority between two of them.
-- A night is listed under a pair of clauses as a conflict just when both are still in force on it,
-  for different parents. It's listed as a gap just when it is one, under just the pairs of clauses
-  on either side. No conflict or gap is left out.
+- A night is listed under a pair of clauses as a conflict just when they give it to different
+  parents, and no priority sets either aside. It's listed as a gap just when it is one, under just
+  the pairs of clauses on either side. No conflict or gap is left out.
 - A limit's breaches are just the stretches that pass it, for the children and parents that it
   names, apart from those inside its `except:` and a child with no settled night. Each has the right
   clauses, and the 12 in "12 to 17 nights" is its longest run that's settled for the other parent.
@@ -236,19 +236,22 @@ unrolls into. They stop before the findings are put into words. Between those, t
 - Every plan is checked for a split break as it's read. That check fails just when two lines of one
   name for one child overlap or touch, and aren't the same dates or both single days.
 - The unused names are just those that a calendar lists and no clause or limit uses.
-- A clause with a pick gives no night outside its recorded stays. The stay that's made from a
-  `picked:` line has just the nights that its phrase was read as, and no more than `pick:` allows.
-  Reading the phrase, and putting the stay in its clause, is only tested.
-- Whichever of the possible picks or shorter stays are recorded, and however many, each conflict was
-  either there before or listed as possible, by pair, child and night.
-- A whole pick is risky for just the limits of which recording it alone brings a new breach. It's
-  clear just when there are none, and its nights are then all checked and with its parent, for all
-  the clause's children.
+- A clause with a pick gives no night outside its recorded stays. A stay is never stretched or cut
+  to fit, and is never longer than `pick:` allows.
+- However many picks are recorded, whole or shorter, each conflict was either there before or listed
+  as possible, by pair, child and night.
+- A whole pick is risky for a limit just when recording it alone brings a new breach of that limit.
+- A whole pick is clear just when it isn't risky, and recording it would leave all its nights
+  checked and with its parent, for all the clause's children.
 
-Those last two start from the open years, possible picks and shorter stays that were found. They
-take it that a `picked:` line adds just that stay for that year's one parent, and the first that
-priorities don't run in a circle. Finding the picks and shorter stays, and reading and refusing
-those lines, is only tested.
+The proofs about picks hold for the open years and stays that the program found. Finding those is
+only tested. So are reading a `picked:` line, giving its stay to the right clause, year and parent,
+and refusing priorities that run in a circle, which the proof about conflicts relies on.
+
+**Picks are found only from the breaks that the calendars list.** If a pick depends on a break
+outside `covers:`, there may be no NO CALENDAR to warn you. A possible conflict can then be missed,
+or NO ROOM TO PICK be wrong (see [REVIEWS.md](REVIEWS.md)). So have the calendars cover the whole of
+every open year.
 
 Only tested:
 - Reading the plan, that no line of it is passed over, and the line numbers in a refusal.
@@ -258,7 +261,7 @@ Only tested:
   with a walk through the calendar.
 - Finding the covered nights that a break could reach from beyond a calendar's edge. Random
   calendars are cut short, and every night that changes has to be reported. That rests on the five
-  weeks that are assumed above.
+  weeks that are assumed above, and isn't tried with picks.
 - Finding a missing break, and that no calendar or end is doubted without cause.
 - The open years and their possible picks, NO ROOM TO PICK, that no possible conflict is listed
   without cause, the findings about picks after a swap of names, and `--picks`. Random plans are
