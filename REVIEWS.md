@@ -109,3 +109,64 @@ And these are smaller:
 - If one parent has no nights but a pick, the time grows as the square of the years. With three
   children and a summer pick, 18 years take 0.2 s, 73 take 2.5 s and 273 take 46 s. So a slip in
   the last year of `check:` can look like a hang.
+
+## 2027-01-08, a second look, at be2199a
+
+No new bug. The code hasn't changed since the review above, so its two bugs are still open.
+
+I looked at children in different schools, alternate weeks, limits with `for:`, `from:` and
+`except:`, the ends of stays, misplaced lines and the command line. I tried:
+- About 80 phrases, 30 plans and a dozen command lines by hand.
+- 4,000 random plans against a checker written for this review, which agreed on every night,
+  conflict and breach. They had up to two schools, calendars in several pieces, breaks that come
+  three times a year, turns of one to four weeks, and their headings in any order.
+- 3,000 random picks for two schools, with up to three stays recorded in turn for each. The checker
+  agreed on the open years, the counts of picks, and which stays fit which year. These calendars,
+  and those above, reached years past the dates checked, to keep clear of the two known bugs.
+- 10,000 copies of an example with lines or words dropped, repeated, moved or replaced. None
+  panicked.
+- 18 years, three children and up to 20 picks that can fall on any night. The slowest took 4 s.
+
+### For the owner to decide
+
+Each of these was seen, isn't listed above, and follows README.md or NOTES.md, or isn't ruled out.
+
+These give "No findings.":
+- **A calendar's last summer can be left out.** With `covers: 2027-09-01 through 2029-06-30`, the
+  same dates checked, and only the summer of 2028 listed, the summer clause gives nothing in June
+  2029. That's an ordinary school year, whose last break may not be published yet. It passes through
+  July 14 too. So does leaving out one of a year's three half terms.
+- **A calendar that's named for a child is for all of them.** With `calendar: Mia` and
+  `calendar: Leo`, and no `for:`, each child gets both spring breaks if they don't touch.
+- **Two `only:` lines widen a clause.** Weekends with `only: summer break` and
+  `only: 2029-01-01 through 2030-12-31` are every weekend of those years, and 2028's summer ones
+  too. A reader could expect just the summers from 2029, and README.md doesn't say which it is.
+- **A break that's written without its weekend is two breaks.** With `winter break` on 2028-12-18
+  through 12-29, and again on 2029-01-01 through 01-05, each piece has its own halves and year. So
+  it changes hands at New Year. The pieces don't touch, so they aren't refused.
+- **Odd and even years may never alternate.** `nights: 2027-09-03 through 2030-08-29` with
+  `only: summer break` is all 2027's, so the parent with the odd years gets all three summers. With
+  a `pick:`, there's one pick for the three.
+- **A pick from weekly nights has its New Year on a Monday.** With `nights: every Monday through
+  Sunday`, `picked: 2028-01-01 for 2 nights` uses up 2027's pick, and goes to 2027's parent. A week
+  from that date is refused. And `only: 2028-01-01 through 2030-12-31` brings NO ROOM TO PICK in
+  2027.
+- **`Friday before spring break until Monday` is 3 nights,** and ends early in the break, though
+  `spring break until Monday` is refused for that.
+- **`within the limits` can hide that there's no room.** No pick of 14 nights can keep `at most 7
+  nights apart`. But if `check:` ends on August 15, the last picks of summer are only partly
+  checked, and count as room. Only `--picks` shows "0 of 66 clear".
+- **A clause's line under a calendar is read as a break.** `picked: 2028-07-07` or
+  `except: 2028-07-07`, added at the end of the file, does nothing. It shows as an unused name.
+- **Commenting out just a `clause:` line** gives its nights to the clause above, with that clause's
+  priorities. Nothing is said if both name the same parent.
+- **A slip in a break's name is hidden if another child's school uses that name,** and the break
+  comes several times a year.
+- **A slip in the year of `every other week from`** can leave a clause with no nights at all.
+
+And these are smaller:
+- Two limits with the same number, one `from:` each parent, give RISKY PICK paragraphs that don't
+  say which is which.
+- A `#` after a value isn't a comment. `children: Mia, Leo # twins, both at Oak` is three children.
+- A form feed at either end of a line, or a line separator at its start, is taken as a space, though
+  NOTES.md says that a line with a control character is refused. I found no way to hide a line by it.
