@@ -733,3 +733,62 @@ test "a stay is refused if it's too long, doesn't fit or is the year's second" w
     expect run_command("plan") == refusal(message)
   })
 }
+
+test "a stay from before a break that would end inside it is refused too" with scenarios {
+  special = "nights: Friday before spring break until Monday\n with: Sam"
+  calendar = """
+    calendar: Oak
+      covers: 2027-06-01 through 2028-12-31
+      spring break: 2028-03-25 through 2028-04-02
+    """
+  with_special(school_year, special, calendar, () => {
+    expect run_command("plan") == refusal(
+      `line 8: these nights would end partway through the break that begins on 2028-03-25: write `
+        + `"Friday before first day of spring break until Monday" if that's meant, or else `
+        + `"Friday before spring break until Monday after spring break"`
+    )
+  })
+}
+
+test "it can count from a first day or a day off, or run until after the break" with scenarios {
+  special = """
+    nights: Friday before first day of fall break until Monday
+      nights: Friday before teacher day until Monday
+      nights: Friday before spring break until Monday after spring break
+      nights: exam days
+      with: Sam
+    """
+  calendar = """
+    calendar: Oak
+      covers: 2027-06-01 through 2028-12-31
+      fall break: 2027-11-20 through 2027-11-28
+      fall break: 2028-11-18 through 2028-11-26
+      teacher day: 2028-02-21
+      spring break: 2028-03-25 through 2028-04-02
+      exam days: 2028-05-10 through 2028-05-11
+      exam days: 2028-05-16 through 2028-05-17
+    """
+  with_special(school_year, special, calendar, () => {
+    expect run_command("plan --nights") == CommandResult {
+      stdout: """
+        Nights of Mia
+          Wed 2027-09-01 through Thu 2027-11-18  with Alex, by "Base"
+          Fri 2027-11-19 through Sun 2027-11-21  with Sam, by "Special"
+          Mon 2027-11-22 through Thu 2028-02-17  with Alex, by "Base"
+          Fri 2028-02-18 through Sun 2028-02-20  with Sam, by "Special"
+          Mon 2028-02-21 through Thu 2028-03-23  with Alex, by "Base"
+          Fri 2028-03-24 through Sun 2028-04-02  with Sam, by "Special"
+          Mon 2028-04-03 through Tue 2028-05-09  with Alex, by "Base"
+          Wed 2028-05-10 through Thu 2028-05-11  with Sam, by "Special"
+          Fri 2028-05-12 through Mon 2028-05-15  with Alex, by "Base"
+          Tue 2028-05-16 through Wed 2028-05-17  with Sam, by "Special"
+          Thu 2028-05-18 through Thu 2028-08-31  with Alex, by "Base"
+
+        Checked the nights of Wed 2027-09-01 through Thu 2028-08-31.
+          Mia: 346 with Alex, 20 with Sam, 0 unassigned, 0 in conflict
+        No findings.
+
+        """,
+    }
+  })
+}
