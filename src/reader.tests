@@ -215,6 +215,50 @@ test "a break's name up to a weekday is refused just if it would lose a night of
   }
 }
 
+// Whether a stay by this plan's first clause ends before its break of over one day does.
+fn ends_before_a_break(agreed: Plan, name: Str) -> Bool {
+  agreed.calendars.flat_map(calendar => calendar.periods).any(period => {
+    around = days.Stretch { first: period.nights.first - 40, last: period.nights.last }
+    stays = agreed.clauses[0].nights[0].unroll(around, [period]).occurrences
+    period.name == name and period.nights.size() > 1 and stays[0].nights.last < period.nights.last
+  })
+}
+
+test "a stay from before a break's name to a weekday is refused just if it ends early" (seed: u64) {
+  var rng = random.new(seed), calendars = ""
+  name = each("spring break", "day for staff", "first day of term", "week before exams")
+  for at, children in ["Kit", "Lou", "Kit, Lou"] {
+    first = 15_000 + 5000 * at + rng.below(1000)
+    last = first + rng.below(if rng.chance(0.2) { 10 } else { 2 })
+    calendars.add("{calendar_for(children)} {name}: {Dates { first, last }.phrase()}\n")
+    calendars.add(" other break: {Dates { first, last: first + 20 }.phrase()}\n")
+  }
+
+  for at, weekday in draft_nights.weekdays {
+    // "Through" the start's own weekday has a refusal of its own.
+    is_until = rng.chance(0.5)
+    from = draft_nights.weekdays[(at + rng.between(if is_until { 0 } else { 1 }, 6)) % 7]
+    end = "{if is_until { "until" } else { "through" }} {weekday}"
+    for back in ["{from}", "second {from}", rng.between(1, 8).with_noun("day"), "1 week"] {
+      from_first_day = "{back} before first day of {name} {end}"
+      to_after = "{back} before {name} {end} after {name}"
+      clause = "{opening}{places_for_nights[0]}"
+      expect holds_every_break(read_plan("{clause} {to_after}\n{calendars}"), name)
+
+      before = "{opening}{places_for_nights[rng.below(places_for_nights.size)]}"
+      written = if rng.chance(0.2) { end.replace(" ", " every ") } else { end }
+      text = "{before} {back} before {name} {written}\n{calendars}"
+      if ends_before_a_break(read_plan("{clause} {from_first_day}\n{calendars}"), name) {
+        expect mistake_in(text).starts_with("7: ")
+        expect mistake_in(text)
+          .ends_with("\"{from_first_day}\" if that's meant, or else \"{to_after}\"")
+      } else {
+        expect read_plan(text) == read_plan("{before} {from_first_day}\n{calendars}")
+      }
+    }
+  }
+}
+
 test "a break of over two days is refused wherever it's cut in two" (seed: u64) {
   var rng = random.new(seed), draft = drafts.generate(seed)
   home = rng.below(draft.calendars.size)
