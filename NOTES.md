@@ -11,7 +11,8 @@ None.
 5. Every stretch that breaks one of our limits is reported, and none that's sure to keep it.
 6. A plan is never called clear if a line of it wasn't understood, or a school calendar ran out.
 7. A stay written as a break's name until or through a weekday holds every night of that break, or
-   the plan is refused.
+   the plan is refused. One from before a break's name to a weekday never quietly ends before that
+   break does, unless the break is one day.
 8. Cutting a break's line in two never quietly changes where a child sleeps, unless both pieces are
    single days.
 9. Every name in a calendar is used by a clause or a limit, or the report says that it isn't.
@@ -41,6 +42,7 @@ None.
 - February 29 and a month's fifth Friday are skipped when they don't come, and can't end a stay.
 - `every Monday` as an end counts as a weekday alone, as `Monday` does. One that's moved, as in
   `1 day after Sunday`, doesn't, and is taken as written.
+- `Friday before spring break through Friday` is refused for its weekday, with that refusal's advice.
 - An end can't be a day of the week that's moved by a week or more (`July 4 until 1 week after
   Monday`), unless the start is counted from that same day and comes first.
 - A stay whose end is missing gives no nights. One that just missed its end, or is over half a year

@@ -107,7 +107,10 @@ Two ways to end on a weekday are refused, in a clause or a limit, since they'd l
 - `spring break until Monday`, or `through` a weekday, if it would end before the last night of any
   break of that name, in any calendar. Write `first day of spring break until Monday` or
   `spring break until Monday after spring break`. `teacher day until Monday` holds its whole break,
-  so it's fine.
+  so it's fine. The same goes for a start that counts back from the name alone, as in
+  `Friday before spring break until Monday`, though a break of one day doesn't count. Write
+  `Friday before first day of spring break until Monday` or
+  `Friday before spring break until Monday after spring break`.
 - `through` the weekday that the start's own words always put it on, as in
   `every Friday through Friday`, `Easter through Sunday` or `2027-07-02 through Friday`. Write
   `until Friday` or `for 8 nights`. `July 4 through Sunday` is fine, and is one night in a year when

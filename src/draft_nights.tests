@@ -64,7 +64,8 @@ fn Landmark.phrase(self) -> Text {
   }
 }
 
-fn Day.phrase(self) -> Text {
+// A stay from before a break's name alone may be refused if it runs to a weekday.
+fn Day.phrase(self, runs_to_weekday: Bool = false) -> Text {
   if @steps == 0 { return @landmark.phrase() }
   count = @steps.abs()
   distance = match @weekday {
@@ -74,7 +75,7 @@ fn Day.phrase(self) -> Text {
   }
 
   match @landmark {
-    :first_of(season) if @steps < 0 => "{distance} before {season.phrase()}"
+    :first_of(season) if @steps < 0 and not runs_to_weekday => "{distance} before {season.phrase()}"
     :last_of(season) if @steps > 0 => "{distance} after {season.phrase()}"
     else => "{distance} {if @steps < 0 { "before" } else { "after" }} {@landmark.phrase()}"
   }
@@ -84,8 +85,10 @@ pub fn Nights.phrase(self) -> Text {
   match self {
     :lasting(start, 1) => start.phrase()
     :lasting(start, count) => "{start.phrase()} for {count} nights"
-    :between(start, end, is_until) =>
-      "{start.phrase()} {if is_until { "until" } else { "through" }} {end.phrase()}"
+    :between(start, end, is_until) => {
+      from = start.phrase(runs_to_weekday: end.landmark is :weekly(_) and end.steps == 0)
+      "{from} {if is_until { "until" } else { "through" }} {end.phrase()}"
+    }
     :whole(season) => season.phrase()
     :half(season, is_first) =>
       "{if is_first { "first" } else { "second" }} half of {season.phrase()}"

@@ -31,7 +31,7 @@ pub fn span(text: Str, periods: PeriodsByName) -> Span {
   for at, word in words {
     if is_joining_word(word) and day_rule(words[..at], periods) is some(start) {
       found = span_from(start, words[at..], periods)
-      if periods.get(words[..at].join(" ")) is some(named) { check_whole_breaks(found, named) }
+      check_whole_breaks(found, words[..at].join(" "), periods)
       return found
     }
   }
@@ -103,24 +103,31 @@ fn check_not_same_weekday(start: DayRule, last_night: DayRule) {
   }
 }
 
-// "Spring break until Monday" may mean the Monday in the break or the one after it. `named` has the
-// breaks whose name alone starts the span.
-fn check_whole_breaks(found: Span, named: [Period]) {
-  (word, end, days_short) = match found {
-    :through(_, end) => ("through", end, 0)
-    :until(_, end) => ("until", end, 1)
+// "Spring break until Monday" may mean the Monday in the break or the one after it, and so may
+// "Friday before spring break until Monday".
+fn check_whole_breaks(found: Span, start_phrase: Str, periods: PeriodsByName) {
+  (start, word, end, days_short) = match found {
+    :through(start, end) => (start, "through", end, 0)
+    :until(start, end) => (start, "until", end, 1)
     else => return
   }
 
   weekday = end.weekday_alone() else return
-  for period in named {
-    last_night = days.on_or_after(period.nights.first + days_short, weekday) - days_short
-    if last_night < period.nights.last {
-      phrase = "{period.name} {word} {weekday.title}"
+  :first_day_of(name) = start.landmark else return
+  lead = start_phrase.trim_suffix(name)
+  if not (lead.is_empty() or lead.ends_with(" before ")) { return }
+
+  for period in periods[name] {
+    first_night = start.shift.apply(period.nights.first)
+    last_night = days.on_or_after(first_night + days_short, weekday) - days_short
+    if period.nights.size() > 1 and last_night < period.nights.last {
+      place = if last_night < period.nights.first { "before" } else { "partway through" }
+      back = lead.split(' ').map(each => Weekday.from_name(each)?.title else each).join(" ")
+      phrase = "{name} {word} {weekday.title}"
       fail BadPhrase {
-        message: "these nights would end partway through the break that begins on "
-          + "{days.date(period.nights.first)}: write \"first day of {phrase}\" if that's meant, or "
-          + "else \"{phrase} after {period.name}\"",
+        message: "these nights would end {place} the break that begins on "
+          + "{days.date(period.nights.first)}: write \"{back}first day of {phrase}\" if that's "
+          + "meant, or else \"{back}{phrase} after {name}\"",
       }
     }
   }

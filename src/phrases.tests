@@ -65,6 +65,11 @@ test "but one that only happens to be can, and any can run until it" {
   expect nights_of("2027-03-05 until Friday") == "2027-03-05 2027-03-11"
 }
 
+test "a stay that would be over before its break begins is refused in those words" {
+  expect nights_of("Friday before Easter break until Monday")
+    .starts_with("these nights would end before the break that begins on 2027-03-29: write")
+}
+
 test "a stretch of dates has at least one night" {
   expect stretch("2027-01-01 until 2027-01-02") == stretch("2027-01-01")
   expect stretch("2027-01-01 through 2027-01-02").size() == 2

@@ -338,7 +338,7 @@ fn DayRule.days(self, years: [Year], periods: [Period]) -> List<DayInYear> {
   @landmark.days(years, periods).map(found => DayInYear { ..found, day: @shift.apply(found.day) })
 }
 
-fn Shift.apply(self, day: Day) -> Day {
+pub fn Shift.apply(self, day: Day) -> Day {
   match self {
     :by_days(count) => day + count
     :weekday_after(count, weekday) => days.on_or_after(day + 1, weekday) + 7 * (count - 1)
