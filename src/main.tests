@@ -792,3 +792,19 @@ test "it can count from a first day or a day off, or run until after the break" 
     }
   })
 }
+
+test "a break that's listed without its weekend is refused" with scenarios {
+  special = "nights: winter break\n with: Sam, in even years\n with: Alex, in odd years"
+  calendar = """
+    calendar: Oak
+      covers: 2028-06-01 through 2029-10-31
+      winter break: 2028-12-18 through 2028-12-29
+      winter break: 2029-01-01 through 2029-01-05
+    """
+  with_special("2028-09-01 through 2029-08-31", special, calendar, () => {
+    expect run_command("plan") == refusal(
+      `line 15: this "winter break" is only 2 nights from the one on line 14: `
+        + "write the whole break as one line"
+    )
+  })
+}
