@@ -286,18 +286,22 @@ test "a break of over two days is refused wherever it's cut in two" (seed: u64) 
 
 data Listed { line: Int, children: Text, name: Text, dates: Dates }
 
-// Whether the lines are of one child's break, and have between them an unbroken run of nights.
-fn Listed.is_split_from(self, other: Listed) -> Bool {
+fn Listed.nights_from(self, other: Listed) -> Int {
   run = Dates {
     first: min(@dates.first, other.dates.first),
     last: max(@dates.last, other.dates.last),
   }
 
+  List
+    .filled_by(run.size(), at => run.first + at)
+    .count(day => not @dates.has(day) and not other.dates.has(day))
+}
+
+// Whether the lines are of one child's break, and leave out no more of it than a long weekend.
+fn Listed.is_split_from(self, other: Listed) -> Bool {
   @name == other.name
     and ["Kit", "Lou"].any(child => @children.contains(child) and other.children.contains(child))
-    and List
-      .filled_by(run.size(), at => run.first + at)
-      .all(day => @dates.has(day) or other.dates.has(day))
+    and @nights_from(other) <= 3
     and @dates != other.dates
     and @dates.size() + other.dates.size() > 2
 }
@@ -321,10 +325,15 @@ test "calendars are refused just if two lines split a break, and those two are n
     allowed = listed.flat_map(later => {
       listed
         .filter(earlier => earlier.line < later.line and earlier.is_split_from(later))
-        .map(
-          earlier => "{later.line}: this \"{later.name}\" touches or overlaps the one on line "
-            + "{earlier.line}: write the whole break as one line"
-        )
+        .map(earlier => {
+          how_near = match earlier.nights_from(later) {
+            0 => "touches or overlaps"
+            nights => "is only {nights.with_noun("night")} from"
+          }
+
+          "{later.line}: this \"{later.name}\" {how_near} the one on line {earlier.line}: "
+            + "write the whole break as one line"
+        })
     })
 
     expect if allowed.is_empty() {

@@ -1,11 +1,12 @@
 // Finds a break that's been written as two lines. Each would have its own year, halves and ends.
 import ./spans { Period }
 
-// Whether two lines of one name overlap or touch, and aren't the same or both single days.
+// Whether two lines of one name have at most three nights between them, and aren't the same or both
+// single days.
 spec fn are_pieces(one: Period, other: Period) -> Bool {
   one.name == other.name
-    and one.nights.first <= other.nights.last + 1
-    and other.nights.first <= one.nights.last + 1
+    and one.nights.first - other.nights.last - 1 <= 3
+    and other.nights.first - one.nights.last - 1 <= 3
     and one.nights != other.nights
     and (one.nights.first < one.nights.last or other.nights.first < other.nights.last)
 }
