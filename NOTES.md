@@ -13,8 +13,8 @@ None.
 7. A stay written as a break's name until or through a weekday holds every night of that break, or
    the plan is refused. One from before a break's name to a weekday never quietly ends before that
    break does, unless the break is one day.
-8. Cutting a break's line in two never quietly changes where a child sleeps, unless both pieces are
-   single days.
+8. Cutting a break's line in two, even with up to three nights left out between, never quietly
+   changes where a child sleeps, unless both pieces are single days.
 9. Every name in a calendar is used by a clause or a limit, or the report says that it isn't.
 10. However we pick, a whole pick or a shorter stay, recording it brings no conflict that POSSIBLE
     CONFLICT didn't list, by pair, child and night.

@@ -173,8 +173,10 @@ since another spelling names another break. A break that a clause or a limit nam
 every year. For one that doesn't, write its dates in place of its name.
 
 Write each break as one line, even if it runs past New Year. If it falls in two calendars, put the
-whole line in both. Two lines of one name for the same child are refused if they overlap or touch,
-in one calendar or two, unless they have just the same dates or are both single days.
+whole line in both. Two lines of one name for the same child are refused if they overlap, or three
+nights or fewer lie between them, in one calendar or two, unless they have just the same dates or
+are both single days. **Pieces that are further apart are separate breaks,** each with its own year,
+halves and ends.
 
 ## What it can miss
 
@@ -237,7 +239,8 @@ unrolls into. They stop before the findings are put into words. Between those, t
   clause, and a calendar covers every night checked for each break that a child's clauses or limits
   name.
 - Every plan is checked for a split break as it's read. That check fails just when two lines of one
-  name for one child overlap or touch, and aren't the same dates or both single days.
+  name for one child overlap or have at most three nights between them, and aren't the same dates or
+  both single days.
 - The unused names are just those that a calendar lists and no clause or limit uses.
 - A clause with a pick gives no night outside its recorded stays. A stay is never stretched or cut
   to fit, and is never longer than `pick:` allows.

@@ -29,6 +29,11 @@ pub fn Stretch.overlap(self, other: Stretch) -> Stretch? {
   if first <= last { Stretch { first, last } } else { none }
 }
 
+// It's 0 if they touch or overlap.
+pub fn Stretch.nights_between(self, other: Stretch) -> Int {
+  max(max(@first, other.first) - min(@last, other.last) - 1, 0)
+}
+
 // All the days that have a Date.
 pub fn dated() -> Stretch {
   Stretch {

@@ -135,10 +135,11 @@ fn agreeing_with(listed: [Break], drawn: Break) -> Break? {
   if listed.all(other => other == met or not meet(other, met)) { met } else { none }
 }
 
+// Whether they have one name, and at most three nights between them.
 pub fn meet(one: Break, other: Break) -> Bool {
   one.season == other.season
-    and one.dates.first <= other.dates.last + 1
-    and other.dates.first <= one.dates.last + 1
+    and one.dates.first <= other.dates.last + 4
+    and other.dates.first <= one.dates.last + 4
 }
 
 pub fn generate_clause(edit rng: random.Rng, checked: Dates) -> Clause {

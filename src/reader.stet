@@ -108,9 +108,14 @@ fn check_no_break_is_split(agreed: Plan, calendars: [Section], children: Names) 
       .filter(section => children.chosen_by(section.lines("for")).has(child))
       .flat_map(period_lines)
     numbers = (line_number_of(one, lines), line_number_of(other, lines))
+    how_near = match one.nights.nights_between(other.nights) {
+      0 => "touches or overlaps"
+      nights => "is only {nights.with_noun("night")} from"
+    }
+
     fail Mistake {
       line: max(numbers.0, numbers.1),
-      message: "this \"{one.name}\" touches or overlaps the one on line "
+      message: "this \"{one.name}\" {how_near} the one on line "
         + "{min(numbers.0, numbers.1)}: write the whole break as one line",
     }
   }

@@ -1,6 +1,9 @@
 // Finds a break that's been written as two lines. Each would have its own year, halves and ends.
 import ./spans { Period }
 
+// A school that lists only weekdays may leave this many nights out of a break.
+const long_weekend = 3
+
 // Whether two lines of one name have at most three nights between them, and aren't the same or both
 // single days.
 spec fn are_pieces(one: Period, other: Period) -> Bool {
@@ -49,7 +52,7 @@ fn find_among(named: [Period]) -> (Period, Period)? {
 
     (earlier, later) = (in_order[at - 1].nights, in_order[at].nights)
     is_allowed = earlier == later or (earlier.size() == 1 and later.size() == 1)
-    if later.first <= earlier.last + 1 and not is_allowed {
+    if earlier.nights_between(later) <= long_weekend and not is_allowed {
       return (in_order[at - 1], in_order[at])
     }
   }
