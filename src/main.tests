@@ -808,3 +808,16 @@ test "a break that's listed without its weekend is refused" with scenarios {
     )
   })
 }
+
+test "a pick that's recorded under a calendar is refused" with scenarios {
+  calendar = """
+    calendar: Oak
+      covers: {school_year}
+      summer break: 2028-06-10 through 2028-08-27
+      picked: 2028-07-07
+    """
+  with_special(school_year, "nights: summer break\n pick: 14 nights\n with: Sam", calendar, () => {
+    expect run_command("plan")
+      == refusal(`line 15: "picked:" belongs under a clause, and can't be the name of a break`)
+  })
+}
