@@ -134,6 +134,20 @@ test "no line is passed over: a stray word on either side of its colon is refuse
   }
 }
 
+test "no line of a clause is taken for a break, even if it has just a date" (seed: u64) {
+  text = "parents: Ann, Bo\n{draft_picks.generate(seed).sections(["Ann", "Bo"])}"
+  above = text + calendar_for("Kit")
+  for line in headed(outline.sections(text), "clause").flat_map(clause => clause.details) {
+    if line.key == "for" { continue }  // A calendar has that line too.
+    for moved in ["{line.key}: {line.value}", "{line.key.upper_ascii()} : 2027-07-07"] {
+      expect mistake_in("{above} {moved}")
+        .starts_with("{above.lines().size + 1}: \"{line.key}:\" belongs under a clause")
+    }
+
+    expect mistake_in("{above} {line.key} day: 2027-07-07") == "none"
+  }
+}
+
 test "a line is read or refused, whatever comes before it and however that ends" (seed: u64) {
   lines = "parents: Ann, Bo\n{drafts.generate(seed).sections(["Ann", "Bo"])}".lines()
   var rng = random.new(seed)
