@@ -170,7 +170,8 @@ dates for which the calendar is known, and `for:` the children at that school, i
 stay reaches beyond its break, as `Friday before spring break for 10 nights` does, the calendar has
 to cover that much more than the dates checked, at each end. Spell a break the same way each year,
 since another spelling names another break. A break that a clause or a limit names has to come
-every year. For one that doesn't, write its dates in place of its name.
+every year. For one that doesn't, write its dates in place of its name. A break can't be named
+`nights`, `with`, `only`, `except`, `pick`, `starting` or `picked`, which belong under a clause.
 
 Write each break as one line, even if it runs past New Year. If it falls in two calendars, put the
 whole line in both. Two lines of one name for the same child are refused if they overlap, or three

@@ -11,6 +11,7 @@ import ./spans { Occurrence, Period, Span }
 import ./splits
 
 const headings: [Str] = ["parents", "children", "check", "calendar", "clause", "priority", "limit"]
+const clause_keys: [Str] = ["nights", "with", "for", "only", "except", "pick", "starting", "picked"]
 
 pub fn read_plan(text: Str) -> Plan {
   claim if succeeds { has_whole_breaks(result) }
@@ -86,6 +87,10 @@ fn period_lines(calendar: Section) -> List<Line> {
 }
 
 fn read_period(line: Line) -> Period {
+  if clause_keys.has(line.key) {
+    fail line.mistake("\"{line.key}:\" belongs under a clause, and can't be the name of a break")
+  }
+
   if phrases.is_day(line.key) {
     fail line.mistake("\"{line.key}\" already means a day: try \"{line.key} break\"")
   }
@@ -129,7 +134,7 @@ fn line_number_of(period: Period, lines: [Line]) -> Int {
 data Vocabulary { parents: Names, children: Names, periods: PeriodsByName }
 
 fn read_clause(section: Section, vocabulary: Vocabulary) -> Clause {
-  section.check_details(["nights", "with", "for", "only", "except", "pick", "starting", "picked"])
+  section.check_details(clause_keys)
   nights = read_spans(section.required_lines("nights"), vocabulary.periods)
   clause = Clause {
     name: section.heading.value,
