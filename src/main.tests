@@ -821,3 +821,56 @@ test "a pick that's recorded under a calendar is refused" with scenarios {
       == refusal(`line 15: "picked:" belongs under a clause, and can't be the name of a break`)
   })
 }
+
+test "there may be room to pick in a summer that the calendar doesn't reach" with scenarios {
+  special = "nights: spring break\n nights: summer break\n pick: 14 nights\n with: Sam"
+  calendar = """
+    calendar: Oak
+      covers: 2027-06-01 through 2028-05-31
+      summer break: 2027-06-12 through 2027-08-29
+      spring break: 2028-03-25 through 2028-04-02
+    """
+  with_special("2027-09-01 through 2028-05-31", special, calendar, () => {
+    expect run_command("plan") == CommandResult {
+      exit_code: 1,
+      stdout: """
+        NO ROOM TO PICK in "Special"
+          A stay of 14 nights can't be picked in 2028.
+          The calendars don't cover all of 2028, so there may be room.
+
+        Checked the nights of Wed 2027-09-01 through Wed 2028-05-31.
+          Mia: 274 with Alex, 0 with Sam, 0 unassigned, 0 in conflict
+        Still to be picked: "Special" in 2028.
+        1 finding.
+
+        """,
+    }
+  })
+}
+
+test "that's said of just the years that have a date without a calendar" with scenarios {
+  special = "nights: spring break\n pick: 14 nights\n with: Sam"
+  calendar = """
+    calendar: Oak
+      covers: 2027-01-02 through 2029-06-30
+      spring break: 2027-03-27 through 2027-04-04
+      spring break: 2028-03-25 through 2028-04-02
+      spring break: 2029-03-24 through 2029-04-01
+    """
+  with_special("2027-03-01 through 2029-04-30", special, calendar, () => {
+    expect run_command("plan") == CommandResult {
+      exit_code: 1,
+      stdout: """
+        NO ROOM TO PICK in "Special"
+          A stay of 14 nights can't be picked in 2027, 2028 and 2029.
+          The calendars don't cover all of 2027 and 2029, so there may be room.
+
+        Checked the nights of Mon 2027-03-01 through Mon 2029-04-30.
+          Mia: 792 with Alex, 0 with Sam, 0 unassigned, 0 in conflict
+        Still to be picked: "Special" in 2027, 2028 and 2029.
+        1 finding.
+
+        """,
+    }
+  })
+}
