@@ -162,7 +162,7 @@ fn skipped_days(draft: Draft, child: Int, season: Season) -> List<Int> {
   found.filter(day => draft.checked.has(day))
 }
 
-fn seasons_in(nights: Nights) -> List<Season> {
+pub fn seasons_in(nights: Nights) -> List<Season> {
   Season.all.filter(season => nights.phrase().contains(season.name))
 }
 

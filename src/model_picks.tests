@@ -1,4 +1,5 @@
 // A slow, plain account of picks, which shares no code with the program.
+import time { Date }
 import ./draft_nights { Dates, date }
 import ./drafts { Choice, Clause, Draft, Limit }
 import ./model { Say }
@@ -127,21 +128,26 @@ fn breaches(draft: Draft, limit: Limit, exempt: [Stay], homes: [Int?]) -> Set<(I
   found
 }
 
-// The findings of no room and of risky picks, in order, each as its two lines and its dates.
+// The findings of no room and of risky picks, in order, each as its lines and its dates.
 pub fn findings(draft: Draft, tried: [(Open, List<Verdict>)]) -> List<(Text, List<Int>)> {
   var no_room = List<(Text, List<Int>)>(), risky = List<(Text, List<Int>)>()
   for id, clause in draft.clauses {
     pick = clause.pick else continue
     own = tried.filter(each => each.0.clause == id)
-    var years = own
+    years = own
       .filter(
         each => not each.1.any(verdict => verdict.risks.is_empty() or not pick.is_within_limits)
       )
-      .map(each => "{each.0.year}")
-    if years.pop() is some(last) {
-      listed = if years.is_empty() { last } else { "{years.join(", ")} and {last}" }
+      .map(each => each.0.year)
+    if not years.is_empty() {
       stay = "A stay of {pick.nights.with_noun("night")}"
-      no_room.push(("NO ROOM TO PICK in \"{id}\"\n  {stay} can't be picked in {listed}.", []))
+      var lines = "NO ROOM TO PICK in \"{id}\"\n  {stay} can't be picked in {in_words(years)}."
+      unsure = years.filter(year => lacks_a_date(draft, clause, year))
+      if not unsure.is_empty() {
+        lines.add("\n  The calendars don't cover all of {in_words(unsure)}, so there may be room.")
+      }
+
+      no_room.push((lines, []))
     }
 
     for place, limit in draft.limits {
@@ -162,6 +168,21 @@ pub fn findings(draft: Draft, tried: [(Open, List<Verdict>)]) -> List<(Text, Lis
   }
 
   no_room + risky
+}
+
+fn in_words(years: [Int]) -> Text {
+  var words = years.map(year => "{year}")
+  last = words.pop() else panic("there's a year")
+  if words.is_empty() { last } else { "{words.join(", ")} and {last}" }
+}
+
+fn lacks_a_date(draft: Draft, clause: Clause, year: Int) -> Bool {
+  seasons = clause.phrases().flat_map(model.seasons_in)
+  Date { year, month: 1, day: 1 }.through(Date { year, month: 12, day: 31 }).any(day => {
+    children_of(clause).any(child => {
+      seasons.any(season => not model.is_covered(draft, child, season, day.day_number()))
+    })
+  })
 }
 
 // Every stay that can be recorded, whole or shorter, from some years before the dates checked to

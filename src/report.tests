@@ -570,6 +570,9 @@ test "the random plans have every kind of finding about picks, and clear picks t
     all_found.add(pick_paragraphs(agreed, tried).join("") + clear_picks(agreed, tried))
   }
 
-  kinds = ["NO ROOM", "POSSIBLE CONFLICT", "apart\":", "handovers\":", "clear\n    ", "clear\n\n"]
+  kinds = [
+    "NO ROOM", "may be room", "POSSIBLE CONFLICT", "apart\":", "handovers\":", "clear\n    ",
+    "clear\n\n",
+  ]
   expect kinds.filter(kind => not all_found.contains(kind)) == []
 }
