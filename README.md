@@ -159,6 +159,13 @@ nights:
 `--picks`, RISKY PICK and NO ROOM TO PICK go by whole picks. POSSIBLE CONFLICT also has the nights
 that only a shorter stay could reach, so that no stay brings a conflict without warning.
 
+Picks are found from the breaks that are listed, so NO ROOM TO PICK can have a last line:
+
+    The calendars don't cover all of 2028, so there may be room.
+
+It has those of the finding's years in which, for one of the clause's children and one of the breaks
+that the clause names, some date isn't covered by a calendar that lists that break.
+
 **Priorities.** In `A > B, C > D`, each clause wins over all that follow a later `>`. Nothing else
 is a priority: not the order of the clauses, not being a holiday, and not a chain of separate lines.
 
@@ -187,6 +194,11 @@ check again before the next.
 
 **A shorter stay is only tried against the limits once it's recorded.** It can break one even from a
 first night that's listed as clear, as when a single night puts two handovers too close.
+
+**"There may be room" goes by January 1 through December 31,** though a year's nights can lie outside
+those dates. So if a calendar ends on December 31, and `November 1 until spring break` could have
+room in the months after, the line is left out. Nor does it look at a break that only a limit names.
+And it can be there when no break on the missing dates would make room.
 
 **A long stay may pass as meant.** `July 1 through June 15` does, even if it's a slip for July 15.
 A stay that runs on to a later end is an UNCLEAR END only if:

@@ -79,6 +79,10 @@ pub fn first_of_month(year: Year, month: Month) -> Day {
   within_cycle.day_number() + days_in_400_years * year.floor_div(400)
 }
 
+pub fn of_year(year: Year) -> Stretch {
+  Stretch { first: first_of_month(year, 1), last: first_of_month(year + 1, 1) - 1 }
+}
+
 pub fn day_of_month(year: Year, month: Month, day: time.Day) -> Day? {
   if day <= time.days_in_month(year, month) { first_of_month(year, month) + day - 1 } else { none }
 }

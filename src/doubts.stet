@@ -147,6 +147,14 @@ fn covered_dates(agreed: Plan, child: ChildId, name: Text) -> List<Stretch> {
     .flat_map(calendar => calendar.covers)
 }
 
+// The runs of dates that lack a calendar, for one of the clause's children and one of its breaks.
+pub fn uncovered_dates(agreed: Plan, clause: Clause) -> List<Stretch> {
+  names = spans.names_in(clause.spans())
+  days.joined(clause.children.flat_map(child => {
+    names.flat_map(name => days.outside(covered_dates(agreed, child, name)))
+  }))
+}
+
 fn listed_dates(agreed: Plan, child: ChildId, name: Text) -> List<Stretch> {
   agreed.periods_of(child).filter(period => period.name == name).map(period => period.nights)
 }

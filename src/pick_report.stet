@@ -19,8 +19,14 @@ fn no_room(agreed: Plan, clause: ClauseId, tried: [Tried]) -> Text? {
     .map(each => each.open)
   if without_room.is_empty() { return none }
 
-  "NO ROOM TO PICK in {wording.clause(agreed, clause)}\n"
+  paragraph = "NO ROOM TO PICK in {wording.clause(agreed, clause)}\n"
     + "  A stay of {pick.nights.with_noun("night")} can't be picked in {years(without_room)}.\n"
+  uncovered = doubts.uncovered_dates(agreed, agreed.clauses[clause])
+  unsure =
+    without_room.filter(open => not days.common([days.of_year(open.year)], uncovered).is_empty())
+  if unsure.is_empty() { return paragraph }
+
+  "{paragraph}  The calendars don't cover all of {years(unsure)}, so there may be room.\n"
 }
 
 fn possible_conflict(agreed: Plan, pair: Pair, nights: [ChildNight]) -> Text {
