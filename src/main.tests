@@ -874,3 +874,35 @@ test "that's said of just the years that have a date without a calendar" with sc
     }
   })
 }
+
+test "no pick is clear in a year that has no calendar" with scenarios {
+  special = "nights: July 1 through July 31\n except: camp\n pick: 7 nights\n with: Sam"
+  calendar = """
+    calendar: Oak
+      covers: 2028-01-01 through 2028-12-31
+      camp: 2028-07-10 through 2028-07-20
+    """
+  with_special("2028-01-01 through 2029-12-31", special, calendar, () => {
+    expect run_command("plan --picks") == CommandResult {
+      exit_code: 1,
+      stdout: """
+        Picks of "Special" in 2028, for Sam: 8 of 8 clear
+            Sat 2028-07-01 through Mon 2028-07-03,
+            Fri 2028-07-21 through Tue 2028-07-25
+
+        Picks of "Special" in 2029, for Sam: 0 of 25 clear
+
+        NO CALENDAR for "camp"
+          No calendar that lists it covers these nights, or dates that they depend on.
+          Mia, 365 nights:
+            Mon 2029-01-01 through Mon 2029-12-31
+
+        Checked the nights of Sat 2028-01-01 through Mon 2029-12-31.
+          Mia: 731 with Alex, 0 with Sam, 0 unassigned, 0 in conflict
+        Still to be picked: "Special" in 2028 and 2029.
+        1 finding.
+
+        """,
+    }
+  })
+}
