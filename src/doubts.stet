@@ -78,6 +78,11 @@ pub fn find(agreed: Plan) -> Tally<Doubt> {
   found
 }
 
+// Whether the report has the night under NO CALENDAR, for any break.
+pub spec fn has_no_calendar(agreed: Plan, at: ChildNight) -> Bool {
+  find(agreed) returns _ and any name: Text { find(agreed).lists(:no_calendar(name), at) }
+}
+
 fn add_missing_calendars(edit found: Tally<Doubt>, agreed: Plan, child: ChildId) {
   claim found.includes(old found)
   claim every name: Text {

@@ -60,7 +60,8 @@ pub fn possible_conflicts(draft: Draft, open: [Open]) -> Set<Text> {
 // What recording a pick alone would do. `risks` has the places of the limits that it newly breaks.
 pub data Verdict { first: Int, risks: Set<Int>, is_clear: Bool }
 
-pub fn verdicts(draft: Draft, open: Open) -> List<Verdict> {
+// `no_calendar` has each child and day that the report lists under NO CALENDAR.
+pub fn verdicts(draft: Draft, open: Open, no_calendar: Set<(Int, Int)>) -> List<Verdict> {
   var found = open.stays.map(stay => Verdict {
     first: stay.first,
     risks: Set(),
@@ -77,7 +78,7 @@ pub fn verdicts(draft: Draft, open: Open) -> List<Verdict> {
       for day in max(stay.first, draft.checked.first)..min(stay.last, draft.checked.last) + 1 {
         night = day - draft.checked.first
         after[night] = home(draft, said[night] + [Say { clause: open.clause, parent: open.parent }])
-        if after[night] != open.parent { found[at].is_clear = false }
+        if after[night] != open.parent or no_calendar.has((child, day)) { found[at].is_clear = false }
       }
 
       for id, limit in draft.limits {

@@ -530,11 +530,23 @@ fn heading_and_days(paragraph: Str) -> (Text, List<Int>) {
   (heading, (listed else "").split(',').list().flat_map(dates_in).map(night => night.day_number()))
 }
 
+fn days_without_calendar(agreed: Plan) -> Set<(Int, Int)> {
+  var listed = Set<(Int, Int)>()
+  for cause, nights in doubts.find(agreed).by_cause {
+    if cause is not :no_calendar(_) { continue }
+    for at in nights { listed.add((Int(at.child), agreed.checked.first + at.night)) }
+  }
+
+  listed
+}
+
 test "the picks that are risky, clear or without room are the model's" (seed: u64) {
   draft = draft_picks.generate(seed)
   agreed = reader.read_plan("parents: Ann, Bo\n{draft.sections(["Ann", "Bo"])}")
   tried = tried_in(agreed)
-  expected = model_picks.open_years(draft).map(open => (open, model_picks.verdicts(draft, open)))
+  no_calendar = days_without_calendar(agreed)
+  expected = model_picks.open_years(draft)
+    .map(open => (open, model_picks.verdicts(draft, open, no_calendar)))
   found = pick_paragraphs(agreed, tried)
   expect found
     .map(

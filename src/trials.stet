@@ -1,6 +1,7 @@
 // Tries each pick of each open year, as though it alone were recorded.
 import ./breaches
 import ./days { Stretch }
+import ./doubts
 import ./if_picked
 import ./notices { Notice }
 import ./picks { OpenYear }
@@ -9,6 +10,7 @@ import ./risks
 import ./ruling { Bid, Outcome }
 import ./runs { Run }
 import ./schedule { Grant, Night, Schedule }
+import ./tally { ChildNight }
 import ./terms { applies }
 
 // `risks` has the limits of which the pick would bring a new breach, once for each child whom it
@@ -55,6 +57,14 @@ spec fn is_risk(
 spec fn is_won(bid: Bid, stay: Stretch, agreed: Plan, child: ChildId) -> Bool {
   every night in stay.first - agreed.checked.first..stay.last - agreed.checked.first + 1 {
     if_picked.outcome(bid, agreed, child, night) == :home(bid.parent)
+  }
+}
+
+// Whether one of the stay's checked nights is listed under NO CALENDAR for the child.
+spec fn lacks_calendar(stay: Stretch, agreed: Plan, child: ChildId) -> Bool {
+  any night: Night {
+    stay.first <= agreed.checked.first + night <= min(stay.last, agreed.checked.last)
+      and doubts.has_no_calendar(agreed, ChildNight { child, night })
   }
 }
 
@@ -217,6 +227,17 @@ fn outcome_with(
 pub fn try_all(agreed: Plan, schedules: [Schedule], open: [OpenYear]) -> List<Tried> {
   claim result.size == open.size
   claim every at in 0..open.size { result[at].is_of(open[at], agreed, schedules) }
+
+  // No pick is called clear on a night that has NO CALENDAR.
+  claim every each in result {
+    every trial in each.trials {
+      if trial.is_clear() {
+        every child in agreed.clauses[each.open.clause].children {
+          not lacks_calendar(trial.stay, agreed, child)
+        }
+      }
+    }
+  }
 
   if open.is_empty() { return [] }
 
