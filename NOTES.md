@@ -22,6 +22,7 @@ None.
     new breach of a limit.
 12. A recorded stay gives no night beyond those that we wrote down.
 13. Writing out the whole pick's length gives the same report as the date alone.
+14. No pick is called clear on a night that has NO CALENDAR.
 
 ## Other rules
 - A > B and B > C on separate lines don't state A > C, so A against C is still reported.

@@ -150,7 +150,8 @@ totals and `--nights` are as though nobody gave notice. The open years follow th
 Every whole pick of every open year is tried. It's *risky* if recording it alone brings a stretch
 that breaks a limit, and wasn't there before with the same child, parent and dates. It's *clear* if
 it isn't risky, and all its nights would be checked and settled with its parent, for all the
-clause's children. `--picks` counts the clear picks and the possible ones, and lists the clear first
+clause's children. None of those nights may be listed under NO CALENDAR, for any break, for one of
+those children. `--picks` counts the clear picks and the possible ones, and lists the clear first
 nights:
 
     Picks of "Vacation" in 2028, for Sam: 3 of 5 clear
@@ -260,8 +261,8 @@ unrolls into. They stop before the findings are put into words. Between those, t
 - However many picks are recorded, whole or shorter, each conflict was either there before or listed
   as possible, by pair, child and night.
 - A whole pick is risky for a limit just when recording it alone brings a new breach of that limit.
-- A whole pick is clear just when it isn't risky, and recording it would leave all its nights
-  checked and with its parent, for all the clause's children.
+- A whole pick is clear just when it isn't risky, none of its nights is listed under NO CALENDAR,
+  and recording it would leave them all checked and with its parent, for all the clause's children.
 
 The proofs about picks hold for the open years and stays that the program found. Finding those is
 only tested. So are reading a `picked:` line, giving its stay to the right clause, year and parent,

@@ -83,6 +83,17 @@ pub spec fn has_no_calendar(agreed: Plan, at: ChildNight) -> Bool {
   find(agreed) returns _ and any name: Text { find(agreed).lists(:no_calendar(name), at) }
 }
 
+pub fn listed_as_no_calendar(agreed: Plan) -> Set<ChildNight> {
+  claim every at: ChildNight { result.has(at) == has_no_calendar(agreed, at) }
+
+  Set.of(
+    find(agreed).by_cause
+      .entry_list()
+      .filter(entry => entry.key is :no_calendar(_))
+      .flat_map(entry => entry.value)
+  )
+}
+
 fn add_missing_calendars(edit found: Tally<Doubt>, agreed: Plan, child: ChildId) {
   claim found.includes(old found)
   claim every name: Text {

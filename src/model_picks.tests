@@ -78,7 +78,9 @@ pub fn verdicts(draft: Draft, open: Open, no_calendar: Set<(Int, Int)>) -> List<
       for day in max(stay.first, draft.checked.first)..min(stay.last, draft.checked.last) + 1 {
         night = day - draft.checked.first
         after[night] = home(draft, said[night] + [Say { clause: open.clause, parent: open.parent }])
-        if after[night] != open.parent or no_calendar.has((child, day)) { found[at].is_clear = false }
+        if after[night] != open.parent or no_calendar.has((child, day)) {
+          found[at].is_clear = false
+        }
       }
 
       for id, limit in draft.limits {

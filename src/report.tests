@@ -524,6 +524,26 @@ test "a pick that gives a child their first settled night brings every breach th
   expect found.join("").ends_with("\"at most 30 nights apart\":\n    Sat 2027-07-03\n")
 }
 
+test "a pick isn't clear if any break leaves one of its children without a calendar that night" {
+  camp = """
+    clause: Camp
+      nights: last day of camp for 3 nights
+      for: Lou
+      with: Ann
+    calendar: Oak
+      covers: 2027-07-01 through 2027-07-08
+      camp: 2027-07-06
+    """
+  (children, expected) = each(
+    ("Kit", "9 of 9 clear\n    Thu 2027-07-01 through Fri 2027-07-09"),
+    ("Kit, Lou", "5 of 9 clear\n    Sat 2027-07-03 through Wed 2027-07-07"),
+  )
+  lake = picked_from("Lake", "July 1 through July 10\n for: {children}", "Ann")
+  opening = "parents: Ann, Bo\n{one_july.replace("Kit", "Kit, Lou")}"
+  agreed = reader.read_plan(opening + usually_with_ann + lake + camp)
+  expect clear_picks(agreed, tried_in(agreed)).trim_end().ends_with(expected)
+}
+
 // Splits a paragraph into the lines above its dates, and those dates.
 fn heading_and_days(paragraph: Str) -> (Text, List<Int>) {
   (heading, listed) = paragraph.trim_end().cut_text("\n    ")

@@ -15,20 +15,20 @@ import ./terms { applies }
 
 // `risks` has the limits of which the pick would bring a new breach, once for each child whom it
 // would affect. `is_settled` says whether all its nights would be checked and settled with its
-// parent, for all the clause's children.
-pub data Trial { stay: Stretch, risks: List<LimitId>, is_settled: Bool }
+// parent, for all the clause's children, and `has_calendars` whether none is under NO CALENDAR.
+pub data Trial { stay: Stretch, risks: List<LimitId>, is_settled: Bool, has_calendars: Bool }
 
 pub fn Trial.is_clear(self) -> Bool {
-  claim result == (@is_settled and every id: LimitId { not @risks.has(id) })
+  claim result == (@is_settled and @has_calendars and every id: LimitId { not @risks.has(id) })
 
-  @is_settled and @risks.is_empty()
+  @is_settled and @has_calendars and @risks.is_empty()
 }
 
 // An open year, with a trial of each of its picks.
 pub data Tried { open: OpenYear, trials: List<Trial> }
 
 // Whether the trial has just the limits that its pick is risky for, and says rightly if it's
-// settled.
+// settled and has its calendars.
 spec fn Trial.is_accurate(self, bid: Bid, agreed: Plan, schedules: [Schedule]) -> Bool {
   children = agreed.clauses.get(bid.clause)?.children else return false
   (every id: LimitId {
@@ -38,6 +38,7 @@ spec fn Trial.is_accurate(self, bid: Bid, agreed: Plan, schedules: [Schedule]) -
       == (agreed.checked.first <= @stay.first
         and @stay.last <= agreed.checked.last
         and every child in children { is_won(bid, @stay, agreed, child) })
+    and @has_calendars == every child in children { not lacks_calendar(@stay, agreed, child) }
 }
 
 spec fn is_risk(
@@ -167,7 +168,12 @@ pub proof fn recording_does_as_tried(
 }
 
 // One child's nights while nobody has given notice. `exempt` has each limit's exceptions.
-data Baseline { grants: List<Grant>, outcomes: List<Outcome>, exempt: List<List<Bool>> }
+data Baseline {
+  grants: List<Grant>,
+  outcomes: List<Outcome>,
+  exempt: List<List<Bool>>,
+  no_calendar: List<Bool>,
+}
 
 spec fn Baseline.is_of(self, agreed: Plan, child: ChildId, nights: Schedule) -> Bool {
   @outcomes == nights.outcomes()
@@ -177,14 +183,24 @@ spec fn Baseline.is_of(self, agreed: Plan, child: ChildId, nights: Schedule) -> 
         schedule.makes(@grants, bid, night) == applies(bid, agreed, child, night)
       }
     })
+    and @no_calendar.size == @outcomes.size
+    and (every night in 0..@no_calendar.size {
+      @no_calendar[night] == doubts.has_no_calendar(agreed, ChildNight { child, night })
+    })
     and @exempt.size == agreed.limits.size
     and every id in 0..@exempt.size {
       @exempt[id] == if_picked.exemptions(agreed, agreed.limits[id], child)
     }
 }
 
-fn Baseline.new(agreed: Plan, child: ChildId, nights: Schedule) -> Baseline {
+fn Baseline.new(
+  agreed: Plan,
+  child: ChildId,
+  nights: Schedule,
+  no_calendar: Set<ChildNight>,
+) -> Baseline {
   require nights.rulings.size == agreed.checked.size()
+  proved require every at: ChildNight { no_calendar.has(at) == doubts.has_no_calendar(agreed, at) }
 
   claim result.is_of(agreed, child, nights)
 
@@ -192,6 +208,10 @@ fn Baseline.new(agreed: Plan, child: ChildId, nights: Schedule) -> Baseline {
     grants: schedule.grants_for(agreed, child),
     outcomes: nights.rulings.map(night => night.outcome),
     exempt: agreed.limits.map(limit => breaches.exempt_nights(agreed, limit, child)),
+    no_calendar: List.filled_by(nights.rulings.size, night => no_calendar.has(ChildNight {
+      child,
+      night,
+    })),
   }
 }
 
@@ -241,7 +261,9 @@ pub fn try_all(agreed: Plan, schedules: [Schedule], open: [OpenYear]) -> List<Tr
 
   if open.is_empty() { return [] }
 
-  baselines = List.filled_by(schedules.size, child => Baseline(agreed, child, schedules[child]))
+  no_calendar = doubts.listed_as_no_calendar(agreed)
+  baselines =
+    List.filled_by(schedules.size, child => Baseline(agreed, child, schedules[child], no_calendar))
   open.map(each => try_year(agreed, schedules, baselines, each))
 }
 
@@ -279,11 +301,18 @@ fn try_pick(
 
   claim result.stay == stay and result.is_accurate(bid, agreed, schedules)
 
-  var trial = Trial { stay, risks: [], is_settled: stay.overlap(agreed.checked) == stay }
+  var trial = Trial {
+    stay,
+    risks: [],
+    is_settled: stay.overlap(agreed.checked) == stay,
+    has_calendars: true,
+  }
+
   for child in agreed.clauses[bid.clause].children {
     own = try_for_child(agreed, schedules, child, baselines[child], bid, stay)
     trial.risks.append(own.risks)
     trial.is_settled = trial.is_settled and own.is_settled
+    trial.has_calendars = trial.has_calendars and own.has_calendars
   }
 
   trial
@@ -309,8 +338,11 @@ fn try_for_child(
       and stay.last <= agreed.checked.last
       and is_won(bid, stay, agreed, child))
 
+  claim result.has_calendars != lacks_calendar(stay, agreed, child)
+
   spec after = if_picked.outcomes(bid, stay, agreed, child, schedules[child])
-  checked = stay.overlap(agreed.checked) else return Trial { stay, risks: [], is_settled: false }
+  checked = stay.overlap(agreed.checked)
+    else return Trial { stay, risks: [], is_settled: false, has_calendars: true }
   run = Run {
     start: checked.first - agreed.checked.first,
     end: checked.last - agreed.checked.first + 1,
@@ -338,5 +370,6 @@ fn try_for_child(
     stay,
     risks: broken,
     is_settled: checked == stay and during.all(night => night == :home(bid.parent)),
+    has_calendars: not before.no_calendar[run.start..run.end].has(true),
   }
 }
