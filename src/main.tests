@@ -906,3 +906,44 @@ test "no pick is clear in a year that has no calendar" with scenarios {
     }
   })
 }
+
+test "a pick that could start before the calendar does needs one" with scenarios {
+  special = """
+    nights: January 1 through December 31
+      pick: 14 nights
+      starting: summer break
+      starting: winter break
+      with: Sam
+    """
+  rest = """
+    clause: Labor Day
+      nights: first Monday of September
+      with: Alex
+    calendar: Oak
+      covers: {school_year}
+      winter break: 2027-12-18 through 2028-01-02
+      summer break: 2028-06-10 through 2028-08-27
+    """
+  with_special(school_year, special, rest, () => {
+    expect run_command("plan") == CommandResult {
+      exit_code: 1,
+      stdout: """
+        NO CALENDAR for "summer break"
+          No calendar that lists it covers these nights, or dates that they depend on.
+          Mia, 13 nights:
+            Wed 2027-09-01 through Mon 2027-09-13
+
+        NO CALENDAR for "winter break"
+          No calendar that lists it covers these nights, or dates that they depend on.
+          Mia, 13 nights:
+            Wed 2027-09-01 through Mon 2027-09-13
+
+        Checked the nights of Wed 2027-09-01 through Thu 2028-08-31.
+          Mia: 366 with Alex, 0 with Sam, 0 unassigned, 0 in conflict
+        Still to be picked: "Special" in 2027 and 2028.
+        2 findings.
+
+        """,
+    }
+  })
+}
