@@ -23,6 +23,8 @@ None.
 12. A recorded stay gives no night beyond those that we wrote down.
 13. Writing out the whole pick's length gives the same report as the date alone.
 14. No pick is called clear on a night that has NO CALENDAR.
+15. A possible conflict is never hidden by a calendar's edge: if covering more dates would show it,
+    within README.md's five weeks, its nights already have NO CALENDAR.
 
 ## Other rules
 - A > B and B > C on separate lines don't state A > C, so A against C is still reported.
@@ -62,6 +64,10 @@ None.
 - A shorter stay can be recorded in a year that has NO ROOM TO PICK, which is then no longer
   reported.
 - `starting:` has to hold for all the clause's children, each by their own calendars.
+- If a pick is for several children, NO CALENDAR lists only those whose calendars fall short, though
+  the conflict that's hidden could be another's.
+- A year whose pick is recorded brings no NO CALENDAR by that pick, unless an unlisted break might
+  give the stay to another year. Then all the nights that could be picked in its year get it.
 - A risky pick can be recorded, even `within the limits`. It's then reported as any breach is.
 - A pick that only shortens a stretch that's too long is risky if what's left is still too long.
 - A year's second `picked:` is refused even if it has the same date.

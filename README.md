@@ -160,7 +160,11 @@ nights:
 `--picks`, RISKY PICK and NO ROOM TO PICK go by whole picks. POSSIBLE CONFLICT also has the nights
 that only a shorter stay could reach, so that no stay brings a conflict without warning.
 
-Picks are found from the breaks that are listed, so NO ROOM TO PICK can have a last line:
+Picks are found from the breaks that are listed. So the checked nights that a pick could reach from a
+break in `starting:` that no calendar covers get NO CALENDAR for that break. With 14 nights from any
+day of summer, and a calendar that begins on September 1, that's September 1 through 13, if the
+clause covers them. A night that only an unlisted break in `nights:`, `only:` or `except:` would let
+a pick reach gets it too. And NO ROOM TO PICK can have a last line:
 
     The calendars don't cover all of 2028, so there may be room.
 
@@ -268,11 +272,6 @@ The proofs about picks hold for the open years and stays that the program found.
 only tested. So are reading a `picked:` line, giving its stay to the right clause, year and parent,
 and refusing priorities that run in a circle, which the proof about conflicts relies on.
 
-**Picks are found only from the breaks that the calendars list.** If a pick depends on a break
-outside `covers:`, there may be no NO CALENDAR to warn you. A possible conflict can then be missed,
-or NO ROOM TO PICK be wrong (see [REVIEWS.md](REVIEWS.md)). So have the calendars cover the whole of
-every open year.
-
 Only tested:
 - Reading the plan, that no line of it is passed over, and the line numbers in a refusal.
 - The two refusals of a weekday as an end. Random breaks have to keep every night or be refused, and
@@ -280,8 +279,8 @@ Only tested:
 - Turning phrases into dates, and finding unclear ends. Random phrases of every kind are compared
   with a walk through the calendar.
 - Finding the covered nights that a break could reach from beyond a calendar's edge. Random
-  calendars are cut short, and every night that changes has to be reported. That rests on the five
-  weeks that are assumed above, and isn't tried with picks.
+  calendars are cut short, and every night that changes, or loses a possible conflict, has to be
+  reported. That rests on the five weeks that are assumed above.
 - Finding a missing break, and that no calendar or end is doubted without cause.
 - The open years and their possible picks, NO ROOM TO PICK, that no possible conflict is listed
   without cause, the findings about picks after a swap of names, and `--picks`. Random plans are

@@ -1,5 +1,6 @@
 // Finds where a clause couldn't be unrolled for certain, so that the plan isn't called clear there.
 import ./days { Stretch }
+import ./picks { Uncertain }
 import ./plan { ChildId, Clause, Plan }
 import ./ruling { ClauseId }
 import ./schedule
@@ -68,9 +69,10 @@ pub fn find(agreed: Plan) -> Tally<Doubt> {
     }
   }
 
+  by_picks = agreed.clauses.flat_map(clause => uncertain_by_pick(agreed, clause))
   var found = Tally<Doubt>()
   for child in 0..agreed.children.size {
-    add_missing_calendars(edit found, agreed, child)
+    add_missing_calendars(edit found, agreed, child, by_picks)
     add_missing_breaks(edit found, agreed, child)
     add_unclear_ends(edit found, agreed, child)
   }
@@ -94,7 +96,22 @@ pub fn listed_as_no_calendar(agreed: Plan) -> Set<ChildNight> {
   )
 }
 
-fn add_missing_calendars(edit found: Tally<Doubt>, agreed: Plan, child: ChildId) {
+fn uncertain_by_pick(agreed: Plan, clause: Clause) -> List<Uncertain> {
+  pick = clause.pick else return []
+  names = spans.names_in(clause.spans())
+  picks.uncertain_nights(agreed, clause, pick, clause.children.map(child => picks.Breaks {
+    child,
+    listed: agreed.periods_of(child),
+    unknown: names.flat_map(name => unknown_dates(agreed, child, name)),
+  }))
+}
+
+fn add_missing_calendars(
+  edit found: Tally<Doubt>,
+  agreed: Plan,
+  child: ChildId,
+  by_picks: [Uncertain],
+) {
   claim found.includes(old found)
   claim every name: Text {
     every at: ChildNight {
@@ -118,6 +135,9 @@ fn add_missing_calendars(edit found: Tally<Doubt>, agreed: Plan, child: ChildId)
     }
 
     uncertain = used.flat_map(span => span.uncertain_nights(name, agreed.checked, periods, unknown))
+      + by_picks
+        .filter(each => each.child == child and each.name == name)
+        .flat_map(each => each.nights)
     add_missing_calendar(edit found, agreed, child, name, uncertain)
   }
 }

@@ -2,7 +2,6 @@ import random
 import ./draft_nights { Break, Dates, Day, Landmark, Nights, Season }
 import ./drafts { Draft }
 import ./outline { Mistake }
-import ./picks
 import ./possible_conflicts
 import ./reader
 import ./runs
@@ -109,6 +108,57 @@ test "a break that couldn't reach the dates covered isn't needed" {
     "2 weeks before last day of summer break for 14 nights",
   )
   expect without_calendar(lines) == ""
+}
+
+const all_year = "January 1 through December 31"
+
+fn picking(nights: Str, starting: Str) -> Text {
+  "{nights}\n  pick: 14 nights\n  starting: {starting}"
+}
+
+test "a pick reaches as far from an unlisted break as its clause lets it" {
+  (nights, starting, expected) = each(
+    (all_year, "summer break", "2027-09-01 2027-09-13"),
+    (all_year, "second half of summer break", "2027-09-01 2027-09-13"),
+    (all_year, "Monday after summer break", "2027-09-01 2027-09-19"),
+    (all_year, "Friday before spring break", "2027-09-01 2027-09-09, 2028-03-17 2028-03-19"),
+    ("August 1 through September 5", "summer break", "2027-09-01 2027-09-05"),
+    ("{all_year}\n  except: September 4", "summer break", "2027-09-01 2027-09-03"),
+  )
+  expect without_calendar(picking(nights, starting)) == expected
+}
+
+test "a break that no pick could reach the dates covered from isn't needed" {
+  (nights, starting) = each(
+    (all_year, "first day of summer break"),
+    (all_year, "first half of summer break"),
+    ("July 1 through July 31", "summer break"),
+    ("September 1 through September 30", "summer break"),
+    ("summer break", "summer break"),
+    ("summer break", "every Friday"),
+    ("{all_year}\n  except: summer break", "every Friday"),
+    ("{all_year}\n  picked: 2027-12-18", "winter break"),
+  )
+  expect without_calendar(picking(nights, starting)) == ""
+}
+
+test "a pick's way from its first night can depend on a break in any of its lines" {
+  nights = each(
+    "summer break\n  nights: September 1 through September 30",
+    "{all_year}\n  only: summer break\n  only: September 1 through September 30",
+  )
+  expect without_calendar(picking(nights, "every Friday")) == "2027-09-01 2027-09-02"
+}
+
+test "but it doesn't run into a listed break from another of that name" {
+  expect without_calendar(picking("winter break", "every Friday"), "2027-12-18 through 2028-03-19")
+    == "2027-09-01 2027-12-17"
+}
+
+test "a year may still be open if an unlisted break would give its stay to the year before" {
+  lines = "winter break\n  nights: January 1 through September 9\n  pick: 2 nights\n  picked:"
+  expect without_calendar("{lines} 2027-01-01") == "2027-09-01 2027-09-09, 2027-12-18 2028-01-02"
+  expect without_calendar("{lines} 2027-03-01") == ""
 }
 
 fn plan_with(nights: Nights, checked: Dates, covers: Dates, listed: [Break]) -> Plan {

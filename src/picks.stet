@@ -1,6 +1,8 @@
 // Finds the picks that a clause allows, whatever the priorities and the other clauses.
+part unlisted_picks
+
 import ./days { Stretch, Year }
-import ./plan { Clause, Pick, Plan }
+import ./plan { ChildId, Clause, Pick, Plan }
 import ./ruling { Bid, ClauseId, Parent }
 import ./schedule
 import ./spans { Occurrence, Period, Span }

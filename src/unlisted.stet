@@ -16,7 +16,7 @@ pub fn Span.uncertain_nights(
 ) -> List<Stretch> {
   if not @period_names().has(name) { return [] }
   (start, end, days_short) = match self {
-    :period(_, _) => return []  // It has no night outside the break itself.
+    :period(_, part) => return part.possible_nights(name, periods, unknown)
     :lasting(start, nights) => return start.possible_days(0, periods, unknown)
       .filter(first => first.unknown.name == name)
       .map(first => Stretch { first: first.days.first, last: first.days.last + nights - 1 })
@@ -42,6 +42,22 @@ pub fn Span.uncertain_nights(
   uncertain
 }
 
+// How short an unlisted break may be. Without this, a summer break could begin on August 31.
+fn fewest_nights(name: Str, periods: [Period]) -> Int {
+  shortest = named(periods, name).map(period => period.nights.size()).min() else 1
+  max(shortest - five_weeks, 1)
+}
+
+// The nights that this part could have, of the breaks that would fit in the unknown dates.
+fn Part.possible_nights(self, name: Str, periods: [Period], unknown: [Period]) -> List<Stretch> {
+  days_to_last = fewest_nights(name, periods) - 1
+  named(unknown, name).filter(room => room.nights.size() > days_to_last).map(room => {
+    earliest = Stretch { ..room.nights, last: room.nights.first + days_to_last }
+    latest = Stretch { ..room.nights, first: room.nights.last - days_to_last }
+    Stretch { first: @of(earliest).first, last: @of(latest).last }
+  })
+}
+
 // The rule's days, moved back by `days_short`, for the breaks that would fit in the unknown dates.
 fn DayRule.possible_days(
   self,
@@ -50,10 +66,7 @@ fn DayRule.possible_days(
   unknown: [Period],
 ) -> List<Possible> {
   (:first_day_of(name) | :last_day_of(name)) = @landmark else return []
-
-  // Without this, a summer break could begin on the last day of August.
-  shortest = named(periods, name).map(period => period.nights.size()).min() else 1
-  days_to_last = max(shortest - five_weeks, 1) - 1
+  days_to_last = fewest_nights(name, periods) - 1
   named(unknown, name).filter(room => room.nights.size() > days_to_last).map(room => {
     earliest = room.nights.first + if @landmark is :last_day_of(_) { days_to_last } else { 0 }
     latest = earliest + room.nights.size() - 1 - days_to_last
