@@ -63,11 +63,14 @@ pub fn joined(stretches: [Stretch]) -> List<Stretch> {
 // The runs of days that are in both lists of runs, which have to be in order. It's quickest if the
 // first is the shorter.
 pub fn common(few: [Stretch], many: [Stretch]) -> List<Stretch> {
-  few.flat_map(run => {
-    start = many.partition_point(other => other.last < run.first)
-    end = many.partition_point(other => other.first <= run.last)
-    many[start..end].filter_map(other => other.overlap(run))
-  })
+  few.flat_map(run => meeting(run, many).filter_map(other => other.overlap(run)))
+}
+
+// Those of the runs, which have to be in order, that have one of the dates.
+pub fn meeting(dates: Stretch, runs: [Stretch]) -> [Stretch] {
+  start = runs.partition_point(run => run.last < dates.first)
+  end = runs.partition_point(run => run.first <= dates.last)
+  runs[start..end]
 }
 
 pub fn date(day: Day) -> Date { Date.from_day_number(day) }

@@ -81,11 +81,10 @@ fn years_to_try(clause: Clause, checked: Stretch, leeways: [Leeway]) -> List<Yea
 // The runs of nights that the year's stay could come to lie in, for all the children.
 fn most_room(leeways: [Leeway], year: Year, pick: Pick) -> List<Stretch> {
   listed: List<List<Stretch>> = leeways.map(own => own.listed.get(year) else [])
-  var room: List<Stretch> = [
-    with_margin(widened(days.of_year(year), listed.join([])), pick.nights - 1),
-  ]
+  dates = widened(days.of_year(year), listed.join([]))
+  var room: List<Stretch> = [with_margin(dates, pick.nights - 1)]
   for at, own in leeways {
-    nights = days.joined(listed[at] + days.common(room, own.gained))
+    nights = days.joined(listed[at] + days.meeting(with_margin(dates, 1), own.gained))
     room = days.common(days.common(room, nights), own.allowed)
   }
 

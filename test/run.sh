@@ -117,6 +117,17 @@ echo '  picked: 0000-01-02 for 3652424 nights' >> pick.plan
 expect_exit 0 pick.plan --picks
 expect_text out 'Kit: 365 with Ann, 0 with Bo'
 
+# The longest pick, from a calendar that has two edges in every year. This takes two seconds.
+printf 'parents: Ann, Bo\nchildren: Kit\ncheck: 0000-01-01 through 9999-12-31
+clause: Usual\n  nights: every Monday through Sunday\n  with: Ann
+clause: Trip\n  nights: camp\n  pick: 3652425 nights\n  starting: camp\n  with: Bo
+priority: Trip > Usual\ncalendar: Oak\n' > edges.plan
+awk 'BEGIN { for (year = 0; year <= 9999; year++)
+  printf "  covers: %04d-02-01 through %04d-12-31\n  camp: %04d-06-10\n", year, year, year
+}' >> edges.plan
+(ulimit -t 15; expect_exit 1 edges.plan)
+expect_text out '9998 and 9999, so there may be room.'
+
 if [ -w /dev/full ]; then
   code=0
   "$PROGRAM" far.plan > /dev/full 2> err || code=$?
