@@ -72,6 +72,13 @@ pub fn find(agreed: Plan) -> Tally<Doubt> {
   by_picks = agreed.clauses.flat_map(clause => uncertain_by_pick(agreed, clause))
   var found = Tally<Doubt>()
   for child in 0..agreed.children.size {
+    // Without this, the proof needs a much longer search.
+    invariant every earlier in 0..child {
+      every id: ClauseId {
+        if has_unclear_end(agreed, earlier, id) { names_child(found, :unclear_end(id), earlier) }
+      }
+    }
+
     add_missing_calendars(edit found, agreed, child, by_picks)
     add_missing_breaks(edit found, agreed, child)
     add_unclear_ends(edit found, agreed, child)
