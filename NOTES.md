@@ -45,7 +45,7 @@ None.
 - February 29 and a month's fifth Friday are skipped when they don't come, and can't end a stay.
 - `every Monday` as an end counts as a weekday alone, as `Monday` does. One that's moved, as in
   `1 day after Sunday`, doesn't, and is taken as written.
-- `Friday before spring break through Friday` is refused for its weekday, with that refusal's advice.
+- `Friday before spring break through Friday` is refused as `every Friday through Friday` is.
 - An end can't be a day of the week that's moved by a week or more (`July 4 until 1 week after
   Monday`), unless the start is counted from that same day and comes first.
 - A stay whose end is missing gives no nights. One that just missed its end, or is over half a year
@@ -66,6 +66,8 @@ None.
 - `starting:` has to hold for all the clause's children, each by their own calendars.
 - If a pick is for several children, NO CALENDAR lists only those whose calendars fall short, though
   the conflict that's hidden could be another's.
+- A night that a pick could only reach by an unlisted break in `nights:`, `only:` or `except:` is
+  listed for each of those breaks that's in doubt within a pick's length of it.
 - A year whose pick is recorded brings no NO CALENDAR by that pick, unless an unlisted break might
   give the stay to another year. Then all the nights that could be picked in its year get it.
 - A risky pick can be recorded, even `within the limits`. It's then reported as any breach is.
