@@ -160,9 +160,9 @@ nights:
 `--picks`, RISKY PICK and NO ROOM TO PICK go by whole picks. POSSIBLE CONFLICT also has the nights
 that only a shorter stay could reach, so that no stay brings a conflict without warning.
 
-Picks are found from the breaks that are listed. So the checked nights that a pick could reach from a
-break in `starting:` that no calendar covers get NO CALENDAR for that break. With 14 nights from any
-day of summer, and a calendar that begins on September 1, that's September 1 through 13, if the
+Picks are found from the breaks that are listed. So the checked nights that a pick could reach from
+a break in `starting:` that no calendar covers get NO CALENDAR for that break. With 14 nights from
+any day of summer, and a calendar that begins on September 1, that's September 1 through 13, if the
 clause covers them. A night that only an unlisted break in `nights:`, `only:` or `except:` would let
 a pick reach gets it too. And NO ROOM TO PICK can have a last line:
 
@@ -200,10 +200,10 @@ check again before the next.
 **A shorter stay is only tried against the limits once it's recorded.** It can break one even from a
 first night that's listed as clear, as when a single night puts two handovers too close.
 
-**"There may be room" goes by January 1 through December 31,** though a year's nights can lie outside
-those dates. So if a calendar ends on December 31, and `November 1 until spring break` could have
-room in the months after, the line is left out. Nor does it look at a break that only a limit names.
-And it can be there when no break on the missing dates would make room.
+**"There may be room" goes by January 1 through December 31,** though a year's nights can lie
+outside those dates. So if a calendar ends on December 31, and `November 1 until spring break` could
+have room in the months after, the line is left out. Nor does it look at a break that only a limit
+names. And it can be there when no break on the missing dates would make room.
 
 **A long stay may pass as meant.** `July 1 through June 15` does, even if it's a slip for July 15.
 A stay that runs on to a later end is an UNCLEAR END only if:
