@@ -277,7 +277,7 @@ fn pick_near(edit rng: random.Rng, near: Break) -> drafts.Clause {
 // Nothing has priority over Ann's nights, so each night that Bo could pick is a possible conflict.
 fn against_ann(draft: Draft) -> Plan {
   usual = "clause: Usual\n nights: every Monday for 7 nights\n with: Ann\n"
-  reader.read_plan("parents: Ann, Bo\n{draft.sections(["Ann", "Bo"])}{usual}")
+  reader.read_plan(draft.text() + usual)
 }
 
 fn possible_nights(agreed: Plan) -> Set<schedule.Night> {
@@ -301,9 +301,7 @@ fn hidden_by_cutting(draft: Draft, covers: Dates) -> List<Text> {
   reported = possible_nights(cut).union(Set.of(listed_as_no_calendar(cut).map(at => at.night)))
   possible_nights(whole)
     .difference(reported)
-    .map(
-      night => "{draft_nights.date(draft.checked.first + night)} of {short.sections(["Ann", "Bo"])}"
-    )
+    .map(night => "{draft_nights.date(draft.checked.first + night)} of {short.text()}")
 }
 
 test "cutting a calendar short hides no possible conflict" (seed: u64) {

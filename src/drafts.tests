@@ -199,8 +199,15 @@ fn for_line(only_child: Int?) -> Text {
   only_child.map(child => " for: {children[child]}\n") else ""
 }
 
+pub fn Draft.text(self) -> Text { "parents: Ann, Bo\n{@sections(["Ann", "Bo"])}" }
+
+// The text with the names swapped in every `with:` and `from:`, under this `parents` line.
+pub fn Draft.swapped_text(self, parents: Str) -> Text {
+  "parents: {parents}\n{@sections(["Bo", "Ann"])}"
+}
+
 // The text of the plan, but for its `parents` line.
-pub fn Draft.sections(self, names: [Str; 2]) -> Text {
+fn Draft.sections(self, names: [Str; 2]) -> Text {
   var text = "children: Kit, Lou\ncheck: {@checked.phrase()}\n"
   for calendar in @calendars {
     text.add("calendar: School\n{for_line(calendar.only_child)}")

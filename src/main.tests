@@ -517,7 +517,7 @@ test "a risky pick that's recorded breaks its limit, even if it was ruled out" w
 test "Sam has 188 summer picks in the mended example, and 11 of them are risky" {
   fixed = "second Friday after first day of summer break for 14 nights"
   agreed = reader.read_plan(agreed_plan.replace(fixed, "summer break\n  pick: 14 nights"))
-  tried = trials.try_all(agreed, schedule.for_each_child(agreed), picks.open_years(agreed))
+  tried = trials.tried_in(agreed)
   expect tried.sum(each => each.trials.size) == 188
   expect tried.sum(each => each.trials.count(trial => not trial.risks.is_empty())) == 11
 }

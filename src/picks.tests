@@ -8,7 +8,7 @@ import ./reader
 test "just the model's stays can be recorded, and each is for the model's year" (seed: u64) {
   var rng = random.new(seed)
   draft = draft_picks.generate(seed)
-  agreed = reader.read_plan("parents: Ann, Bo\n{draft.sections(["Ann", "Bo"])}")
+  agreed = reader.read_plan(draft.text())
   for id, clause in agreed.clauses {
     pick = clause.pick else continue
     choices = model_picks.choices(draft, draft.clauses[id])
@@ -28,7 +28,7 @@ test "just the model's stays can be recorded, and each is for the model's year" 
 
 test "the open years, their parents and their possible picks are the model's" (seed: u64) {
   draft = draft_picks.generate(seed)
-  agreed = reader.read_plan("parents: Ann, Bo\n{draft.sections(["Ann", "Bo"])}")
+  agreed = reader.read_plan(draft.text())
   found = open_years(agreed).map(open => model_picks.Open {
     clause: open.clause,
     year: open.year,

@@ -112,7 +112,7 @@ test "alternate weeks are counted from a day on which the nights start" {
 }
 
 test "no line is passed over: a stray word on either side of its colon is refused" (seed: u64) {
-  text = "parents: Ann, Bo\n{drafts.generate(seed).sections(["Ann", "Bo"])}"
+  text = drafts.generate(seed).text()
   expect mistake_in(text) == "none"
 
   lines = text.lines()
@@ -135,7 +135,7 @@ test "no line is passed over: a stray word on either side of its colon is refuse
 }
 
 test "no line of a clause is taken for a break, even if it has just a date" (seed: u64) {
-  text = "parents: Ann, Bo\n{draft_picks.generate(seed).sections(["Ann", "Bo"])}"
+  text = draft_picks.generate(seed).text()
   above = text + calendar_for("Kit")
   for line in headed(outline.sections(text), "clause").flat_map(clause => clause.details) {
     if line.key == "for" { continue }  // A calendar has that line too.
@@ -149,7 +149,7 @@ test "no line of a clause is taken for a break, even if it has just a date" (see
 }
 
 test "a line is read or refused, whatever comes before it and however that ends" (seed: u64) {
-  lines = "parents: Ann, Bo\n{drafts.generate(seed).sections(["Ann", "Bo"])}".lines()
+  lines = drafts.generate(seed).text().lines()
   var rng = random.new(seed)
   at = rng.below(lines.size)
   before = lines[..at].join("\n") + each("", "\n", "\n# Note", "\n  # Note")
@@ -170,7 +170,7 @@ test "a break's name is the same if it was pasted with a no-break space" {
 }
 
 test "a plan reads the same with any kind of space between its words" (seed: u64) {
-  text = "parents: Ann, Bo\n{drafts.generate(seed).sections(["Ann", "Bo"])}"
+  text = drafts.generate(seed).text()
   for space in ["  ", "\t", "\u{a0}", "\u{2003}", "\u{2009}", "\u{202f}", "\u{3000}"] {
     expect read_plan(text.replace(" ", space)) == read_plan(text)
   }
@@ -295,7 +295,7 @@ test "a break of over two days is refused wherever it's cut in two" (seed: u64) 
     dates: Dates { ..whole.dates, first: cut },
   })
 
-  expect mistake_in("parents: Ann, Bo\n{draft.sections(["Ann", "Bo"])}").ends_with("as one line")
+  expect mistake_in(draft.text()).ends_with("as one line")
 }
 
 data Listed { line: Int, children: Text, name: Text, dates: Dates }
@@ -488,7 +488,7 @@ test "a stay has just the nights written, and a date alone is the whole pick" (s
     if edit clause.pick is some(pick) { pick.picked.clear() }
   }
 
-  text = "parents: Ann, Bo\n{draft.sections(["Ann", "Bo"])}"
+  text = draft.text()
   for id, clause in draft.clauses {
     choices = model_picks.choices(draft, clause)
     whole = choices.filter(choice => choice.nights == clause.pick?.nights)

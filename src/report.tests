@@ -7,12 +7,12 @@ import ./listing
 import ./model
 import ./model_picks
 import ./reader
+import ./trials { tried_in }
 
 // March 2027 starts on a Monday.
 fn findings_in_march(sections: Str) -> Text {
   opening = "parents: Ann, Bo\nchildren: Kit, Lou\ncheck: 2027-03-01 through 2027-03-31\n"
-  agreed = reader.read_plan(opening + sections)
-  paragraphs(agreed, schedule.for_each_child(agreed)).join("").trim_end()
+  findings_of(opening + sections).join("").trim_end()
 }
 
 const usually_with_ann = "clause: Usual\n nights: every Monday for 7 nights\n with: Ann\n"
@@ -172,9 +172,10 @@ const two_school_years = """
 
 // The findings for 2027, if Bo has these nights and Ann has the rest.
 fn findings_with_visit(nights: Str) -> Text {
-  opening = "children: Kit\ncheck: 2027-01-01 through 2027-12-31\n{two_school_years}\n"
+  opening =
+    "parents: Ann, Bo\nchildren: Kit\ncheck: 2027-01-01 through 2027-12-31\n{two_school_years}\n"
   visit = "clause: Visit\n nights: {nights}\n with: Bo\npriority: Visit > Usual\n"
-  findings_of("Ann, Bo", opening + usually_with_ann + visit).join("").trim_end()
+  findings_of(opening + usually_with_ann + visit).join("").trim_end()
 }
 
 test "an end that comes just before its start is a finding, even if it does so every time" {
@@ -276,8 +277,8 @@ test "time apart that's all one gap is under no clause" {
     """)
 }
 
-fn findings_of(parents: Str, sections: Str) -> List<Text> {
-  agreed = reader.read_plan("parents: {parents}\n{sections}")
+fn findings_of(text: Str) -> List<Text> {
+  agreed = reader.read_plan(text)
   paragraphs(agreed, schedule.for_each_child(agreed))
 }
 
@@ -334,7 +335,7 @@ test "they do with picks too, of which only the recorded ones give nights" (seed
 }
 
 fn expect_model_findings(draft: Draft) {
-  found = findings_of("Ann, Bo", draft.sections(["Ann", "Bo"]))
+  found = findings_of(draft.text())
   expect found.flat_map(paragraph => facts_in(paragraph, draft)).sorted()
     == model.facts(draft, ["Ann", "Bo"]).keys().sorted()
   expect Set.of(found.map(paragraph => paragraph.cut('\n').0)).size == found.size
@@ -342,7 +343,7 @@ fn expect_model_findings(draft: Draft) {
 
 test "the listing of the nights, and their totals, are the model's too" (seed: u64) {
   draft = drafts.generate(seed)
-  agreed = reader.read_plan("parents: Ann, Bo\n{draft.sections(["Ann", "Bo"])}")
+  agreed = reader.read_plan(draft.text())
   schedules = schedule.for_each_child(agreed)
   for child, listed in listing.text(agreed, schedules).trim_end().split_text("\n\n").list() {
     found = listed.lines()[1..].flat_map(line => {
@@ -365,7 +366,7 @@ test "the listing of the nights, and their totals, are the model's too" (seed: u
 test "the report names just the breaks that nothing uses, in the order first listed" (seed: u64) {
   var rng = random.new(seed), draft = drafts.generate(seed)
   for edit calendar in draft.calendars { rng.shuffle(edit calendar.breaks) }
-  agreed = reader.read_plan("parents: Ann, Bo\n{draft.sections(["Ann", "Bo"])}")
+  agreed = reader.read_plan(draft.text())
   unused = match model.unused_names(draft) {
     [] => ""
     [only] => "Not used by any clause or limit: {only}.\n"
@@ -379,13 +380,13 @@ test "the report names just the breaks that nothing uses, in the order first lis
 
 test "swapping the parents' names changes nothing else in the findings" (seed: u64) {
   draft = drafts.generate(seed)
-  found = findings_of("Ann, Bo", draft.sections(["Ann", "Bo"]))
+  found = findings_of(draft.text())
   expected =
     found.map(paragraph => paragraph.replace("Ann", "@").replace("Bo", "Ann").replace("@", "Bo"))
-  expect findings_of("Bo, Ann", draft.sections(["Bo", "Ann"])) == expected
+  expect findings_of(draft.swapped_text("Bo, Ann")) == expected
 
   // Nor does it matter who's listed first.
-  expect findings_of("Ann, Bo", draft.sections(["Bo", "Ann"])) == expected
+  expect findings_of(draft.swapped_text("Ann, Bo")) == expected
 }
 
 test "conflicts that begin on one night come in the same order, whoever is listed first" {
@@ -394,16 +395,15 @@ test "conflicts that begin on one night come in the same order, whoever is liste
     sections.add("clause: {id}\n nights: July 4\n with: {name}\n")
   }
 
-  expect findings_of("Ann, Bo", sections).size == 4
-  expect findings_of("Ann, Bo", sections) == findings_of("Bo, Ann", sections)
+  found = findings_of("parents: Ann, Bo\n{sections}")
+  expect found.size == 4
+  expect findings_of("parents: Bo, Ann\n{sections}") == found
 }
 
 test "the random plans have every kind of finding" {
   var all_found = ""
   for seed in 0..40 {
-    all_found.add(
-      findings_of("Ann, Bo", drafts.generate(u64(seed)).sections(["Ann", "Bo"])).join("")
-    )
+    all_found.add(findings_of(drafts.generate(u64(seed)).text()).join(""))
   }
 
   kinds = [
@@ -413,19 +413,14 @@ test "the random plans have every kind of finding" {
   expect kinds.filter(kind => not all_found.contains(kind)) == []
 }
 
-fn pick_findings_of(parents: Str, sections: Str) -> List<Text> {
-  agreed = reader.read_plan("parents: {parents}\n{sections}")
+fn pick_findings_of(text: Str) -> List<Text> {
+  agreed = reader.read_plan(text)
   pick_paragraphs(agreed, tried_in(agreed))
-}
-
-fn tried_in(agreed: Plan) -> List<Tried> {
-  trials.try_all(agreed, schedule.for_each_child(agreed), picks.open_years(agreed))
 }
 
 test "the possible conflicts are the model's, with each pair once and in order" (seed: u64) {
   draft = draft_picks.generate(seed)
-  found = pick_findings_of("Ann, Bo", draft.sections(["Ann", "Bo"]))
-    .filter(paragraph => paragraph.starts_with("POSSIBLE"))
+  found = pick_findings_of(draft.text()).filter(paragraph => paragraph.starts_with("POSSIBLE"))
   expect found.flat_map(paragraph => facts_in(paragraph, draft)).sorted()
     == model_picks.possible_conflicts(draft, model_picks.open_years(draft)).keys().sorted()
 
@@ -434,7 +429,7 @@ test "the possible conflicts are the model's, with each pair once and in order" 
   for at in 1..pairs.size { expect pairs[at - 1] < pairs[at] }
 }
 
-const one_july = "children: Kit\ncheck: 2027-07-01 through 2027-07-31\n"
+const one_july = "parents: Ann, Bo\nchildren: Kit\ncheck: 2027-07-01 through 2027-07-31\n"
 
 fn picked_from(name: Str, nights: Str, parent: Str) -> Text {
   "clause: {name}\n nights: {nights}\n pick: 2 nights\n with: {parent}\n"
@@ -445,7 +440,7 @@ test "a conflict is possible even if another pick could settle it" {
     + usually_with_ann
     + picked_from("Lake", "July 3 for 2 nights", "Bo")
     + picked_from("Camp", "July 3 for 2 nights", "Ann")
-  expect pick_findings_of("Ann, Bo", "{sections}priority: Camp > Lake").join("") == """
+  expect pick_findings_of("{sections}priority: Camp > Lake").join("") == """
     POSSIBLE CONFLICT between "Usual" and "Lake"
       A pick could give these nights to different homes, and neither has priority.
       Kit, 2 nights:
@@ -459,16 +454,16 @@ test "a clause that's set aside can still set a pick aside" {
     + usually_with_ann
     + picked_from("Lake", "July 3 for 2 nights", "Bo")
     + "clause: Fair\n nights: July 3 for 2 nights\n with: Ann\n"
-  expect pick_findings_of("Ann, Bo", "{sections}priority: Fair > Lake") == []
+  expect pick_findings_of("{sections}priority: Fair > Lake") == []
 
   visit = "clause: Visit\n nights: July 3\n with: Bo\npriority: Visit > Fair > Lake"
-  expect pick_findings_of("Ann, Bo", sections + visit) == []
+  expect pick_findings_of(sections + visit) == []
 }
 
 test "one clause's picks for two years can meet" {
   clause =
     picked_from("Turns", "July 3 for 367 nights", "Ann, in odd years\n with: Bo, in even years")
-  expect pick_findings_of("Ann, Bo", one_july + clause).join("") == """
+  expect pick_findings_of(one_july + clause).join("") == """
     POSSIBLE CONFLICT within "Turns"
       Picks for two years could give these nights to both homes.
       Kit, 1 night:
@@ -485,7 +480,7 @@ fn possible_conflict_with_usual(dates: Str) -> Text {
 
 test "a conflict is possible on a night that only a shorter stay could have" {
   lake = picked_from("Lake", "July 3 through July 10\n starting: Saturday", "Bo")
-  expect pick_findings_of("Ann, Bo", one_july + usually_with_ann + lake) == [
+  expect pick_findings_of(one_july + usually_with_ann + lake) == [
     possible_conflict_with_usual(
       "3 nights:\n    Sat 2027-07-03 through Sun 2027-07-04, Sat 2027-07-10"
     ),
@@ -494,23 +489,22 @@ test "a conflict is possible on a night that only a shorter stay could have" {
 
 test "a year with no room for a whole pick can still have a possible conflict" {
   lake = picked_from("Lake", "July 3", "Bo")
-  expect pick_findings_of("Ann, Bo", one_july + usually_with_ann + lake) == [
+  expect pick_findings_of(one_july + usually_with_ann + lake) == [
     "NO ROOM TO PICK in \"Lake\"\n  A stay of 2 nights can't be picked in 2027.\n",
     possible_conflict_with_usual("1 night:\n    Sat 2027-07-03"),
   ]
 }
 
 test "a shorter stay that's an earlier year's brings no possible conflict in the later one" {
-  january = "children: Kit\ncheck: 2027-01-01 through 2027-01-31\n"
+  january = "parents: Ann, Bo\nchildren: Kit\ncheck: 2027-01-01 through 2027-01-31\n"
   nights = "December 30 through January 1\n nights: January 1\n picked: 2026-12-30"
-  expect pick_findings_of("Ann, Bo", january + usually_with_ann + picked_from("Lake", nights, "Bo"))
-    == []
+  expect pick_findings_of(january + usually_with_ann + picked_from("Lake", nights, "Bo")) == []
 }
 
 test "a pick that's risky can start before the dates checked" {
   trip = picked_from("Lake", "June 29 through July 2", "Bo") + "priority: Lake > Usual\n"
   limit = "limit: at most 1 nights apart\n from: Bo"
-  expect pick_findings_of("Ann, Bo", one_july + usually_with_ann + trip + limit).join("") == """
+  expect pick_findings_of(one_july + usually_with_ann + trip + limit).join("") == """
     RISKY PICK in "Lake"
       Picks from these first nights break "at most 1 night apart":
         Wed 2027-06-30 through Thu 2027-07-01
@@ -520,7 +514,7 @@ test "a pick that's risky can start before the dates checked" {
 
 test "a pick that gives a child their first settled night brings every breach that was untested" {
   sections = one_july + picked_from("Lake", "July 3 for 2 nights", "Bo")
-  found = pick_findings_of("Ann, Bo", "{sections}limit: at most 30 nights apart\n from: Ann")
+  found = pick_findings_of("{sections}limit: at most 30 nights apart\n from: Ann")
   expect found.join("").ends_with("\"at most 30 nights apart\":\n    Sat 2027-07-03\n")
 }
 
@@ -539,7 +533,7 @@ test "a pick isn't clear if any break leaves one of its children without a calen
     ("Kit, Lou", "5 of 9 clear\n    Sat 2027-07-03 through Wed 2027-07-07"),
   )
   lake = picked_from("Lake", "July 1 through July 10\n for: {children}", "Ann")
-  opening = "parents: Ann, Bo\n{one_july.replace("Kit", "Kit, Lou")}"
+  opening = one_july.replace("Kit", "Kit, Lou")
   agreed = reader.read_plan(opening + usually_with_ann + lake + camp)
   expect clear_picks(agreed, tried_in(agreed)).trim_end().ends_with(expected)
 }
@@ -562,7 +556,7 @@ fn days_without_calendar(agreed: Plan) -> Set<(Int, Int)> {
 
 test "the picks that are risky, clear or without room are the model's" (seed: u64) {
   draft = draft_picks.generate(seed)
-  agreed = reader.read_plan("parents: Ann, Bo\n{draft.sections(["Ann", "Bo"])}")
+  agreed = reader.read_plan(draft.text())
   tried = tried_in(agreed)
   no_calendar = days_without_calendar(agreed)
   expected = model_picks.open_years(draft)
@@ -588,16 +582,16 @@ test "the picks that are risky, clear or without room are the model's" (seed: u6
 
 test "swapping the parents' names changes nothing in the findings about picks" (seed: u64) {
   draft = draft_picks.generate(seed)
-  found = pick_findings_of("Ann, Bo", draft.sections(["Ann", "Bo"]))
-  expect pick_findings_of("Bo, Ann", draft.sections(["Bo", "Ann"])) == found
-  expect pick_findings_of("Ann, Bo", draft.sections(["Bo", "Ann"])) == found
+  found = pick_findings_of(draft.text())
+  expect pick_findings_of(draft.swapped_text("Bo, Ann")) == found
+  expect pick_findings_of(draft.swapped_text("Ann, Bo")) == found
 }
 
 test "the random plans have every kind of finding about picks, and clear picks too" {
   var all_found = ""
   for seed in 0..20 {
     draft = draft_picks.generate(u64(seed))
-    agreed = reader.read_plan("parents: Ann, Bo\n{draft.sections(["Ann", "Bo"])}")
+    agreed = reader.read_plan(draft.text())
     tried = tried_in(agreed)
     all_found.add(pick_paragraphs(agreed, tried).join("") + clear_picks(agreed, tried))
   }

@@ -6,11 +6,7 @@ import ./model_picks
 import ./possible_conflicts
 import ./reader
 
-fn read(draft: Draft) -> Plan {
-  reader.read_plan("parents: Ann, Bo\n{draft.sections(["Ann", "Bo"])}")
-}
-
-fn tried_in(agreed: Plan) -> List<Tried> {
+pub fn tried_in(agreed: Plan) -> List<Tried> {
   try_all(agreed, schedule.for_each_child(agreed), picks.open_years(agreed))
 }
 
@@ -41,14 +37,14 @@ fn stretches(
 test "writing a pick into the plan does just what its trial said" (seed: u64) {
   var rng = random.new(seed)
   draft = draft_picks.generate(seed)
-  agreed = read(draft)
+  agreed = reader.read_plan(draft.text())
   before = schedule.for_each_child(agreed)
   for each in tried_in(agreed) {
     clear = each.trials.filter(trial => trial.is_clear())
     for trial in rng.sample(each.trials, 2) + rng.sample(clear, 1) {
       var changed = copy draft
       record(edit changed, each.open, trial.stay)
-      recorded = read(changed)
+      recorded = reader.read_plan(changed.text())
       after = schedule.for_each_child(recorded)
       for id in 0..agreed.limits.size {
         expect trial.risks.has(id)
@@ -66,7 +62,7 @@ test "writing a pick into the plan does just what its trial said" (seed: u64) {
 test "however the open years are picked, each new conflict was listed as possible" (seed: u64) {
   var rng = random.new(seed)
   draft = draft_picks.generate(seed)
-  agreed = read(draft)
+  agreed = reader.read_plan(draft.text())
   open = picks.open_years(agreed)
   known = findings.conflicts(schedule.for_each_child(agreed)).by_cause
   possible = possible_conflicts.find(agreed, open).by_cause
@@ -82,7 +78,9 @@ test "however the open years are picked, each new conflict was listed as possibl
       if rng.chance(0.8) and stay is some(nights) { record(edit changed, each, nights) }
     }
 
-    for pair, nights in findings.conflicts(schedule.for_each_child(read(changed))).by_cause {
+    for pair, nights in findings.conflicts(
+      schedule.for_each_child(reader.read_plan(changed.text()))
+    ).by_cause {
       listed = Set.of((known.get(pair) else []) + (possible.get(pair) else []))
       expect nights.filter(at => not listed.has(at)) == []
     }
