@@ -66,3 +66,5 @@ pub fn july_plan(picked: Str) -> Text {
 }
 
 pub const vacation_first = "priority: Vacation > Home\n"
+
+pub const both_limits = "limit: at most 14 nights apart\nlimit: at least 2 nights between handovers"
