@@ -10,6 +10,16 @@ pub fn tried_in(agreed: Plan) -> List<Tried> {
   try_all(agreed, schedule.for_each_child(agreed), picks.open_years(agreed))
 }
 
+const agreed_plan: Str = embed "../examples/agreed.plan"
+
+test "Sam has 188 summer picks in the mended example, and 11 of them are risky" {
+  fixed = "second Friday after first day of summer break for 14 nights"
+  agreed = reader.read_plan(agreed_plan.replace(fixed, "summer break\n  pick: 14 nights"))
+  tried = tried_in(agreed)
+  expect tried.sum(each => each.trials.size) == 188
+  expect tried.sum(each => each.trials.count(trial => not trial.risks.is_empty())) == 11
+}
+
 // Adds a `picked:` line.
 fn record(edit draft: Draft, open: OpenYear, stay: Stretch) {
   edit pick = draft.clauses[open.clause].pick else panic("it has a pick")
