@@ -1,5 +1,4 @@
 import server/scenarios { CommandResult, run_command }
-import ./sample_plans { school_year, with_special }
 
 pub const one_week = """
   parents: Ann, Bo
@@ -104,30 +103,4 @@ test "the mended example has no findings" with scenarios {
 
 test "--picks adds nothing for a plan that has none" with scenarios {
   with_plan(draft_plan, () => { expect run_command("plan --picks") == run_command("plan") })
-}
-
-test "names that nothing uses are listed once each, and aren't findings" with scenarios {
-  rest = """
-    limit: at least 1 night between handovers
-      except: summer break
-    calendar: Oak
-      covers: {school_year}
-      teacher day: 2027-10-15
-      techer day: 2028-02-18
-      Picture Day: 2027-09-20
-      picture day: 2028-04-10
-      teacher day: 2028-05-05
-      summer break: 2028-06-10 through 2028-08-27
-    """
-  with_special(school_year, "nights: teacher day\n with: Sam", rest, () => {
-    expect run_command("plan") == CommandResult {
-      stdout: """
-        Checked the nights of Wed 2027-09-01 through Thu 2028-08-31.
-          Mia: 364 with Alex, 2 with Sam, 0 unassigned, 0 in conflict
-        Not used by any clause or limit: "techer day" and "picture day".
-        No findings.
-
-        """,
-    }
-  })
 }

@@ -29,6 +29,30 @@ test "a pick that's recorded under a calendar is refused" with scenarios {
   })
 }
 
+test "priorities that run in a circle over three lines are refused" with scenarios {
+  text = """
+    parents: Alex, Sam
+    children: Mia
+    check: 2027-07-01 through 2027-07-07
+    clause: Home
+      nights: every Monday through Sunday
+      with: Alex
+    clause: Birthday
+      nights: July 4
+      with: Sam
+    clause: Fair
+      nights: July 5
+      with: Sam
+    priority: Birthday > Fair
+    priority: Fair > Home
+    priority: Home > Birthday
+    """
+  with_plan(text, () => {
+    expect run_command("plan")
+      == refusal("line 15: the priorities contradict each other: Home > Birthday > Fair > Home")
+  })
+}
+
 const year_2027 = "2027-01-01 through 2027-12-31"
 
 const oak_2027 = "calendar: Oak\n covers: 2026-12-01 through 2028-01-31\n"
