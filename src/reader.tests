@@ -197,35 +197,51 @@ fn holds_every_break(agreed: Plan, name: Str) -> Bool {
   })
 }
 
-test "a break's name up to a weekday is refused just if it would lose a night of one" (seed: u64) {
-  var rng = random.new(seed), calendars = ""
-  name = each("spring break", "day for staff", "first day of term")
-
-  // A break counts even if it's another child's, or far from the dates checked.
+// Lists a break of this name for each child and for both, most of them of one or two days. A break
+// counts even if it's another child's, or far from the dates checked.
+fn random_calendars(edit rng: random.Rng, name: Str, chance_of_longer: F64) -> Text {
+  var calendars = ""
   for at, children in ["Kit", "Lou", "Kit, Lou"] {
     first = 15_000 + 5000 * at + rng.below(1000)
-    last = first + rng.below(if rng.chance(0.3) { 10 } else { 2 })
+    last = first + rng.below(if rng.chance(chance_of_longer) { 10 } else { 2 })
     calendars.add("{calendar_for(children)} {name}: {Dates { first, last }.phrase()}\n")
     calendars.add(" other break: {Dates { first, last: first + 20 }.phrase()}\n")
   }
 
+  calendars
+}
+
+// Nights such as "Friday before spring break until Monday". `back` is "Friday before ", or empty.
+data UpToWeekday { back: Text, name: Text, end: Text, calendars: Text }
+
+// Expects that the nights are refused with both readings just if `is_cut_short` holds of the one
+// from the break's first day, and that they're otherwise read that way.
+fn UpToWeekday.expect_refusal_if(self, edit rng: random.Rng, is_cut_short: fn(Plan) -> Bool) {
+  from_first_day = "{@back}first day of {@name} {@end}"
+  to_after = "{@back}{@name} {@end} after {@name}"
+  clause = "{opening}{places_for_nights[0]}"
+  expect holds_every_break(read_plan("{clause} {to_after}\n{@calendars}"), @name)
+
+  before = "{opening}{places_for_nights[rng.below(places_for_nights.size)]}"
+  written = if rng.chance(0.2) { @end.replace(" ", " every ") } else { @end }
+  text = "{before} {@back}{@name} {written}\n{@calendars}"
+  if is_cut_short(read_plan("{clause} {from_first_day}\n{@calendars}")) {
+    expect mistake_in(text).starts_with("7: ")
+    expect mistake_in(text)
+      .ends_with("\"{from_first_day}\" if that's meant, or else \"{to_after}\"")
+  } else {
+    expect read_plan(text) == read_plan("{before} {from_first_day}\n{@calendars}")
+  }
+}
+
+test "a break's name up to a weekday is refused just if it would lose a night of one" (seed: u64) {
+  var rng = random.new(seed)
+  name = each("spring break", "day for staff", "first day of term")
+  calendars = random_calendars(edit rng, name, 0.3)
   for weekday in draft_nights.weekdays {
     end = "{if rng.chance(0.5) { "until" } else { "through" }} {weekday}"
-    (from_first_day, to_after) = ("first day of {name} {end}", "{name} {end} after {name}")
-    clause = "{opening}{places_for_nights[0]}"
-    is_whole = holds_every_break(read_plan("{clause} {from_first_day}\n{calendars}"), name)
-    expect holds_every_break(read_plan("{clause} {to_after}\n{calendars}"), name)
-
-    before = "{opening}{places_for_nights[rng.below(places_for_nights.size)]}"
-    written = if rng.chance(0.2) { end.replace(" ", " every ") } else { end }
-    text = "{before} {name} {written}\n{calendars}"
-    if is_whole {
-      expect read_plan(text) == read_plan("{before} {from_first_day}\n{calendars}")
-    } else {
-      expect mistake_in(text).starts_with("7: ")
-      expect mistake_in(text)
-        .ends_with("\"{from_first_day}\" if that's meant, or else \"{to_after}\"")
-    }
+    nights = UpToWeekday { back: "", name, end, calendars }
+    nights.expect_refusal_if(edit rng, agreed => not holds_every_break(agreed, name))
   }
 }
 
@@ -239,36 +255,17 @@ fn ends_before_a_break(agreed: Plan, name: Str) -> Bool {
 }
 
 test "a stay from before a break's name to a weekday is refused just if it ends early" (seed: u64) {
-  var rng = random.new(seed), calendars = ""
+  var rng = random.new(seed)
   name = each("spring break", "day for staff", "first day of term", "week before exams")
-  for at, children in ["Kit", "Lou", "Kit, Lou"] {
-    first = 15_000 + 5000 * at + rng.below(1000)
-    last = first + rng.below(if rng.chance(0.2) { 10 } else { 2 })
-    calendars.add("{calendar_for(children)} {name}: {Dates { first, last }.phrase()}\n")
-    calendars.add(" other break: {Dates { first, last: first + 20 }.phrase()}\n")
-  }
-
+  calendars = random_calendars(edit rng, name, 0.2)
   for at, weekday in draft_nights.weekdays {
     // "Through" the start's own weekday has a refusal of its own.
     is_until = rng.chance(0.5)
     from = draft_nights.weekdays[(at + rng.between(if is_until { 0 } else { 1 }, 6)) % 7]
     end = "{if is_until { "until" } else { "through" }} {weekday}"
     for back in ["{from}", "second {from}", rng.between(1, 8).with_noun("day"), "1 week"] {
-      from_first_day = "{back} before first day of {name} {end}"
-      to_after = "{back} before {name} {end} after {name}"
-      clause = "{opening}{places_for_nights[0]}"
-      expect holds_every_break(read_plan("{clause} {to_after}\n{calendars}"), name)
-
-      before = "{opening}{places_for_nights[rng.below(places_for_nights.size)]}"
-      written = if rng.chance(0.2) { end.replace(" ", " every ") } else { end }
-      text = "{before} {back} before {name} {written}\n{calendars}"
-      if ends_before_a_break(read_plan("{clause} {from_first_day}\n{calendars}"), name) {
-        expect mistake_in(text).starts_with("7: ")
-        expect mistake_in(text)
-          .ends_with("\"{from_first_day}\" if that's meant, or else \"{to_after}\"")
-      } else {
-        expect read_plan(text) == read_plan("{before} {from_first_day}\n{calendars}")
-      }
+      nights = UpToWeekday { back: "{back} before ", name, end, calendars }
+      nights.expect_refusal_if(edit rng, agreed => ends_before_a_break(agreed, name))
     }
   }
 }
