@@ -59,7 +59,7 @@ test "a start that's always on one weekday can't run through that weekday" {
   expect nights_of(phrase).contains("for 8 nights")
 }
 
-test "but one that only happens to be can, and any can run until it" {
+test "a start can run through a weekday that it only happens to be on, or until its own" {
   expect nights_of("July 4 through Sunday") == "2027-07-04 2027-07-04"
   expect nights_of("first day of Easter break through Monday") == "2027-03-29 2027-03-29"
   expect nights_of("2027-03-05 until Friday") == "2027-03-05 2027-03-11"

@@ -1,9 +1,6 @@
-import ./doubts
 import ./draft_picks
 import ./model_picks
-import ./plan { Plan }
 import ./reader
-import ./report { clear_picks, dates_in, facts_in, pick_paragraphs, usually_with_ann }
 import ./trials { tried_in }
 
 fn pick_findings_of(text: Str) -> List<Text> {

@@ -138,7 +138,7 @@ test "time apart that's all one gap is under no clause" {
 }
 
 // Reads "Mon 2027-03-01", or two of those with "through" between them.
-pub fn dates_in(run: Str) -> List<Date> {
+fn dates_in(run: Str) -> List<Date> {
   ends = run.words().filter_map(word => Date.parse(word))
   if ends is [first, last] { first.through(last) } else { ends }
 }
@@ -155,7 +155,7 @@ fn is_near_edge(draft: Draft, trouble: Str, child: Str, night: Date) -> Bool {
 }
 
 // Reads a finding back, in the form of the model's facts.
-pub fn facts_in(paragraph: Str, draft: Draft) -> List<Text> {
+fn facts_in(paragraph: Str, draft: Draft) -> List<Text> {
   lines = paragraph.lines()
   var facts = List<Text>(), children = List<Str>(), under = ""
   for line in lines {

@@ -39,7 +39,7 @@ test "a stay that began before the dates checked is found, and keeps its year" {
   expect in_2027(:lasting(rule(:last_day_of("winter")), 1)) == ["2027-01-09 2027-01-09 of 2026"]
 }
 
-test "a stay that ended long ago isn't" {
+test "a stay that ended long before the dates checked isn't found" {
   expect in_2027(:through(rule(:once(dates.day("2001-01-01"))), rule(:yearly(12, 31)))) == []
 }
 

@@ -2,10 +2,8 @@ import random
 import ./doubts { without_calendar }
 import ./draft_nights { Break, Dates, Day, Landmark, Nights }
 import ./drafts { Draft }
-import ./plan { Plan }
 import ./possible_conflicts
 import ./reader
-import ./schedule
 
 const all_year = "January 1 through December 31"
 
