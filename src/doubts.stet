@@ -4,7 +4,7 @@ import ./picks { Uncertain }
 import ./plan { ChildId, Clause, Plan }
 import ./ruling { ClauseId }
 import ./schedule
-import ./spans { Period, Span }
+import ./spans { Period, Span, UnknownRun }
 import ./tally { ChildNight, Tally }
 
 pub type Doubt = no_calendar(period: Text) | missing_break(period: Text) | unclear_end(ClauseId)
@@ -109,7 +109,7 @@ fn uncertain_by_pick(agreed: Plan, clause: Clause) -> List<Uncertain> {
   picks.uncertain_nights(agreed, clause, pick, clause.children.map(child => picks.Breaks {
     child,
     listed: agreed.periods_of(child),
-    unknown: names.flat_map(name => unknown_dates(agreed, child, name)),
+    unknown: names.flat_map(name => unknown_runs(agreed, child, name)),
   }))
 }
 
@@ -131,7 +131,7 @@ fn add_missing_calendars(
   periods = agreed.periods_of(child)
   used = spans_of(agreed, child)
   needed = spans.names_in(used)
-  unknown = needed.flat_map(name => unknown_dates(agreed, child, name))
+  unknown = needed.flat_map(name => unknown_runs(agreed, child, name))
   for done, name in needed {
     invariant every earlier in needed[..done] {
       every at: ChildNight {
@@ -203,9 +203,9 @@ fn listed_dates(agreed: Plan, child: ChildId, name: Text) -> List<Stretch> {
 }
 
 // Where there may be breaks of this name that aren't listed. None would overlap one that is.
-fn unknown_dates(agreed: Plan, child: ChildId, name: Text) -> List<Period> {
+fn unknown_runs(agreed: Plan, child: ChildId, name: Text) -> List<UnknownRun> {
   days.outside(covered_dates(agreed, child, name) + listed_dates(agreed, child, name))
-    .map(nights => Period { name, nights })
+    .map(dates => UnknownRun { name, dates })
 }
 
 fn add_missing_breaks(edit found: Tally<Doubt>, agreed: Plan, child: ChildId) {

@@ -5,7 +5,7 @@ import ./days { Stretch, Year }
 import ./plan { ChildId, Clause, Pick, Plan }
 import ./ruling { Bid, ClauseId, Parent }
 import ./schedule
-import ./spans { Occurrence, Period, Span }
+import ./spans { Occurrence, Period, Span, UnknownRun }
 
 // A year whose pick is still to be made. `stays` has the possible whole picks, in order. Any stay
 // that can be recorded for the year is inside one of those, or one of `shorter_stays`.

@@ -2,17 +2,19 @@
 // reaches into the covered dates if a stay starts before it, or runs on after it.
 part of spans
 
-// The days on which a start or a last night could fall, because of one run of unknown dates.
-data Possible { unknown: Period, days: Stretch }
+// A run of dates in which a break of this name may lie, though no calendar lists one there.
+pub data UnknownRun { name: Text, dates: Stretch }
 
-// Returns the nights that depend on a break of this name. Each of `unknown` is a run of dates in
-// which breaks of its name may lie, though `periods` doesn't list them.
+// The days on which a start or a last night could fall, because of one run of unknown dates.
+data Possible { unknown: UnknownRun, days: Stretch }
+
+// Returns the nights that depend on a break of this name that `periods` doesn't list.
 pub fn Span.uncertain_nights(
   self,
   name: Str,
   checked: Stretch,
   periods: [Period],
-  unknown: [Period],
+  unknown: [UnknownRun],
 ) -> List<Stretch> {
   if not @period_names().has(name) { return [] }
   (start, end, days_short) = match self {
@@ -48,12 +50,22 @@ fn fewest_nights(name: Str, periods: [Period]) -> Int {
   max(shortest - five_weeks, 1)
 }
 
+// The runs in which a break of this name and length would fit.
+fn with_room(unknown: [UnknownRun], name: Str, nights: Int) -> List<UnknownRun> {
+  unknown.filter(run => run.name == name and run.dates.size() >= nights)
+}
+
 // The nights that this part could have, of the breaks that would fit in the unknown dates.
-fn Part.possible_nights(self, name: Str, periods: [Period], unknown: [Period]) -> List<Stretch> {
+fn Part.possible_nights(
+  self,
+  name: Str,
+  periods: [Period],
+  unknown: [UnknownRun],
+) -> List<Stretch> {
   days_to_last = fewest_nights(name, periods) - 1
-  named(unknown, name).filter(room => room.nights.size() > days_to_last).map(room => {
-    earliest = Stretch { ..room.nights, last: room.nights.first + days_to_last }
-    latest = Stretch { ..room.nights, first: room.nights.last - days_to_last }
+  with_room(unknown, name, days_to_last + 1).map(run => {
+    earliest = Stretch { ..run.dates, last: run.dates.first + days_to_last }
+    latest = Stretch { ..run.dates, first: run.dates.last - days_to_last }
     Stretch { first: @of(earliest).first, last: @of(latest).last }
   })
 }
@@ -63,15 +75,15 @@ fn DayRule.possible_days(
   self,
   days_short: Int,
   periods: [Period],
-  unknown: [Period],
+  unknown: [UnknownRun],
 ) -> List<Possible> {
   (:first_day_of(name) | :last_day_of(name)) = @landmark else return []
   days_to_last = fewest_nights(name, periods) - 1
-  named(unknown, name).filter(room => room.nights.size() > days_to_last).map(room => {
-    earliest = room.nights.first + if @landmark is :last_day_of(_) { days_to_last } else { 0 }
-    latest = earliest + room.nights.size() - 1 - days_to_last
+  with_room(unknown, name, days_to_last + 1).map(run => {
+    earliest = run.dates.first + if @landmark is :last_day_of(_) { days_to_last } else { 0 }
+    latest = earliest + run.dates.size() - 1 - days_to_last
     Possible {
-      unknown: room,
+      unknown: run,
       days: Stretch {
         first: @shift.apply(earliest) - days_short,
         last: @shift.apply(latest) - days_short,

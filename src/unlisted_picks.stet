@@ -13,7 +13,7 @@ data InDoubt { child: ChildId, name: Text, firsts: List<Stretch>, nights: List<S
 data Leeway { listed: Cover, gained: List<Stretch>, allowed: List<Stretch>, firsts: List<Stretch> }
 
 // One child's breaks, and the runs of dates in which there may be others of each name.
-pub data Breaks { child: ChildId, listed: List<Period>, unknown: List<Period> }
+pub data Breaks { child: ChildId, listed: List<Period>, unknown: List<UnknownRun> }
 
 // `children` has the breaks of each of the clause's children.
 pub fn uncertain_nights(
@@ -158,10 +158,10 @@ fn Breaks.kept_apart(self) -> Breaks {
 
 // Keeps each name's unknown dates to the runs that are given for it.
 fn Breaks.with_unknown_in(self, runs_for: fn(Str) -> List<Stretch>) -> Breaks {
-  var unknown = List<Period>()
-  for name, rooms in @unknown.group_by(room => room.name) {
-    kept = days.common(rooms.map(room => room.nights), runs_for(name))
-    unknown.extend(kept.map(nights => Period { name, nights }))
+  var unknown = List<UnknownRun>()
+  for name, own in @unknown.group_by(run => run.name) {
+    kept = days.common(own.map(run => run.dates), runs_for(name))
+    unknown.extend(kept.map(dates => UnknownRun { name, dates }))
   }
 
   Breaks { ..self, unknown }
