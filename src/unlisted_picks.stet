@@ -83,8 +83,13 @@ fn most_room(leeways: [Leeway], year: Year, pick: Pick) -> List<Stretch> {
   listed: List<List<Stretch>> = leeways.map(own => own.listed.get(year) else [])
   dates = widened(days.of_year(year), listed.join([]))
   var room: List<Stretch> = [with_margin(dates, pick.nights - 1)]
+
+  // Nothing says which year a gained night would be in. A run that only touches the year's dates
+  // counts too, since it could join the year's nights, and a stay could cross from one to the
+  // other.
+  touching = with_margin(dates, 1)
   for at, own in leeways {
-    nights = days.joined(listed[at] + days.meeting(with_margin(dates, 1), own.gained))
+    nights = days.joined(listed[at] + days.meeting(touching, own.gained))
     room = days.common(days.common(room, nights), own.allowed)
   }
 

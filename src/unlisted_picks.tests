@@ -4,6 +4,7 @@ import ./draft_nights { Break, Dates, Day, Landmark, Nights }
 import ./drafts { Draft }
 import ./possible_conflicts
 import ./reader
+import ./report
 
 const all_year = "January 1 through December 31"
 
@@ -43,6 +44,34 @@ test "a pick's way from its first night can depend on a break in any of its line
     "{all_year}\n  only: summer break\n  only: September 1 through September 30",
   )
   expect without_calendar(picking(nights, "every Friday")) == "2027-09-01 2027-09-02"
+}
+
+test "a pick can run into its year from an unlisted break that ends the day before" {
+  expect report.findings_of("""
+    parents: Ann, Bo
+    children: Kit
+    check: 2028-01-01 through 2028-03-19
+    clause: Usual
+      nights: every Monday for 7 nights
+      with: Bo
+    clause: Trip
+      nights: camp
+      nights: January 1 through January 31
+      pick: 14 nights
+      starting: every Friday
+      with: Bo
+    calendar: Oak
+      covers: 2028-01-01 through 2028-12-31
+      camp: 2028-07-01 through 2028-07-10
+    """)
+      .join("")
+    == """
+      NO CALENDAR for "camp"
+        No calendar that lists it covers these nights, or dates that they depend on.
+        Kit, 6 nights:
+          Sat 2028-01-01 through Thu 2028-01-06
+
+      """
 }
 
 test "a pick doesn't run into a listed break from an unlisted one of that name" {
