@@ -1,6 +1,6 @@
 // Finds where a clause couldn't be unrolled for certain, so that the plan isn't called clear there.
 import ./days { Stretch }
-import ./picks { Uncertain }
+import ./picks { CalendarNeed }
 import ./plan { ChildId, Clause, Plan }
 import ./ruling { ClauseId }
 import ./schedule
@@ -69,7 +69,7 @@ pub fn find(agreed: Plan) -> Tally<Doubt> {
     }
   }
 
-  by_picks = agreed.clauses.flat_map(clause => uncertain_by_pick(agreed, clause))
+  by_picks = agreed.clauses.flat_map(clause => needs_of_pick(agreed, clause))
   var found = Tally<Doubt>()
   for child in 0..agreed.children.size {
     // Without this, the proof needs a much longer search.
@@ -103,10 +103,10 @@ pub fn listed_as_no_calendar(agreed: Plan) -> Set<ChildNight> {
   )
 }
 
-fn uncertain_by_pick(agreed: Plan, clause: Clause) -> List<Uncertain> {
+fn needs_of_pick(agreed: Plan, clause: Clause) -> List<CalendarNeed> {
   pick = clause.pick else return []
   names = spans.names_in(clause.spans())
-  picks.uncertain_nights(agreed, clause, pick, clause.children.map(child => picks.Breaks {
+  picks.calendar_needs(agreed, clause, pick, clause.children.map(child => picks.Breaks {
     child,
     listed: agreed.periods_of(child),
     unknown: names.flat_map(name => unknown_runs(agreed, child, name)),
@@ -117,7 +117,7 @@ fn add_missing_calendars(
   edit found: Tally<Doubt>,
   agreed: Plan,
   child: ChildId,
-  by_picks: [Uncertain],
+  by_picks: [CalendarNeed],
 ) {
   claim found.includes(old found)
   claim every name: Text {

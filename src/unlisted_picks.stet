@@ -1,70 +1,93 @@
 // Finds the nights that could be picked if there's a break on dates that no calendar covers. A stay
 // ties its nights together, so one that's in doubt puts others in doubt too.
+//
+// Each child's `Breaks` give the `LineChanges` that an unlisted break could make, and the
+// `WidestClause` that those could add up to. The widest clauses give each year's `Room`, and a
+// change that a stay in that room could meet is a `CalendarNeed`.
 part of picks
-
-// Nights that depend on a break of this name that the child's calendars don't list.
-pub data Uncertain { child: ChildId, name: Text, nights: List<Stretch> }
-
-// Such nights of a clause's lines. `firsts` are those of `starting:`, and `nights` of the others.
-data InDoubt { child: ChildId, name: Text, firsts: List<Stretch>, nights: List<Stretch> }
-
-// The most that a clause could allow one child, whatever the unlisted breaks. `listed` has what its
-// `nights:` lines give now, and `gained` what they could come to give, in any year.
-data Leeway { listed: Cover, gained: List<Stretch>, allowed: List<Stretch>, firsts: List<Stretch> }
 
 // One child's breaks, and the runs of dates in which there may be others of each name.
 pub data Breaks { child: ChildId, listed: List<Period>, unknown: List<UnknownRun> }
 
+// The nights that a clause's lines could gain or lose for a child, by an unlisted break of one
+// name. `firsts` are those of `starting:`, and `nights` those of `nights:`, `only:` and `except:`.
+data LineChanges { child: ChildId, name: Text, firsts: List<Stretch>, nights: List<Stretch> }
+
+// The most that a clause could allow one child, whatever the unlisted breaks.
+data WidestClause {
+  listed: Cover,           // what its `nights:` lines give now
+  gained: List<Stretch>,   // what they could come to give, in any year
+  allowed: List<Stretch>,  // what `only:` and `except:` could allow
+  firsts: List<Stretch>,   // what `starting:` could allow
+}
+
+// Where one year's stay could come to lie, for all the clause's children.
+data Room { runs: List<Stretch>, firsts: List<Stretch>, most_nights: Int }
+
+// The nights that get NO CALENDAR for this child and this break, because of a pick.
+pub data CalendarNeed { child: ChildId, name: Text, nights: List<Stretch> }
+
 // `children` has the breaks of each of the clause's children.
-pub fn uncertain_nights(
+pub fn calendar_needs(
   agreed: Plan,
   clause: Clause,
   pick: Pick,
   children: [Breaks],
-) -> List<Uncertain> {
-  var found = List<Uncertain>()
+) -> List<CalendarNeed> {
   dates = with_margin(agreed.checked, pick.nights - 1)
-  in_doubt = children.flat_map(own => own.doubts_about(clause, pick, dates))
-  if in_doubt.is_empty() { return found }
+  changes = children.flat_map(own => own.line_changes(clause, pick, dates))
+  if changes.is_empty() { return [] }
 
-  leeways = children.map(own => own.leeway(clause, pick, dates))
+  widest = children.map(own => own.widest_clause(clause, pick, dates))
   known_stays = longest_stays(agreed, clause, pick, dates)
-  beyond_doubt = days.outside(in_doubt.flat_map(doubt => doubt.nights))
-  for year in years_to_try(clause, agreed.checked, leeways) {
-    room = most_room(leeways, year, pick)
-    var firsts = copy room
-    for own in leeways { firsts = days.common(firsts, own.firsts) }
-    reachable = spread(firsts, room, 0, pick.nights - 1)
+  unchanged = days.outside(changes.flat_map(each => each.nights))
+  years_to_try(clause, agreed.checked, widest).flat_map(year => {
+    room = most_room(widest, year, pick)
     if pick.picked.first_where(stay => stay.year == year) is some(stay) {
-      for own in children {
-        names = own.could_move(stay, clause)
-        found.extend(names.map(name => Uncertain { child: own.child, name, nights: reachable }))
-      }
-
-      continue
+      return needs_of_recorded_year(stay, clause, children, room)
     }
 
-    by_start = in_doubt.map(doubt => {
-      doubt.reaching(spread(days.common(firsts, doubt.firsts), room, 0, pick.nights - 1))
-    })
-
-    // The other lines only matter for the nights that would otherwise go without a warning.
-    warned = (known_stays.get(year) else []) + by_start.flat_map(each => each.nights)
-    hidden = days.common(days.common(reachable, beyond_doubt), days.outside(warned))
-    found.append(
-      by_start + in_doubt.map(doubt => {
-        doubt.reaching(
-          days.common(hidden, spread(doubt.nights, room, pick.nights - 1, pick.nights - 1))
-        )
-      })
-    )
-  }
-
-  found
+    by_first = needs_by_first_night(changes, room)
+    warned = (known_stays.get(year) else []) + by_first.flat_map(need => need.nights)
+    by_first + needs_by_other_nights(changes, room, unchanged, warned)
+  })
 }
 
-fn InDoubt.reaching(self, nights: [Stretch]) -> Uncertain {
-  Uncertain { child: @child, name: @name, nights }
+// A recorded stay gives just its own nights. But if it might be another year's, its year is open.
+fn needs_of_recorded_year(
+  stay: Occurrence,
+  clause: Clause,
+  children: [Breaks],
+  room: Room,
+) -> List<CalendarNeed> {
+  nights = room.reached_from(room.firsts)
+  children.flat_map(own => {
+    own.could_move(stay, clause).map(name => CalendarNeed { child: own.child, name, nights })
+  })
+}
+
+// All the nights of a stay depend on the break if its first night does.
+fn needs_by_first_night(changes: [LineChanges], room: Room) -> List<CalendarNeed> {
+  changes.map(each => each.need(room.reached_from(days.common(room.firsts, each.firsts))))
+}
+
+// A night also depends on the break if it could share a stay with one that the other lines could
+// gain. That only matters where there'd be no warning without it: a night that isn't `unchanged`
+// has NO CALENDAR by its own line, and one that's `warned` is in a known stay or has a need
+// already.
+fn needs_by_other_nights(
+  changes: [LineChanges],
+  room: Room,
+  unchanged: [Stretch],
+  warned: [Stretch],
+) -> List<CalendarNeed> {
+  reachable = room.reached_from(room.firsts)
+  hidden = days.common(days.common(reachable, unchanged), days.outside(warned))
+  changes.map(each => each.need(days.common(hidden, room.sharing_a_stay_with(each.nights))))
+}
+
+fn LineChanges.need(self, nights: [Stretch]) -> CalendarNeed {
+  CalendarNeed { child: @child, name: @name, nights }
 }
 
 fn with_margin(dates: Stretch, margin: Int) -> Stretch {
@@ -72,33 +95,41 @@ fn with_margin(dates: Stretch, margin: Int) -> Stretch {
 }
 
 // A year that has no nights yet may get some from an unlisted break.
-fn years_to_try(clause: Clause, checked: Stretch, leeways: [Leeway]) -> List<Year> {
-  var years = Set.of(years_in(leeways.map(own => own.listed)))
+fn years_to_try(clause: Clause, checked: Stretch, widest: [WidestClause]) -> List<Year> {
+  var years = Set.of(years_in(widest.map(own => own.listed)))
   for year in days.date(checked.first).year..=days.date(checked.last).year { years.add(year) }
   years.keys().filter(year => clause.shares.any(share => share.turn.comes_in(year)))
 }
 
-// The runs of nights that the year's stay could come to lie in, for all the children.
-fn most_room(leeways: [Leeway], year: Year, pick: Pick) -> List<Stretch> {
-  listed: List<List<Stretch>> = leeways.map(own => own.listed.get(year) else [])
+fn most_room(widest: [WidestClause], year: Year, pick: Pick) -> Room {
+  listed: List<List<Stretch>> = widest.map(own => own.listed.get(year) else [])
   dates = widened(days.of_year(year), listed.join([]))
-  var room: List<Stretch> = [with_margin(dates, pick.nights - 1)]
+  var runs: List<Stretch> = [with_margin(dates, pick.nights - 1)]
 
   // Nothing says which year a gained night would be in. A run that only touches the year's dates
-  // counts too, since it could join the year's nights, and a stay could cross from one to the
-  // other.
+  // counts too, since it could join the year's nights, and a stay could cross between them.
   touching = with_margin(dates, 1)
-  for at, own in leeways {
+  for at, own in widest {
     nights = days.joined(listed[at] + days.meeting(touching, own.gained))
-    room = days.common(days.common(room, nights), own.allowed)
+    runs = days.common(days.common(runs, nights), own.allowed)
   }
 
-  room
+  var firsts = copy runs
+  for own in widest { firsts = days.common(firsts, own.firsts) }
+  Room { runs, firsts, most_nights: pick.nights }
 }
 
-// The nights up to so many before and after one of the marked ones, in the same run of the room.
-fn spread(marked: [Stretch], room: [Stretch], before: Int, after: Int) -> List<Stretch> {
-  days.joined(room.flat_map(run => {
+fn Room.reached_from(self, firsts: [Stretch]) -> List<Stretch> {
+  @spread(firsts, before: 0, after: @most_nights - 1)
+}
+
+fn Room.sharing_a_stay_with(self, nights: [Stretch]) -> List<Stretch> {
+  @spread(nights, before: @most_nights - 1, after: @most_nights - 1)
+}
+
+// The nights up to so many before and after one of the marked ones, in the same run.
+fn Room.spread(self, marked: [Stretch], before: Int, after: Int) -> List<Stretch> {
+  days.joined(@runs.flat_map(run => {
     days.common([run], marked).map(each => Stretch {
       first: max(each.first - before, run.first),
       last: min(each.last + after, run.last),
@@ -106,11 +137,11 @@ fn spread(marked: [Stretch], room: [Stretch], before: Int, after: Int) -> List<S
   }))
 }
 
-fn Breaks.doubts_about(self, clause: Clause, pick: Pick, dates: Stretch) -> List<InDoubt> {
+fn Breaks.line_changes(self, clause: Clause, pick: Pick, dates: Stretch) -> List<LineChanges> {
   apart = @kept_apart()
   giving = clause.nights + clause.only
   excepted = days.joined(nights_in(clause.except, dates, @listed))
-  spans.names_in(clause.spans()).map(name => InDoubt {
+  spans.names_in(clause.spans()).map(name => LineChanges {
     child: @child,
     name,
     firsts: @uncertain(pick.starting, [name], dates),
@@ -121,7 +152,7 @@ fn Breaks.doubts_about(self, clause: Clause, pick: Pick, dates: Stretch) -> List
   })
 }
 
-fn Breaks.leeway(self, clause: Clause, pick: Pick, dates: Stretch) -> Leeway {
+fn Breaks.widest_clause(self, clause: Clause, pick: Pick, dates: Stretch) -> WidestClause {
   (apart, names) = (@kept_apart(), spans.names_in(clause.spans()))
   surely_excepted = clause.except.flat_map(span => {
     days.common(
@@ -132,7 +163,7 @@ fn Breaks.leeway(self, clause: Clause, pick: Pick, dates: Stretch) -> Leeway {
 
   within =
     days.joined(kept_to(clause.only, dates, @listed) + apart.uncertain(clause.only, names, dates))
-  Leeway {
+  WidestClause {
     listed: cover(Clause { ..clause, only: [], except: [] }, dates, @listed),
     gained: apart.uncertain(clause.nights, names, dates),
     allowed: days.common(within, days.outside(surely_excepted)),
