@@ -24,7 +24,7 @@ spec fn is_covered(agreed: Plan, child: ChildId, name: Text, day: Int) -> Bool {
 }
 
 // Whether a child needs the break, and none of their calendars that list it has the night.
-pub spec fn lacks_calendar(agreed: Plan, name: Text, at: ChildNight) -> Bool {
+pub spec fn needs_uncovered_break(agreed: Plan, name: Text, at: ChildNight) -> Bool {
   at.child < agreed.children.size
     and agreed.checked.first + at.night <= agreed.checked.last
     and (any span: Span { is_used(span, agreed, at.child) and span.uses_period(name) })
@@ -34,7 +34,7 @@ pub spec fn lacks_calendar(agreed: Plan, name: Text, at: ChildNight) -> Bool {
 spec fn lists_uncovered(found: Tally<Doubt>, agreed: Plan, children_done: Int) -> Bool {
   every name: Text {
     every at: ChildNight {
-      if at.child < children_done and lacks_calendar(agreed, name, at) {
+      if at.child < children_done and needs_uncovered_break(agreed, name, at) {
         found.lists(:no_calendar(name), at)
       }
     }
@@ -88,12 +88,12 @@ pub fn find(agreed: Plan) -> Tally<Doubt> {
 }
 
 // Whether the report has the night under NO CALENDAR, for any break.
-pub spec fn has_no_calendar(agreed: Plan, at: ChildNight) -> Bool {
+pub spec fn is_listed_as_no_calendar(agreed: Plan, at: ChildNight) -> Bool {
   find(agreed) returns _ and any name: Text { find(agreed).lists(:no_calendar(name), at) }
 }
 
 pub fn listed_as_no_calendar(agreed: Plan) -> Set<ChildNight> {
-  claim every at: ChildNight { result.has(at) == has_no_calendar(agreed, at) }
+  claim every at: ChildNight { result.has(at) == is_listed_as_no_calendar(agreed, at) }
 
   Set.of(
     find(agreed).by_cause
@@ -122,7 +122,7 @@ fn add_missing_calendars(
   claim found.includes(old found)
   claim every name: Text {
     every at: ChildNight {
-      if at.child == child and lacks_calendar(agreed, name, at) {
+      if at.child == child and needs_uncovered_break(agreed, name, at) {
         found.lists(:no_calendar(name), at)
       }
     }
@@ -135,7 +135,7 @@ fn add_missing_calendars(
   for done, name in needed {
     invariant every earlier in needed[..done] {
       every at: ChildNight {
-        if at.child == child and lacks_calendar(agreed, earlier, at) {
+        if at.child == child and needs_uncovered_break(agreed, earlier, at) {
           found.lists(:no_calendar(earlier), at)
         }
       }
@@ -158,7 +158,7 @@ fn add_missing_calendar(
 ) {
   claim found.includes(old found)
   claim every at: ChildNight {
-    if at.child == child and lacks_calendar(agreed, name, at) {
+    if at.child == child and needs_uncovered_break(agreed, name, at) {
       found.lists(:no_calendar(name), at)
     }
   }

@@ -42,7 +42,7 @@ pub fn paragraphs(agreed: Plan, schedules: [Schedule]) -> List<Text> {
 
   claim if result.is_empty() {
     every name: Text {
-      every at: ChildNight { not doubts.lacks_calendar(agreed, name, at) }
+      every at: ChildNight { not doubts.needs_uncovered_break(agreed, name, at) }
     }
   }
 

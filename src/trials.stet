@@ -38,7 +38,7 @@ spec fn Trial.is_accurate(self, bid: Bid, agreed: Plan, schedules: [Schedule]) -
       == (agreed.checked.first <= @stay.first
         and @stay.last <= agreed.checked.last
         and every child in children { is_won(bid, @stay, agreed, child) })
-    and @has_calendars == every child in children { not lacks_calendar(@stay, agreed, child) }
+    and @has_calendars == every child in children { not has_listed_night(@stay, agreed, child) }
 }
 
 spec fn is_risk(
@@ -62,10 +62,10 @@ spec fn is_won(bid: Bid, stay: Stretch, agreed: Plan, child: ChildId) -> Bool {
 }
 
 // Whether one of the stay's checked nights is listed under NO CALENDAR for the child.
-spec fn lacks_calendar(stay: Stretch, agreed: Plan, child: ChildId) -> Bool {
+spec fn has_listed_night(stay: Stretch, agreed: Plan, child: ChildId) -> Bool {
   any night: Night {
     stay.first <= agreed.checked.first + night <= min(stay.last, agreed.checked.last)
-      and doubts.has_no_calendar(agreed, ChildNight { child, night })
+      and doubts.is_listed_as_no_calendar(agreed, ChildNight { child, night })
   }
 }
 
@@ -185,7 +185,7 @@ spec fn Baseline.is_of(self, agreed: Plan, child: ChildId, nights: Schedule) -> 
     })
     and @no_calendar.size == @outcomes.size
     and (every night in 0..@no_calendar.size {
-      @no_calendar[night] == doubts.has_no_calendar(agreed, ChildNight { child, night })
+      @no_calendar[night] == doubts.is_listed_as_no_calendar(agreed, ChildNight { child, night })
     })
     and @exempt.size == agreed.limits.size
     and every id in 0..@exempt.size {
@@ -200,7 +200,9 @@ fn Baseline.new(
   no_calendar: Set<ChildNight>,
 ) -> Baseline {
   require nights.rulings.size == agreed.checked.size()
-  proved require every at: ChildNight { no_calendar.has(at) == doubts.has_no_calendar(agreed, at) }
+  proved require every at: ChildNight {
+    no_calendar.has(at) == doubts.is_listed_as_no_calendar(agreed, at)
+  }
 
   claim result.is_of(agreed, child, nights)
 
@@ -253,7 +255,7 @@ pub fn try_all(agreed: Plan, schedules: [Schedule], open: [OpenYear]) -> List<Tr
     every trial in each.trials {
       if trial.is_clear() {
         every child in agreed.clauses[each.open.clause].children {
-          not lacks_calendar(trial.stay, agreed, child)
+          not has_listed_night(trial.stay, agreed, child)
         }
       }
     }
@@ -338,7 +340,7 @@ fn try_for_child(
       and stay.last <= agreed.checked.last
       and is_won(bid, stay, agreed, child))
 
-  claim result.has_calendars != lacks_calendar(stay, agreed, child)
+  claim result.has_calendars != has_listed_night(stay, agreed, child)
 
   spec after = if_picked.outcomes(bid, stay, agreed, child, schedules[child])
   checked = stay.overlap(agreed.checked)
