@@ -87,17 +87,24 @@ pub fn find(agreed: Plan) -> Tally<Doubt> {
   found
 }
 
+// Whether these are the plan's doubts. The report and the trials of picks share one search for
+// them.
+pub spec fn are_of(found: Tally<Doubt>, agreed: Plan) -> Bool {
+  find(agreed) returns _ and found == find(agreed)
+}
+
 // Whether the report has the night under NO CALENDAR, for any break.
 pub spec fn is_listed_as_no_calendar(agreed: Plan, at: ChildNight) -> Bool {
   find(agreed) returns _ and any name: Text { find(agreed).lists(:no_calendar(name), at) }
 }
 
-pub fn listed_as_no_calendar(agreed: Plan) -> Set<ChildNight> {
-  claim every at: ChildNight { result.has(at) == is_listed_as_no_calendar(agreed, at) }
+pub fn listed_as_no_calendar(found: Tally<Doubt>) -> Set<ChildNight> {
+  claim every at: ChildNight {
+    result.has(at) == any name: Text { found.lists(:no_calendar(name), at) }
+  }
 
   Set.of(
-    find(agreed).by_cause
-      .entry_list()
+    found.by_cause.entry_list()
       .filter(entry => entry.key is :no_calendar(_))
       .flat_map(entry => entry.value)
   )

@@ -1,6 +1,7 @@
 import cli
 import io
 import system
+import ./doubts
 import ./listing
 import ./picks
 import ./reader
@@ -28,9 +29,10 @@ fn main() -> u8 {
   }
 
   schedules = schedule.for_each_child(agreed)
+  doubted = doubts.find(agreed)
   open = picks.open_years(agreed)
-  tried = trials.try_all(agreed, schedules, open)
-  found = report.paragraphs(agreed, schedules) + report.pick_paragraphs(agreed, tried)
+  tried = trials.try_all(agreed, schedules, doubted, open)
+  found = report.paragraphs(agreed, schedules, doubted) + report.pick_paragraphs(agreed, tried)
   nights = if options.nights { listing.text(agreed, schedules) } else { "" }
   clear = if options.picks { report.clear_picks(agreed, tried) } else { "" }
   output = nights + clear + report.text(agreed, schedules, open, found)

@@ -11,7 +11,7 @@ import ./possible_conflicts
 import ./ruling { ClauseId }
 import ./runs { Run }
 import ./schedule { Night, Schedule }
-import ./tally { ChildNight }
+import ./tally { ChildNight, Tally }
 import ./trials { Tried, Trial }
 import ./wording
 
@@ -27,7 +27,9 @@ spec fn is_kept(limit: Limit, agreed: Plan, schedules: [Schedule]) -> Bool {
 }
 
 // Returns a paragraph for each finding.
-pub fn paragraphs(agreed: Plan, schedules: [Schedule]) -> List<Text> {
+pub fn paragraphs(agreed: Plan, schedules: [Schedule], doubted: Tally<Doubt>) -> List<Text> {
+  proved require doubts.are_of(doubted, agreed)
+
   // A plan with no findings has a home for every night, keeps its limits and has its calendars.
   claim if result.is_empty() {
     every at: ChildNight {
@@ -52,7 +54,7 @@ pub fn paragraphs(agreed: Plan, schedules: [Schedule]) -> List<Text> {
     }
   }
 
-  doubts.find(agreed).by_cause.map((cause, nights) => doubt(agreed, cause, nights))
+  doubted.by_cause.map((cause, nights) => doubt(agreed, cause, nights))
     + findings.conflicts(schedules).by_cause.map((pair, nights) => conflict(agreed, pair, nights))
     + findings.gaps(schedules).by_cause.map((pair, nights) => gap(agreed, pair, nights))
     + agreed.limits.filter_map(limit => broken_limit(agreed, schedules, limit))

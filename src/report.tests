@@ -9,7 +9,7 @@ import ./reader
 
 pub fn findings_of(text: Str) -> List<Text> {
   agreed = reader.read_plan(text)
-  paragraphs(agreed, schedule.for_each_child(agreed))
+  paragraphs(agreed, schedule.for_each_child(agreed), doubts.find(agreed))
 }
 
 // March 2027 starts on a Monday.

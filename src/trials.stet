@@ -1,7 +1,7 @@
 // Tries each pick of each open year, as though it alone were recorded.
 import ./breaches
 import ./days { Stretch }
-import ./doubts
+import ./doubts { Doubt }
 import ./if_picked
 import ./notices { Notice }
 import ./picks { OpenYear }
@@ -10,7 +10,7 @@ import ./risks
 import ./ruling { Bid, Outcome }
 import ./runs { Run }
 import ./schedule { Grant, Night, Schedule }
-import ./tally { ChildNight }
+import ./tally { ChildNight, Tally }
 import ./terms { applies }
 
 // `risks` has the limits of which the pick would bring a new breach, once for each child whom it
@@ -246,7 +246,14 @@ fn outcome_with(
   decided
 }
 
-pub fn try_all(agreed: Plan, schedules: [Schedule], open: [OpenYear]) -> List<Tried> {
+pub fn try_all(
+  agreed: Plan,
+  schedules: [Schedule],
+  doubted: Tally<Doubt>,
+  open: [OpenYear],
+) -> List<Tried> {
+  proved require doubts.are_of(doubted, agreed)
+
   claim result.size == open.size
   claim every at in 0..open.size { result[at].is_of(open[at], agreed, schedules) }
 
@@ -263,7 +270,7 @@ pub fn try_all(agreed: Plan, schedules: [Schedule], open: [OpenYear]) -> List<Tr
 
   if open.is_empty() { return [] }
 
-  no_calendar = doubts.listed_as_no_calendar(agreed)
+  no_calendar = doubts.listed_as_no_calendar(doubted)
   baselines =
     List.filled_by(schedules.size, child => Baseline(agreed, child, schedules[child], no_calendar))
   open.map(each => try_year(agreed, schedules, baselines, each))

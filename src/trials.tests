@@ -7,7 +7,7 @@ import ./possible_conflicts
 import ./reader
 
 pub fn tried_in(agreed: Plan) -> List<Tried> {
-  try_all(agreed, schedule.for_each_child(agreed), picks.open_years(agreed))
+  try_all(agreed, schedule.for_each_child(agreed), doubts.find(agreed), picks.open_years(agreed))
 }
 
 const agreed_plan: Str = embed "../examples/agreed.plan"

@@ -137,8 +137,8 @@ fn hidden_by_cutting(draft: Draft, covers: Dates) -> List<Text> {
   }
 
   if doubts.find(whole).by_cause.has(:unclear_end(0)) { return [] }
-  reported =
-    possible_nights(cut).union(Set.of(doubts.listed_as_no_calendar(cut).map(at => at.night)))
+  no_calendar = doubts.listed_as_no_calendar(doubts.find(cut))
+  reported = possible_nights(cut).union(Set.of(no_calendar.map(at => at.night)))
   possible_nights(whole)
     .difference(reported)
     .map(night => "{draft_nights.date(draft.checked.first + night)} of {short.text()}")
