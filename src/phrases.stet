@@ -3,7 +3,7 @@ import time { Date, Month }
 import unicode
 import ./days { Day, Ordinal, Stretch, Weekday }
 import ./plan { Rule, Turn }
-import ./spans { Count, DayRule, Landmark, Period, Span }
+import ./spans { Count, DayRule, End, Landmark, Period, Span }
 
 pub data BadPhrase { message: Text }
 
@@ -56,14 +56,14 @@ fn span_from(start: DayRule, rest: [Str], periods: PeriodsByName) -> Span {
     ["through", ..] if periods.has(rest[1..].join(" ")) => {
       end = DayRule { landmark: :last_day_of(rest[1..].join(" ")) }
       check_end(start, end)
-      :through(start, end)
+      :between(start, End { word: :through, day: end })
     }
     ["through" | "until", ..] => {
       end = day_rule(rest[1..], periods) else fail not_a_day(rest[1..])
       check_end(start, end)
-      if rest[0] == "until" { return :until(start, end) }
+      if rest[0] == "until" { return :between(start, End { word: :until, day: end }) }
       check_not_same_weekday(start, end)
-      :through(start, end)
+      :between(start, End { word: :through, day: end })
     }
     else => fail BadPhrase {
       message: "\"{rest.join(" ")}\" is unclear: write \"through\" the last night, \"until\" the "
@@ -106,24 +106,20 @@ fn check_not_same_weekday(start: DayRule, last_night: DayRule) {
 // "Spring break until Monday" may mean the Monday in the break or the one after it, and so may
 // "Friday before spring break until Monday".
 fn check_whole_breaks(found: Span, start_phrase: Str, periods: PeriodsByName) {
-  (start, word, end, days_short) = match found {
-    :through(start, end) => (start, "through", end, 0)
-    :until(start, end) => (start, "until", end, 1)
-    else => return
-  }
-
-  weekday = end.weekday_alone() else return
+  :between(start, end) = found else return
+  weekday = end.day.weekday_alone() else return
   :first_day_of(name) = start.landmark else return
   lead = start_phrase.trim_suffix(name)
   if not (lead.is_empty() or lead.ends_with(" before ")) { return }
 
+  last_weekday = days.weekday(end.last_night(days.on_or_after(0, weekday)))
   for period in periods[name] {
     first_night = start.shift.apply(period.nights.first)
-    last_night = days.on_or_after(first_night + days_short, weekday) - days_short
+    last_night = days.on_or_after(first_night, last_weekday)
     if period.nights.size() > 1 and last_night < period.nights.last {
       place = if last_night < period.nights.first { "before" } else { "partway through" }
       back = lead.split(' ').map(each => Weekday.from_name(each)?.title else each).join(" ")
-      phrase = "{name} {word} {weekday.title}"
+      phrase = "{name} {end.word.name} {weekday.title}"
       fail BadPhrase {
         message: "these nights would end {place} the break that begins on "
           + "{days.date(period.nights.first)}: write \"{back}first day of {phrase}\" if that's "

@@ -34,10 +34,22 @@ pub data DayRule { landmark: Landmark, shift: Shift = :by_days(0) }
 
 pub type Part = whole | first_half | second_half
 
+// A stay has the night of the day that it runs `through`, but not of the one that it runs `until`.
+pub type EndWord = through | until
+
+pub data End { word: EndWord, day: DayRule }
+
+// The last night of a stay whose end falls on this day.
+pub fn End.last_night(self, day: Day) -> Day {
+  match @word {
+    :through => day
+    :until => day - 1
+  }
+}
+
 pub type Span =
   | lasting(start: DayRule, nights: Count)
-  | through(start: DayRule, last_night: DayRule)
-  | until(start: DayRule, handover: DayRule)
+  | between(start: DayRule, end: End)
   | period(Text, Part)
 
 // One time that a span comes round. `year` is that of the holiday or period that it starts from, so
@@ -52,7 +64,7 @@ data DayInYear { day: Day, year: Year }
 // Returns none unless the span comes every week.
 pub fn Span.weekly_start(self) -> Weekday? {
   start = match self {
-    :lasting(rule, _) | :through(rule, _) | :until(rule, _) => rule
+    :lasting(rule, _) | :between(rule, _) => rule
     :period(_, _) => return none
   }
 
@@ -91,7 +103,7 @@ pub fn DayRule.weekly_move(self) -> Int? {
 pub spec fn Span.uses_period(self, name: Text) -> Bool {
   match self {
     :lasting(start, _) => start.uses_period(name)
-    :through(start, end) | :until(start, end) => start.uses_period(name) or end.uses_period(name)
+    :between(start, end) => start.uses_period(name) or end.day.uses_period(name)
     :period(own, _) => own == name
   }
 }
@@ -105,7 +117,7 @@ pub fn Span.period_names(self) -> List<Text> {
 
   match self {
     :lasting(start, _) => start.period_names()
-    :through(start, end) | :until(start, end) => start.period_names() + end.period_names()
+    :between(start, end) => start.period_names() + end.day.period_names()
     :period(name, _) => [name]
   }
 }
@@ -130,8 +142,7 @@ pub fn Span.unroll(self, checked: Stretch, periods: [Period]) -> Unrolled {
       starts = start.days(years_around(checked, start.reach() + nights), periods)
       Unrolled { occurrences: starts.map(first => first.through(first.day + nights - 1)) }
     }
-    :through(start, end) => pair_up(start, end, 0, checked, periods)
-    :until(start, end) => pair_up(start, end, 1, checked, periods)
+    :between(start, end) => pair_up(start, end, checked, periods)
     :period(name, part) => Unrolled {
       occurrences: named(periods, name)
         .map(period => Occurrence { nights: part.of(period.nights), year: period.year() }),
@@ -145,7 +156,7 @@ pub fn Span.unroll(self, checked: Stretch, periods: [Period]) -> Unrolled {
 // The days on which the occurrences that belong to these years would start.
 pub fn Span.starts_in(self, years: [Year], periods: [Period]) -> List<Day> {
   starts = match self {
-    :lasting(start, _) | :through(start, _) | :until(start, _) => start.days(years, periods)
+    :lasting(start, _) | :between(start, _) => start.days(years, periods)
     :period(name, part) => named(periods, name)
       .map(period => DayInYear { day: part.of(period.nights).first, year: period.year() })
   }
@@ -161,21 +172,14 @@ data Start { day: Day, year: Year, own_last_night: Day? }
 // The days on which a span that runs from one day to another can start and end, both in order.
 data Marks { starts: List<Start>, last_nights: List<Day> }
 
-// A stay's last night is `days_short` days before its end.
-fn Marks.new(
-  start: DayRule,
-  end: DayRule,
-  days_short: Int,
-  checked: Stretch,
-  periods: [Period],
-) -> Marks {
-  years = years_around(checked, start.reach() + end.reach())
-  last_nights = end.days(years, periods).map(found => found.day - days_short)
-  is_in_step = start.landmark.beginning() == end.landmark.beginning()
+fn Marks.new(start: DayRule, end: End, checked: Stretch, periods: [Period]) -> Marks {
+  years = years_around(checked, start.reach() + end.day.reach())
+  last_nights = end.day.days(years, periods).map(found => end.last_night(found.day))
+  is_in_step = start.landmark.beginning() == end.day.landmark.beginning()
 
   // "Friday until Friday" ends in the next week, but a stay from a break's first day to its last
   // never ends in the next break.
-  spans_a_break = start.landmark is :first_day_of(_) and end.landmark is :last_day_of(_)
+  spans_a_break = start.landmark is :first_day_of(_) and end.day.landmark is :last_day_of(_)
   var starts = List<Start>()
   for at, first in start.days(years, periods) {
     has_own = is_in_step and (spans_a_break or first.day <= last_nights[at])
@@ -217,15 +221,9 @@ fn Marks.stay_from(self, first: Start) -> Occurrence? {
   Occurrence { nights: Stretch { first: first.day, last }, year: first.year }
 }
 
-fn pair_up(
-  start: DayRule,
-  end: DayRule,
-  days_short: Int,
-  checked: Stretch,
-  periods: [Period],
-) -> Unrolled {
-  marks = Marks(start, end, days_short, checked, periods)
-  can_miss_end = not is_plainly_ordered(start, end, days_short)
+fn pair_up(start: DayRule, end: End, checked: Stretch, periods: [Period]) -> Unrolled {
+  marks = Marks(start, end, checked, periods)
+  can_miss_end = not is_plainly_ordered(start, end)
   var occurrences = List<Occurrence>(), doubtful_starts = List<Day>()
   for first in marks.starts {
     if marks.stay_from(first) is some(stay) {
@@ -257,20 +255,20 @@ fn just_missed(last_night: Day, stay: Stretch) -> Bool {
 
 // Whether the words show that the stay goes most of the way round, as "August 1 through June 30"
 // does. "July 10 through July 5" is likelier to be a slip.
-fn is_plainly_ordered(start: DayRule, end: DayRule, days_short: Int) -> Bool {
-  if start.shift != :by_days(0) or end.shift != :by_days(0) { return false }
-  if start.landmark is :monthly(:first, _) and end.landmark is :monthly(:fourth | :last, _) {
+fn is_plainly_ordered(start: DayRule, end: End) -> Bool {
+  if start.shift != :by_days(0) or end.day.shift != :by_days(0) { return false }
+  if start.landmark is :monthly(:first, _) and end.day.landmark is :monthly(:fourth | :last, _) {
     return true
   }
 
-  :yearly(end_month, end_day) = end.landmark else return false
+  :yearly(end_month, end_day) = end.day.landmark else return false
   (month, day) = match start.landmark {
     :yearly(start_month, start_day) => (start_month, start_day)
     :once(found) => (days.date(found).month, days.date(found).day)
     else => return false
   }
 
-  month != end_month or (days_short == 0 and end_day == day - 1)
+  month != end_month or (end.word == :through and end_day == day - 1)
 }
 
 fn is_latest_start_by(day: Day, start: Day, next_start: Day?) -> Bool {

@@ -6,6 +6,10 @@ import ./phrases
 
 fn rule(landmark: Landmark, shift: Shift = :by_days(0)) -> DayRule { DayRule { landmark, shift } }
 
+fn through(start: DayRule, day: DayRule) -> Span { :between(start, End { word: :through, day }) }
+
+fn until(start: DayRule, day: DayRule) -> Span { :between(start, End { word: :until, day }) }
+
 fn unroll_2027(span: Span) -> Unrolled {
   span.unroll(dates.stretch("2027-01-01", "2027-12-31"), [
     Period { name: "summer", nights: dates.stretch("2027-06-17", "2027-08-22") },
@@ -22,13 +26,11 @@ fn in_2027(span: Span) -> List<Text> {
 
 test "`through` includes the night of its end, and `until` doesn't" {
   thanksgiving = rule(:yearly_weekday(:fourth, :thursday, 11))
-  expect in_2027(:through(thanksgiving, rule(:weekly(:sunday))))
-    == ["2027-11-25 2027-11-28 of 2027"]
-  expect in_2027(:until(thanksgiving, rule(:weekly(:sunday)))) == ["2027-11-25 2027-11-27 of 2027"]
-  expect in_2027(:through(thanksgiving, rule(:weekly(:thursday))))
+  expect in_2027(through(thanksgiving, rule(:weekly(:sunday)))) == ["2027-11-25 2027-11-28 of 2027"]
+  expect in_2027(until(thanksgiving, rule(:weekly(:sunday)))) == ["2027-11-25 2027-11-27 of 2027"]
+  expect in_2027(through(thanksgiving, rule(:weekly(:thursday))))
     == ["2027-11-25 2027-11-25 of 2027"]
-  expect in_2027(:until(thanksgiving, rule(:weekly(:thursday))))
-    == ["2027-11-25 2027-12-01 of 2027"]
+  expect in_2027(until(thanksgiving, rule(:weekly(:thursday)))) == ["2027-11-25 2027-12-01 of 2027"]
 }
 
 test "a stay that began before the dates checked is found, and keeps its year" {
@@ -40,7 +42,7 @@ test "a stay that began before the dates checked is found, and keeps its year" {
 }
 
 test "a stay that ended long before the dates checked isn't found" {
-  expect in_2027(:through(rule(:once(dates.day("2001-01-01"))), rule(:yearly(12, 31)))) == []
+  expect in_2027(through(rule(:once(dates.day("2001-01-01"))), rule(:yearly(12, 31)))) == []
 }
 
 test "a weekday before or after a day is never that day" {
@@ -66,20 +68,20 @@ test "halves share the middle night of an odd period, and none of an even one" {
 
 test "an end that's missing, or that came before the start this year, is doubtful" {
   summer = rule(:first_day_of("summer"))
-  expect unroll_2027(:through(summer, rule(:yearly(6, 30)))).doubtful_starts == []
+  expect unroll_2027(through(summer, rule(:yearly(6, 30)))).doubtful_starts == []
   end = each(rule(:yearly(6, 15)), rule(:first_day_of("winter")))
-  expect unroll_2027(:through(summer, end)).doubtful_starts == [dates.day("2027-06-17")]
+  expect unroll_2027(through(summer, end)).doubtful_starts == [dates.day("2027-06-17")]
 }
 
 test "a start from before the calendar begins doesn't run on to its first period" {
-  expect in_2027(:through(rule(:yearly(12, 20)), rule(:last_day_of("winter"))))
+  expect in_2027(through(rule(:yearly(12, 20)), rule(:last_day_of("winter"))))
     == ["2026-12-20 2027-01-09 of 2026"]
 }
 
 test "two days off in one week can both run until Monday" {
   days_off =
     ["2027-03-04", "2027-03-05"].map(day => Period { name: "off", nights: dates.stretch(day, day) })
-  span = Span.until(rule(:first_day_of("off")), rule(:weekly(:monday)))
+  span = until(rule(:first_day_of("off")), rule(:weekly(:monday)))
   found = span.unroll(dates.stretch("2027-01-01", "2027-12-31"), days_off).occurrences
   expect found.map(occurrence => occurrence.nights.size()) == [4, 3]
 }

@@ -17,21 +17,20 @@ pub fn Span.uncertain_nights(
   unknown: [UnknownRun],
 ) -> List<Stretch> {
   if not @period_names().has(name) { return [] }
-  (start, end, days_short) = match self {
+  (start, end) = match self {
     :period(_, part) => return part.possible_nights(name, periods, unknown)
-    :lasting(start, nights) => return start.possible_days(0, periods, unknown)
+    :lasting(start, nights) => return start.possible_days(periods, unknown)
       .filter(first => first.unknown.name == name)
       .map(first => Stretch { first: first.days.first, last: first.days.last + nights - 1 })
-    :through(start, end) => (start, end, 0)
-    :until(start, end) => (start, end, 1)
+    :between(start, end) => (start, end)
   }
 
-  marks = Marks(start, end, days_short, checked, periods)
-  ends = end.possible_days(days_short, periods, unknown)
+  marks = Marks(start, end, checked, periods)
+  ends = end.possible_last_nights(periods, unknown)
   var uncertain = List<Stretch>()
-  for first in start.possible_days(0, periods, unknown) {
+  for first in start.possible_days(periods, unknown) {
     if first.unknown.name != name { continue }
-    own_end = ends.first_where(last => is_own_break(start, first, end, last))?.days.last
+    own_end = ends.first_where(last => is_own_break(start, first, end.day, last))?.days.last
     last = own_end else marks.furthest_reach(first.days.last, ends)
     uncertain.push(Stretch { first: first.days.first, last: max(first.days.last, last) })
   }
@@ -70,13 +69,8 @@ fn Part.possible_nights(
   })
 }
 
-// The rule's days, moved back by `days_short`, for the breaks that would fit in the unknown dates.
-fn DayRule.possible_days(
-  self,
-  days_short: Int,
-  periods: [Period],
-  unknown: [UnknownRun],
-) -> List<Possible> {
+// The rule's days, for the breaks that would fit in the unknown dates.
+fn DayRule.possible_days(self, periods: [Period], unknown: [UnknownRun]) -> List<Possible> {
   (:first_day_of(name) | :last_day_of(name)) = @landmark else return []
   days_to_last = fewest_nights(name, periods) - 1
   with_room(unknown, name, days_to_last + 1).map(run => {
@@ -84,11 +78,15 @@ fn DayRule.possible_days(
     latest = earliest + run.dates.size() - 1 - days_to_last
     Possible {
       unknown: run,
-      days: Stretch {
-        first: @shift.apply(earliest) - days_short,
-        last: @shift.apply(latest) - days_short,
-      },
+      days: Stretch { first: @shift.apply(earliest), last: @shift.apply(latest) },
     }
+  })
+}
+
+fn End.possible_last_nights(self, periods: [Period], unknown: [UnknownRun]) -> List<Possible> {
+  @day.possible_days(periods, unknown).map(each => Possible {
+    ..each,
+    days: Stretch { first: @last_night(each.days.first), last: @last_night(each.days.last) },
   })
 }
 
