@@ -1,9 +1,11 @@
 // Reads the English phrases that name days and spans of nights.
+part ends
+
 import time { Date, Month }
 import unicode
 import ./days { Day, Ordinal, Stretch, Weekday }
 import ./plan { Rule, Turn }
-import ./spans { Count, DayRule, End, Landmark, Period, Span }
+import ./spans { Count, DayRule, End, EndWord, Landmark, Period, Span }
 
 pub data BadPhrase { message: Text }
 
@@ -25,21 +27,19 @@ pub fn span(text: Str, periods: PeriodsByName) -> Span {
   }
 
   words = phrase.words().list()
-  if day_rule(words, periods) is some(day) { return :lasting(day, 1) }
+  if written_day(words, periods) is some(day) { return :lasting(day.rule, 1) }
 
   // A period's name may have a joining word in it, so each one is tried.
   for at, word in words {
-    if is_joining_word(word) and day_rule(words[..at], periods) is some(start) {
-      found = span_from(start, words[at..], periods)
-      check_whole_breaks(found, words[..at].join(" "), periods)
-      return found
+    if is_joining_word(word) and written_day(words[..at], periods) is some(start) {
+      return span_from(start, words[at..], periods)
     }
   }
 
   fail not_a_day(words[..words.find_where(word => is_joining_word(word)) else words.size])
 }
 
-pub fn is_day(phrase: Str) -> Bool { day_rule(phrase.words().list(), Map()) is not none }
+pub fn is_day(phrase: Str) -> Bool { written_day(phrase.words().list(), Map()) is not none }
 
 fn is_joining_word(word: Str) -> Bool { word is "for" | "through" | "until" | "to" }
 
@@ -50,114 +50,57 @@ fn not_a_day(words: [Str]) -> BadPhrase {
   }
 }
 
-fn span_from(start: DayRule, rest: [Str], periods: PeriodsByName) -> Span {
-  match rest {
-    ["for", number, "night" | "nights"] => :lasting(start, count(number))
-    ["through", ..] if periods.has(rest[1..].join(" ")) => {
-      end = DayRule { landmark: :last_day_of(rest[1..].join(" ")) }
-      check_end(start, end)
-      :between(start, End { word: :through, day: end })
-    }
-    ["through" | "until", ..] => {
-      end = day_rule(rest[1..], periods) else fail not_a_day(rest[1..])
-      check_end(start, end)
-      if rest[0] == "until" { return :between(start, End { word: :until, day: end }) }
-      check_not_same_weekday(start, end)
-      :between(start, End { word: :through, day: end })
-    }
-    else => fail BadPhrase {
-      message: "\"{rest.join(" ")}\" is unclear: write \"through\" the last night, \"until\" the "
-        + "day of the handover, or \"for 3 nights\"",
-    }
+fn span_from(start: WrittenDay, rest: [Str], periods: PeriodsByName) -> Span {
+  if rest is ["for", number, "night" | "nights"] { return :lasting(start.rule, count(number)) }
+
+  word = EndWord.from_name(rest[0]) else fail BadPhrase {
+    message: "\"{rest.join(" ")}\" is unclear: write \"through\" the last night, \"until\" the "
+      + "day of the handover, or \"for 3 nights\"",
   }
+
+  end = End { word, day: end_day(word, rest[1..], periods) }
+  check_end(start, end, periods)
+  :between(start.rule, end)
 }
 
-// Refuses an end that can't be matched with each start, since the stay would take another's.
-fn check_end(start: DayRule, end: DayRule) {
-  if end.landmark is :yearly(2, 29) | :yearly_weekday(:fifth, _, _) | :monthly(:fifth, _) {
-    fail BadPhrase { message: "the nights can't end on a day that doesn't always come" }
-  }
+// After "through", a break's name alone is its last day.
+fn end_day(word: EndWord, words: [Str], periods: PeriodsByName) -> DayRule {
+  name = words.join(" ")
+  if word == :through and periods.has(name) { return DayRule { landmark: :last_day_of(name) } }
+  written_day(words, periods)?.rule else fail not_a_day(words)
+}
 
-  if times_a_year(end.landmark) < times_a_year(start.landmark) {
-    fail BadPhrase {
-      message: "the nights start more often than they end: to keep them to some dates, use \"only:\"",
+// A day, with what its rule doesn't keep of how it was written.
+data WrittenDay {
+  rule: DayRule,
+  shift_words: List<Text>,   // such as "friday" and "before", if it's moved
+  is_from_name_alone: Bool,  // as in "spring break", but not "first day of spring break"
+}
+
+fn written_day(words: [Str], periods: PeriodsByName) -> WrittenDay? {
+  if landmark(words, periods) is some(found) {
+    return WrittenDay {
+      rule: DayRule { landmark: found },
+      shift_words: [],
+      is_from_name_alone: periods.has(words.join(" ")),
     }
   }
-
-  if not is_week_clear(start, end) {
-    fail BadPhrase {
-      message: "it's unclear which week the nights end in: count them, as in \"for 10 nights\"",
-    }
-  }
-}
-
-// "Every Friday through Friday" would be one night, where a week is likelier to be meant.
-fn check_not_same_weekday(start: DayRule, last_night: DayRule) {
-  weekday = last_night.weekday_alone() else return
-  if start.fixed_weekday() == weekday {
-    day = weekday.title
-    fail BadPhrase {
-      message: "these nights start on a {day}, so \"through {day}\" is just that night: for a week "
-        + "write \"until {day}\", or \"for 8 nights\" to include the next {day}",
-    }
-  }
-}
-
-// "Spring break until Monday" may mean the Monday in the break or the one after it, and so may
-// "Friday before spring break until Monday".
-fn check_whole_breaks(found: Span, start_phrase: Str, periods: PeriodsByName) {
-  :between(start, end) = found else return
-  weekday = end.day.weekday_alone() else return
-  :first_day_of(name) = start.landmark else return
-  lead = start_phrase.trim_suffix(name)
-  if not (lead.is_empty() or lead.ends_with(" before ")) { return }
-
-  last_weekday = days.weekday(end.last_night(days.on_or_after(0, weekday)))
-  for period in periods[name] {
-    first_night = start.shift.apply(period.nights.first)
-    last_night = days.on_or_after(first_night, last_weekday)
-    if period.nights.size() > 1 and last_night < period.nights.last {
-      place = if last_night < period.nights.first { "before" } else { "partway through" }
-      back = lead.split(' ').map(each => Weekday.from_name(each)?.title else each).join(" ")
-      phrase = "{name} {end.word.name} {weekday.title}"
-      fail BadPhrase {
-        message: "these nights would end {place} the break that begins on "
-          + "{days.date(period.nights.first)}: write \"{back}first day of {phrase}\" if that's "
-          + "meant, or else \"{back}{phrase} after {name}\"",
-      }
-    }
-  }
-}
-
-// Every Monday is "1 week after Monday", unless that's counted from the stay's own Monday.
-fn is_week_clear(start: DayRule, end: DayRule) -> Bool {
-  end_move = end.weekly_move() else return true
-  end_move.abs() < 7
-    or (start.landmark == end.landmark and start.weekly_move() is some(move) and move < end_move)
-}
-
-fn times_a_year(landmark: Landmark) -> Int {
-  match landmark {
-    :once(_) => 0
-    :yearly(_, _) | :yearly_weekday(_, _, _) | :easter | :first_day_of(_) | :last_day_of(_) => 1
-    :monthly(_, _) => 12
-    :weekly(_) => 52
-  }
-}
-
-fn day_rule(words: [Str], periods: PeriodsByName) -> DayRule? {
-  if landmark(words, periods) is some(found) { return DayRule { landmark: found } }
 
   at = try words.find_where(word => word is "before" | "after")
   is_after = words[at] == "after"
   name = words[at + 1..].join(" ")
-  from: Landmark = if is_after and periods.has(name) {
+  is_from_name_alone = periods.has(name)
+  from: Landmark = if is_after and is_from_name_alone {
     :last_day_of(name)
   } else {
     try landmark(words[at + 1..], periods)
   }
 
-  DayRule { landmark: from, shift: try shift(words[..at], is_after) }
+  WrittenDay {
+    rule: DayRule { landmark: from, shift: try shift(words[..at], is_after) },
+    shift_words: words[..at + 1].map(word => Text(word)),
+    is_from_name_alone,
+  }
 }
 
 fn shift(words: [Str], is_after: Bool) -> spans.Shift? {
