@@ -13,20 +13,14 @@ pub fn pick_paragraphs(agreed: Plan, tried: [Tried]) -> List<Text> {
 }
 
 fn no_room(agreed: Plan, clause: ClauseId, tried: [Tried]) -> Text? {
-  pick = agreed.pick_of(clause)
-  without_room = tried
-    .filter(each => each.trials.all(trial => pick.is_within_limits and not trial.risks.is_empty()))
-    .map(each => each.open)
-  if without_room.is_empty() { return none }
-
+  found = try pick_findings.no_room(agreed, clause, tried)
+  length = agreed.pick_of(clause).nights.with_noun("night")
   paragraph = "NO ROOM TO PICK in {wording.clause(agreed, clause)}\n"
-    + "  A stay of {pick.nights.with_noun("night")} can't be picked in {years(without_room)}.\n"
-  uncovered = doubts.uncovered_dates(agreed, agreed.clauses[clause])
-  unsure =
-    without_room.filter(open => not days.common([days.of_year(open.year)], uncovered).is_empty())
-  if unsure.is_empty() { return paragraph }
+    + "  A stay of {length} can't be picked in {wording.years(found.years)}.\n"
+  if found.uncovered_years.is_empty() { return paragraph }
 
-  "{paragraph}  The calendars don't cover all of {years(unsure)}, so there may be room.\n"
+  uncovered = wording.years(found.uncovered_years)
+  "{paragraph}  The calendars don't cover all of {uncovered}, so there may be room.\n"
 }
 
 fn possible_conflict(agreed: Plan, pair: Pair, nights: [ChildNight]) -> Text {
@@ -42,20 +36,12 @@ fn possible_conflict(agreed: Plan, pair: Pair, nights: [ChildNight]) -> Text {
 }
 
 fn risky_picks(agreed: Plan, clause: ClauseId, tried: [Tried]) -> List<Text> {
-  var found = List<Text>()
-  if agreed.pick_of(clause).is_within_limits { return found }
-
-  for id, limit in agreed.limits {
-    risky = tried.flat_map(each => each.trials.filter(trial => trial.risks.has(id)))
-    if risky.is_empty() { continue }
-    found.push(
-      "RISKY PICK in {wording.clause(agreed, clause)}\n"
-        + "  Picks from these first nights break \"{wording.limit(limit.rule)}\":\n"
-        + first_nights(risky)
-    )
-  }
-
-  found
+  pick_findings.risky(agreed, clause, tried).map(found => {
+    limit = wording.limit(agreed.limits[found.limit].rule)
+    "RISKY PICK in {wording.clause(agreed, clause)}\n"
+      + "  Picks from these first nights break \"{limit}\":\n"
+      + first_nights(found.trials)
+  })
 }
 
 // Has a paragraph for each open year, which says what can be booked.
@@ -82,10 +68,11 @@ fn first_nights(listed: [Trial]) -> Text {
 }
 
 fn still_to_be_picked(agreed: Plan, open: [OpenYear]) -> Text {
-  open
-    .group_by(each => each.clause)
-    .map((clause, own) => "Still to be picked: {wording.clause(agreed, clause)} in {years(own)}.\n")
-    .join("")
-}
+  var lines = ""
+  for clause, own in open.group_by(each => each.clause) {
+    years = wording.years(own.map(each => each.year))
+    lines.add("Still to be picked: {wording.clause(agreed, clause)} in {years}.\n")
+  }
 
-fn years(open: [OpenYear]) -> Text { wording.listed(open.map(each => "{each.year}")) }
+  lines
+}

@@ -5,6 +5,7 @@ import ./breaches { Breach }
 import ./days { Stretch }
 import ./doubts { Doubt }
 import ./findings { Pair }
+import ./pick_findings
 import ./picks { OpenYear }
 import ./plan { ChildId, Limit, Plan, Rule }
 import ./possible_conflicts

@@ -1,5 +1,5 @@
 // How dates, names and lists are written for the parents.
-import ./days { Day, Stretch }
+import ./days { Day, Stretch, Year }
 import ./plan { Plan, Rule }
 import ./ruling { ClauseId, Parent }
 import ./runs { Run }
@@ -19,6 +19,8 @@ pub fn dates(agreed: Plan, run: Run) -> Text {
     last: agreed.checked.first + run.end - 1,
   })
 }
+
+pub fn years(in_order: [Year]) -> Text { listed(in_order.map(year => "{year}")) }
 
 pub fn limit(rule: Rule) -> Text {
   match rule {
