@@ -7,20 +7,21 @@ import ./ruling { Bid, ClauseId, Parent }
 import ./schedule
 import ./spans { Occurrence, Period, Span, UnknownRun }
 
-// A year whose pick is still to be made. `stays` has the possible whole picks, in order. Any stay
-// that can be recorded for the year is inside one of those, or one of `shorter_stays`.
+// A year whose pick is still to be made. `stays` has the possible whole picks, in order, and
+// `longest_shorter_stays` the shorter ones that aren't inside another. So any stay that can be
+// recorded for the year is inside one of these.
 pub data OpenYear {
   clause: ClauseId,
   year: Year,
   parent: Parent,
   stays: List<Stretch>,
-  shorter_stays: List<Stretch>,
+  longest_shorter_stays: List<Stretch>,
 }
 
 pub fn OpenYear.bid(self) -> Bid { Bid { clause: @clause, parent: @parent } }
 
 pub spec fn OpenYear.has_stay(self, stay: Stretch) -> Bool {
-  @stays.has(stay) or @shorter_stays.has(stay)
+  @stays.has(stay) or @longest_shorter_stays.has(stay)
 }
 
 // Returns them in order of clause, and then of year.
@@ -40,7 +41,7 @@ pub fn open_years(agreed: Plan) -> List<OpenYear> {
         year,
         parent: share.parent,
         stays: own.filter(stay => stay.size() == pick.nights),
-        shorter_stays: own.filter(stay => stay.size() < pick.nights),
+        longest_shorter_stays: own.filter(stay => stay.size() < pick.nights),
       })
     }
   }
@@ -109,7 +110,10 @@ fn longest_stays(
           stay = Stretch { first, last: min(first + pick.nights - 1, run.last) }
           if stay.size() <= taken[first - dates.first] { continue }
           taken[first - dates.first] = stay.size()
-          if stays.last()?.last != stay.last { stays.push(stay) }
+
+          // Near the end of a run, each stay is cut off on the same night as the one before it.
+          is_inside_previous = stays.last() is some(previous) and previous.last == stay.last
+          if not is_inside_previous { stays.push(stay) }
         }
       }
     }

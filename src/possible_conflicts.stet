@@ -214,7 +214,7 @@ fn nights_offered(bid: Bid, open: [OpenYear], checked: Stretch) -> List<Bool> {
   claim every night in 0..result.size { result[night] == has_day(bid, open, checked.first + night) }
 
   own = open.filter(each => each.bid() == bid)
-  schedule.flags(own.flat_map(each => each.stays + each.shorter_stays), checked)
+  schedule.flags(own.flat_map(each => each.stays + each.longest_shorter_stays), checked)
 }
 
 // Whether the bids would collide as the pair, if they were both among those made.
