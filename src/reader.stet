@@ -5,7 +5,7 @@ import ./days
 import ./outline { Line, Mistake, Section }
 import ./phrases { PeriodsByName }
 import ./picks
-import ./plan { Calendar, Clause, Limit, Pick, Plan, Share }
+import ./plan { Calendar, ChildId, Clause, Limit, Pick, Plan, Share }
 import ./ruling { Parent, Priority }
 import ./spans { Occurrence, Period, Span }
 import ./splits
@@ -14,9 +14,17 @@ const headings: [Str] = ["parents", "children", "check", "calendar", "clause", "
 const clause_keys: [Str] = ["nights", "with", "for", "only", "except", "pick", "starting", "picked"]
 
 pub fn read_plan(text: Str) -> Plan {
-  claim if succeeds { has_whole_breaks(result) }
+  claim if succeeds { has_no_split_break(result) }
 
   sections = outline.sections(text)
+  var agreed = read_sections(sections)
+  check_no_break_is_split(agreed, headed(sections, "calendar"))
+  record_picks(edit agreed, headed(sections, "clause"))
+  agreed
+}
+
+// Reads all but the `picked:` lines.
+fn read_sections(sections: [Section]) -> Plan {
   for section in sections { section.heading.check_key(headings) }
 
   parents_line = single_line(sections, "parents")
@@ -38,7 +46,7 @@ pub fn read_plan(text: Str) -> Plan {
 
   priorities = read_priorities(headed(sections, "priority"), clause_names)
   limits = headed(sections, "limit").map(section => read_limit(section, vocabulary))
-  var agreed = Plan {
+  Plan {
     parents: [first, second],
     children: children.names,
     checked,
@@ -47,16 +55,16 @@ pub fn read_plan(text: Str) -> Plan {
     calendars,
     limits,
   }
+}
 
-  check_no_break_is_split(agreed, headed(sections, "calendar"), children)
+// Where a pick can start depends on the rest of the plan, so the `picked:` lines are read last.
+fn record_picks(edit agreed: Plan, clauses: [Section]) {
+  claim agreed.children == old agreed.children and agreed.calendars == old agreed.calendars
 
-  // Where a pick can start depends on the calendars, so these lines are read last.
-  for id, section in headed(sections, "clause") {
+  for id, section in clauses {
     picked = read_picked(section.lines("picked"), agreed, agreed.clauses[id])
     if edit agreed.clauses[id].pick is some(pick) { pick.picked = picked }
   }
-
-  agreed
 }
 
 fn headed(sections: [Section], key: Str) -> List<Section> {
@@ -98,21 +106,21 @@ fn read_period(line: Line) -> Period {
   Period { name: line.key, nights: line.parse(phrases.stretch) }
 }
 
-spec fn has_whole_breaks(agreed: Plan) -> Bool {
+spec fn has_no_split_break(agreed: Plan) -> Bool {
   every child in 0..agreed.children.size {
     agreed.periods_of(child) returns _ and splits.are_all_whole(agreed.periods_of(child))
   }
 }
 
-fn check_no_break_is_split(agreed: Plan, calendars: [Section], children: Names) {
-  claim succeeds == has_whole_breaks(agreed)
+fn check_no_break_is_split(agreed: Plan, calendars: [Section]) {
+  claim succeeds == has_no_split_break(agreed)
 
   for child in 0..agreed.children.size {
     (one, other) = splits.find(agreed.periods_of(child)) else continue
-    lines = calendars
-      .filter(section => children.chosen_by(section.lines("for")).has(child))
-      .flat_map(period_lines)
-    numbers = (line_number_of(one, lines), line_number_of(other, lines))
+    numbers = (
+      line_number_of(one, child, agreed.calendars, calendars),
+      line_number_of(other, child, agreed.calendars, calendars),
+    )
     how_near = match one.nights.nights_between(other.nights) {
       0 => "touches or overlaps"
       nights => "is only {nights.with_noun("night")} from"
@@ -126,8 +134,21 @@ fn check_no_break_is_split(agreed: Plan, calendars: [Section], children: Names) 
   }
 }
 
-fn line_number_of(period: Period, lines: [Line]) -> Int {
-  lines.first_where(line => read_period(line) == period)?.number else panic("it was read from one")
+// The first line that lists the break for the child. The calendars are in the order of their
+// sections, and each one's breaks in the order of its lines.
+fn line_number_of(
+  period: Period,
+  child: ChildId,
+  calendars: [Calendar],
+  sections: [Section],
+) -> Int {
+  for at, calendar in calendars {
+    if calendar.children.has(child) and calendar.periods.find(period) is some(place) {
+      return period_lines(sections[at])[place].number
+    }
+  }
+
+  panic("it was read from one of the child's calendars")
 }
 
 // The names that a clause or a limit can refer to.
