@@ -2,7 +2,6 @@
 // this runs.
 import ./breaches { Breach, breaks }
 import ./findings { Pair }
-import ./limits
 import ./plan { ChildId, Clause, Limit, Plan }
 import ./ruling { Bid, ClauseId, Outcome, Parent }
 import ./schedule { Schedule }

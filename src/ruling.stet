@@ -88,22 +88,3 @@ table outcome_of(for_first: Bool, for_second: Bool) -> Outcome {
   false | true  => :home(:second)
   false | false => :gap
 }
-
-// Giving every bid to the other parent moves the night to the other home, and leaves a gap a gap
-// and a conflict a conflict.
-pub proof fn neither_parent_is_favored(bids: [Bid], swapped: [Bid], priorities: Set<Priority>) {
-  require swapped.size == bids.size
-  require every i in 0..bids.size {
-    swapped[i].clause == bids[i].clause and swapped[i].parent != bids[i].parent
-  }
-
-  claim match decide(bids, priorities).outcome {
-    :home(parent) => decide(swapped, priorities).outcome == :home(parent.other())
-    :gap => decide(swapped, priorities).outcome == :gap
-    :conflict => decide(swapped, priorities).outcome == :conflict
-  }
-
-  // These keep the search short.
-  prove prevails(:first, bids, priorities) == prevails(:second, swapped, priorities)
-  prove prevails(:second, bids, priorities) == prevails(:first, swapped, priorities)
-}

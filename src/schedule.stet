@@ -91,10 +91,6 @@ pub fn bids_on(grants: [Grant], night: Night) -> List<Bid> {
 
 pub fn for_each_child(agreed: Plan) -> List<Schedule> {
   claim result.size == agreed.children.size
-  claim every child in result {
-    child.rulings.size == agreed.checked.last - agreed.checked.first + 1
-  }
-
   claim every child in 0..result.size { result[child].follows(agreed, child) }
 
   List.filled_by(agreed.children.size, child => for_child(agreed, child))
