@@ -130,7 +130,7 @@ type Cover = Map<Year, List<Stretch>>
 fn cover(clause: Clause, dates: Stretch, periods: [Period]) -> Cover {
   allowed = days.common(
     kept_to(clause.only, dates, periods),
-    days.outside(nights_in(clause.except, dates, periods)),
+    days.outside(stretches_of(clause.except, dates, periods)),
   )
 
   in_turn = schedule.unroll(clause.nights, dates, periods)
@@ -151,9 +151,9 @@ fn years_in(covers: [Cover]) -> List<Year> {
 // The runs of the dates that are in any of the spans, or all of the dates if there are no spans.
 fn kept_to(listed: [Span], dates: Stretch, periods: [Period]) -> List<Stretch> {
   if listed.is_empty() { return [dates] }
-  days.common([dates], days.joined(nights_in(listed, dates, periods)))
+  days.common([dates], days.joined(stretches_of(listed, dates, periods)))
 }
 
-fn nights_in(listed: [Span], dates: Stretch, periods: [Period]) -> List<Stretch> {
+fn stretches_of(listed: [Span], dates: Stretch, periods: [Period]) -> List<Stretch> {
   schedule.unroll(listed, dates, periods).map(found => found.nights)
 }

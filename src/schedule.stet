@@ -161,10 +161,10 @@ fn grants_of(id: ClauseId, clause: Clause, checked: Stretch, periods: [Period]) 
   }
 
   occurrences = unroll(clause.nights, checked, periods)
-  is_within = nights_in(unroll(clause.only, checked, periods), :always, checked)
-  is_excepted = nights_in(unroll(clause.except, checked, periods), :always, checked)
+  is_within = flags_in_turn(unroll(clause.only, checked, periods), :always, checked)
+  is_excepted = flags_in_turn(unroll(clause.except, checked, periods), :always, checked)
   clause.shares.map(share => {
-    is_turn = nights_in(occurrences, share.turn, checked)
+    is_turn = flags_in_turn(occurrences, share.turn, checked)
     Grant {
       bid: Bid { clause: id, parent: share.parent },
       applies: List.filled_by(checked.size(), night => {
@@ -189,7 +189,7 @@ pub fn unroll(listed: [Span], checked: Stretch, periods: [Period]) -> List<Occur
   listed.flat_map(span => span.unroll(checked, periods).occurrences)
 }
 
-fn nights_in(occurrences: [Occurrence], turn: Turn, checked: Stretch) -> List<Bool> {
+fn flags_in_turn(occurrences: [Occurrence], turn: Turn, checked: Stretch) -> List<Bool> {
   claim result.size == checked.last - checked.first + 1
   claim every night in 0..result.size {
     result[night] == any found in occurrences {

@@ -12,7 +12,13 @@ pub spec fn occurs(found: Occurrence, listed: [Span], checked: Stretch, periods:
 }
 
 // Whether one of the spans has this day, in an occurrence that falls in the turn.
-spec fn reaches(listed: [Span], turn: Turn, checked: Stretch, periods: [Period], day: Int) -> Bool {
+spec fn has_day_in_turn(
+  listed: [Span],
+  turn: Turn,
+  checked: Stretch,
+  periods: [Period],
+  day: Int,
+) -> Bool {
   any found: Occurrence {
     occurs(found, listed, checked, periods)
       and found.nights.first <= day <= found.nights.last
@@ -41,10 +47,10 @@ pub spec fn gives(
   }
 
   (any share in clause.shares {
-    share.parent == parent and reaches(clause.nights, share.turn, checked, periods, day)
+    share.parent == parent and has_day_in_turn(clause.nights, share.turn, checked, periods, day)
   })
-    and (clause.only.is_empty() or reaches(clause.only, :always, checked, periods, day))
-    and not reaches(clause.except, :always, checked, periods, day)
+    and (clause.only.is_empty() or has_day_in_turn(clause.only, :always, checked, periods, day))
+    and not has_day_in_turn(clause.except, :always, checked, periods, day)
 }
 
 // Whether the bid's clause is for this child, and by their calendars gives the night to its parent.

@@ -140,7 +140,7 @@ fn Room.spread(self, marked: [Stretch], before: Int, after: Int) -> List<Stretch
 fn Breaks.line_changes(self, clause: Clause, pick: Pick, dates: Stretch) -> List<LineChanges> {
   apart = @kept_apart()
   giving = clause.nights + clause.only
-  excepted = days.joined(nights_in(clause.except, dates, @listed))
+  excepted = days.joined(stretches_of(clause.except, dates, @listed))
   spans.names_in(clause.spans()).map(name => LineChanges {
     child: @child,
     name,
@@ -214,7 +214,7 @@ fn Breaks.could_move(self, stay: Occurrence, clause: Clause) -> List<Text> {
   })
 
   past_new_year = clause.nights.filter(span => {
-    stay.nights.last > year.last and not nights_in([span], stay.nights, @listed).is_empty()
+    stay.nights.last > year.last and not stretches_of([span], stay.nights, @listed).is_empty()
   })
 
   spans.names_in(clause.nights).filter(name => {
