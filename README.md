@@ -1,21 +1,66 @@
 # Gaps in a Parenting Plan
 
-`plan-gaps` unrolls a shared parenting agreement over the coming years. It reports the nights on
-which its clauses collide, leave a child without a home, or break the parents' own limits.
+`plan-gaps` is for two parents who want to catch the ambiguities in their parenting agreement before
+those become arguments. You write the agreement's clauses in a text file, and it works out where
+each child sleeps on every night of the coming years. It reports the nights on which the clauses
+collide, leave a child without a home, or break your own limits. It never settles a conflict unless
+you've stated a priority.
+
+## A first plan
+
+This is [examples/short.plan](examples/short.plan):
+
+    parents: Alex, Sam
+    children: Mia
+    check: 2027-11-15 through 2027-12-02
+
+    clause: School nights
+      nights: every Monday through Thursday
+      with: Alex
+
+    clause: Weekends
+      nights: every Friday through Saturday
+      with: Sam
+
+    clause: Thanksgiving
+      nights: fourth Thursday of November
+      with: Sam
+
+Build the program and check the plan, from the project's top folder:
 
     stet build
-    tmp/main examples/draft.plan             # the findings
-    tmp/main examples/agreed.plan --nights   # where each child spends every night, too
-    tmp/main our.plan --picks                # which vacation weeks can be booked, too
+    tmp/main examples/short.plan
 
-Each pair of clauses is reported once, with all its dates. This is the first of
-[the draft's findings](examples/draft.findings):
+It prints this report:
 
-    CONFLICT between "Weekends" and "Thanksgiving"
+    CONFLICT between "School nights" and "Thanksgiving"
       They give these nights to different homes, and neither has priority.
-      Mia and Leo, 6 nights:
-        Fri 2027-11-26 through Sun 2027-11-28,
-        Fri 2029-11-23 through Sun 2029-11-25
+      Mia, 1 night:
+        Thu 2027-11-25
+
+    GAP between "School nights" and "Weekends"
+      No clause gives these nights a home.
+      Mia, 2 nights:
+        Sun 2027-11-21, Sun 2027-11-28
+
+    Checked the nights of Mon 2027-11-15 through Thu 2027-12-02.
+      Mia: 11 with Alex, 4 with Sam, 2 unassigned, 1 in conflict
+    2 findings.
+
+Both parents have Thanksgiving, and nobody has the Sundays. To mend the plan, change
+`through Saturday` to `through Sunday`, and add the line `priority: Thanksgiving > School nights`.
+The report then ends with "No findings."
+
+For a fuller agreement, see [a three-year draft](examples/draft.plan),
+[its findings](examples/draft.findings) and [the plan that mends them](examples/agreed.plan).
+Add `--nights` to see where each child spends every night, and so how a plan was read:
+
+    tmp/main examples/agreed.plan --nights
+
+## Reading the report
+
+Each pair of clauses is reported once, with all its dates. These are the kinds of finding, of which
+the last three are about [picks](#picking-vacation-weeks):
 
 | Finding | Meaning |
 |-|-|
@@ -116,14 +161,59 @@ Two ways to end on a weekday are refused, in a clause or a limit, since they'd l
   `until Friday` or `for 8 nights`. `July 4 through Sunday` is fine, and is one night in a year when
   July 4 is a Sunday.
 
-**Picks** are for terms such as "up to two weeks in summer, by notice".
+**Picks** are for terms such as "up to two weeks in summer, by notice". In
+[examples/vacation.plan](examples/vacation.plan), Sam has picked the weeks for 2027, but not yet
+those for 2028:
+
+    parents: Alex, Sam
+    children: Mia
+    check: 2027-01-01 through 2028-12-31
+
+    clause: School nights
+      nights: every Monday through Thursday
+      with: Alex
+
+    clause: Weekends
+      nights: every Friday until Monday
+      with: Sam, every other week from 2027-01-01
+      with: Alex, every other week from 2027-01-08
 
     clause: Vacation
       nights: summer break
       pick: 14 nights
       starting: every Friday
-      picked: 2028-07-07
+      picked: 2027-07-09
       with: Sam
+
+    priority: Vacation > School nights, Weekends
+
+    limit: at most 14 nights apart
+
+    calendar: Oak School
+      covers: 2027-01-01 through 2028-12-31
+      summer break: 2027-06-19 through 2027-08-08
+      summer break: 2028-06-17 through 2028-08-06
+
+Add `--picks` to see which weeks can be booked:
+
+    tmp/main examples/vacation.plan --picks
+
+It prints this report:
+
+    Picks of "Vacation" in 2028, for Sam: 3 of 5 clear
+        Fri 2028-06-23, Fri 2028-07-07, Fri 2028-07-21
+
+    RISKY PICK in "Vacation"
+      Picks from these first nights break "at most 14 nights apart":
+        Fri 2028-06-30, Fri 2028-07-14
+
+    Checked the nights of Fri 2027-01-01 through Sun 2028-12-31.
+      Mia: 561 with Alex, 170 with Sam, 0 unassigned, 0 in conflict
+    Still to be picked: "Vacation" in 2028.
+    1 finding.
+
+Two of the five Fridays would run on into Sam's own weekend, which makes 17 nights away from Alex.
+If Sam picks July 7, add `picked: 2028-07-07` to the clause, and there are no findings.
 
 | Line | Meaning |
 |-|-|

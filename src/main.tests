@@ -101,6 +101,32 @@ test "the mended example has no findings" with scenarios {
   with_plan(agreed_plan, () => { expect run_command("plan").exit_code == 0 })
 }
 
+const readme: Str = embed "../README.md"
+const short_plan: Str = embed "../examples/short.plan"
+const vacation_plan: Str = embed "../examples/vacation.plan"
+
+// Whether README.md has the text as a whole indented block.
+fn is_shown(text: Str) -> Bool {
+  lines = text.lines().map(line => if line.is_empty() { "\n" } else { "    {line}\n" })
+  readme.contains(":\n\n{lines.join("")}\n")
+}
+
+test "README.md shows its plans, their commands and their reports as they are" with scenarios {
+  (text, name, options) = each((short_plan, "short", ""), (vacation_plan, "vacation", " --picks"))
+  expect is_shown(text)
+  expect readme.contains("    tmp/main examples/{name}.plan{options}\n")
+  with_plan(text, () => { expect is_shown(run_command("plan{options}").stdout) })
+}
+
+test "README.md's plans have no findings once they're mended as it says" with scenarios {
+  text = each(
+    short_plan.replace("through Saturday", "through Sunday")
+      + "priority: Thanksgiving > School nights",
+    vacation_plan.replace("picked: 2027-07-09", "picked: 2027-07-09\n  picked: 2028-07-07"),
+  )
+  with_plan(text, () => { expect run_command("plan").exit_code == 0 })
+}
+
 test "--picks adds nothing for a plan that has none" with scenarios {
   with_plan(draft_plan, () => { expect run_command("plan --picks") == run_command("plan") })
 }
