@@ -35,7 +35,6 @@ Reading a plan:
   paragraph separator, or a mark of text direction. But at either end of a line, a form feed, a
   vertical tab, a carriage return, a next-line character (U+0085) or one of those separators is
   taken as a space, so at the start it indents the line.
-- Priorities that run in a circle, however long, are refused as a contradiction.
 - A split break is refused even if nothing uses its name, or it's outside the dates checked.
 
 Days and ends:

@@ -87,6 +87,7 @@ and 3 if the output was lost.
 
 A plan is a text file. Details are indented under their heading, headings come in any order, and a
 line that starts with `#` is a comment. **A date stands for the night that begins that evening.**
+`check:` gives the dates to look at. This plan has every kind of heading:
 
     parents: Alex, Sam
     children: Mia, Leo
@@ -116,27 +117,24 @@ line that starts with `#` is a comment. **A date stands for the night that begin
       winter break: 2027-12-18 through 2028-01-02
       teacher day: 2028-02-18
 
-**Clauses.** Each of these lines may be repeated.
+**Clauses** say who has which nights. Each of these lines may be repeated.
 
 | Line | Meaning |
 |-|-|
-| `nights:` | The nights that the clause covers. |
-| `with:` | A parent, alone or with `, in odd years`, `, in even years`, `, every other week from DATE` or `, every 3 weeks from DATE`. DATE is the first night of their first turn. |
-| `only:`, `except:` | Nights to keep to, or to leave out, as in `only: summer break`. |
-| `for:` | The children, if it isn't for all of them. |
-
-A holiday or a break belongs wholly to the year in which it begins, so it doesn't change hands at
-New Year. That goes by `nights:`, so weekends with `only: winter break` each have their own year.
+| `nights:` | These are the nights that the clause covers. |
+| `with:` | This names a parent, alone or with `, in odd years`, `, in even years`, `, every other week from DATE` or `, every 3 weeks from DATE`. DATE is the first night of their first turn. |
+| `only:`, `except:` | These are nights to keep to, or to leave out, as in `only: summer break`. |
+| `for:` | This names the children, if the clause isn't for all of them. |
 
 **Nights** are written in one of these ways. "Friday to Sunday" is refused, since people read it
 both ways.
 
 | Nights | Meaning |
 |-|-|
-| `DAY`, `DAY for 3 nights` | That night, or that many from it. |
+| `DAY`, `DAY for 3 nights` | This is that night, or that many from it. |
 | `DAY through DAY` | The second day's night is included. |
 | `DAY until DAY` | The handover is on the second day, so its night isn't. |
-| `winter break` | A name from the child's school calendar. |
+| `winter break` | This is a name from the child's school calendar. |
 | `first half of winter break`, `second half of …` | If the break has a middle night, it's in both halves, so it shows as a conflict. |
 
 A DAY is `2027-07-04`, `July 4`, `every Friday` or `Friday`, `last Monday of May`,
@@ -145,23 +143,21 @@ A DAY is `2027-07-04`, `July 4`, `every Friday` or `Friday`, `last Monday of May
 `1 week after July 4`, `Friday before spring break` or `second Monday after spring break`.
 A break's name alone is its last day after `through` or `after`, and elsewhere its first.
 
-A stay ends when its second DAY next comes. But if both are counted from the same day or break, as
-in `1 day before teacher day through teacher day`, each stay keeps its own end.
+**Priorities** settle a conflict. In `A > B, C > D`, each clause wins over all that follow a later
+`>`. Nothing else is a priority: not the order of the clauses, not being a holiday, and not a chain
+of separate lines. Priorities that run in a circle, however long, are refused as a contradiction.
 
-Two ways to end on a weekday are refused, in a clause or a limit, since they'd lose nights:
-- `spring break until Monday`, or `through` a weekday, if it would end before the last night of any
-  break of that name, in any calendar. Write `first day of spring break until Monday` or
-  `spring break until Monday after spring break`. `teacher day until Monday` holds its whole break,
-  so it's fine. The same goes for a start that counts back from the name alone, as in
-  `Friday before spring break until Monday`, though a break of one day doesn't count. Write
-  `Friday before first day of spring break until Monday` or
-  `Friday before spring break until Monday after spring break`.
-- `through` the weekday that the start's own words always put it on, as in
-  `every Friday through Friday`, `Easter through Sunday` or `2027-07-02 through Friday`. Write
-  `until Friday` or `for 8 nights`. `July 4 through Sunday` is fine, and is one night in a year when
-  July 4 is a Sunday.
+**Limits** are on the time apart from a parent, or on the nights between two handovers. One can have
+`for:` some children, and `except:` some nights, which lets off a stretch that's wholly inside them.
+A limit on time apart can be `from:` one parent.
 
-**Picks** are for terms such as "up to two weeks in summer, by notice". In
+**Calendars** list each school break once for every year, under names of your choice. `covers:`
+gives the dates for which the calendar is known, and `for:` the children at that school. Write each
+break as one line, and spell it the same way each year, since another spelling names another break.
+
+## Picking vacation weeks
+
+A *pick* is for terms such as "up to two weeks in summer, by notice". In
 [examples/vacation.plan](examples/vacation.plan), Sam has picked the weeks for 2027, but not yet
 those for 2028:
 
@@ -218,34 +214,136 @@ If Sam picks July 7, add `picked: 2028-07-07` to the clause, and there are no fi
 | Line | Meaning |
 |-|-|
 | `pick: 14 nights` | Once a year, the parent picks up to that many nights in a row, from those that the clause would otherwise cover for all its children, whatever the priorities. A clause can have one such line. |
-| `pick: 14 nights, within the limits` | The same, but risky picks have been ruled out, so they aren't reported. |
-| `starting:` | The nights on which a pick can start. It's read like `only:`. |
-| `picked: 2028-07-07` | One year's first night, on which a whole pick has to be able to start. The clause gives just that stay in that year, and priorities and limits apply as usual. |
-| `picked: 2028-07-07 for 10 nights` | The same, for a stay from 1 night up to the whole pick. Only those nights have to fit, so a week can be the last of summer. |
+| `pick: 14 nights, within the limits` | This is the same, but risky picks have been ruled out, so they aren't reported. |
+| `starting:` | These are the nights on which a pick can start. It's read like `only:`. |
+| `picked: 2028-07-07` | This is one year's first night, on which a whole pick has to be able to start. The clause gives just that stay in that year, and priorities and limits apply as usual. |
+| `picked: 2028-07-07 for 10 nights` | This records a stay from 1 night up to the whole pick. Only those nights have to fit, so a week can be the last of summer. |
 
 A year has one `picked:`. A shorter stay uses it up, and the unused nights aren't carried over.
+
+A year that's still to be picked is *open*. The clause gives nothing then, so the other findings,
+the totals and `--nights` are as though nobody gave notice. Every whole pick of every open year is
+tried. It's *risky* if it would break a limit, and *clear* if it wouldn't, and the parent is sure to
+get all its nights. `--picks` counts the clear picks and the possible ones, and lists the clear first
+nights. [The fine print](#picks) has the exact rules.
+
+## What's proved, and what's tested
+
+In short, it's proved that once a plan has been read and turned into dates, no conflict, gap or
+broken limit is missed, and that neither parent is favored. Reading the plan, working out the dates
+and printing the report are only tested.
+
+The proofs start from the plan as it was read, and from the dates that each phrase for nights
+unrolls into. They stop before the findings are put into words. Between those, these are proved:
+- Each child has one ruling for each night checked: one home, a gap or a conflict.
+- That ruling comes from just the clauses that are for that child and have that night, by the
+  child's own calendars and each clause's turns, `only:` and `except:`, or by its recorded stays if
+  it has a pick. It's a gap just when there's no such clause. A parent gets only a night that one of
+  them gives, and loses one to the other home only by a stated priority between two of them.
+- A night is listed under a pair of clauses as a conflict just when they give it to different
+  parents, and no priority sets either aside. It's listed as a gap just when it is one, under just
+  the pairs of clauses on either side. No conflict or gap is left out.
+- A limit's breaches are just the stretches that pass it, for the children and parents that it
+  names, apart from those inside its `except:` and a child with no settled night. Each has the right
+  clauses, and the 12 in "12 to 17 nights" is its longest run that's settled for the other parent.
+  Only the nights checked count, and a short stay only if it and both nights beside it are settled.
+- Swapping the parents in every `with:` and `from:` moves each settled night to the other home. The
+  same pairs are named for the same conflicts and gaps, and the same stretches break each limit, for
+  the other parent. That the findings keep their order is only tested.
+- If there are no findings, there's no gap, conflict or breach, no unclear end was found in a
+  clause, and a calendar covers every night checked for each break that a child's clauses or limits
+  name.
+- Every plan is checked for a split break as it's read. That check fails just when two lines of one
+  name for one child overlap or have at most three nights between them, and aren't the same dates or
+  both single days.
+- The unused names are just those that a calendar lists and no clause or limit uses.
+- A clause with a pick gives no night outside its recorded stays. A stay is never stretched or cut
+  to fit, and is never longer than `pick:` allows.
+- However many picks are recorded, whole or shorter, each conflict was either there before or listed
+  as possible, by pair, child and night.
+- A whole pick is risky for a limit just when recording it alone brings a new breach of that limit.
+- A whole pick is clear just when it isn't risky, none of its nights is listed under NO CALENDAR,
+  and recording it would leave them all checked and with its parent, for all the clause's children.
+
+The proofs about picks hold for the open years and stays that the program found. Finding those is
+only tested. So are reading a `picked:` line, giving its stay to the right clause, year and parent,
+and refusing priorities that run in a circle, which the proof about conflicts relies on.
+
+These are only tested:
+- Tests check the reading of a plan, that no line of it is passed over, and the line numbers in a
+  refusal.
+- For the two refusals of a weekday as an end, random breaks have to keep every night or be refused,
+  and random starts are followed for twenty years to see if they're always on one weekday.
+- To test how phrases turn into dates, and which ends are unclear, random phrases of every kind are
+  compared with a walk through the calendar.
+- To test which covered nights a break could reach from beyond a calendar's edge, random calendars
+  are cut short. Every night that changes, or loses a possible conflict, has to be reported. That
+  rests on the five weeks that are [assumed below](#what-it-can-miss).
+- Tests check that a missing break is found, and that no calendar or end is doubted without cause.
+- Random plans are compared with a plain checker that tries every pick, and random picks are written
+  into them. That tests the open years and their possible picks, NO ROOM TO PICK, that no possible
+  conflict is listed without cause, the findings about picks after a swap of names, and `--picks`.
+- Random plans also test which shorter stays fit, and for which year, and that writing out a whole
+  pick's length gives the same plan as its date alone, and so the same report.
+- Tests check the printed report, with each pair in it once and each unused name once and in order,
+  and also `--nights` and the exit code. On random plans of up to three years, the report is
+  compared with a separate, plain checker (but for those nights near a calendar's edge), and with
+  the report after the parents' names are swapped.
+
+Arithmetic and indexes are checked as the program runs. A slip there stops it with no verdict.
+
+## The fine print
+
+### Years and ends
+
+A holiday or a break belongs wholly to the year in which it begins, so it doesn't change hands at
+New Year. That goes by `nights:`, so weekends with `only: winter break` each have their own year.
+
+A stay ends when its second DAY next comes. But if both are counted from the same day or break, as
+in `1 day before teacher day through teacher day`, each stay keeps its own end.
+
+Two ways to end on a weekday are refused, in a clause or a limit, since they'd lose nights:
+- `spring break until Monday`, or `through` a weekday, if it would end before the last night of any
+  break of that name, in any calendar. Write `first day of spring break until Monday` or
+  `spring break until Monday after spring break`. `teacher day until Monday` holds its whole break,
+  so it's fine. The same goes for a start that counts back from the name alone, as in
+  `Friday before spring break until Monday`, though a break of one day doesn't count. Write
+  `Friday before first day of spring break until Monday` or
+  `Friday before spring break until Monday after spring break`.
+- `through` the weekday that the start's own words always put it on, as in
+  `every Friday through Friday`, `Easter through Sunday` or `2027-07-02 through Friday`. Write
+  `until Friday` or `for 8 nights`. `July 4 through Sunday` is fine, and is one night in a year when
+  July 4 is a Sunday.
+
+### Calendars
+
+If a stay reaches beyond its break, as `Friday before spring break for 10 nights` does, the calendar
+has to cover that much more than the dates checked, at each end. A break that a clause or a limit
+names has to come every year. For one that doesn't, write its dates in place of its name. A break
+can't be named `nights`, `with`, `only`, `except`, `pick`, `starting` or `picked`, which belong
+under a clause.
+
+Write each break as one line, even if it runs past New Year. If it falls in two calendars, put the
+whole line in both. Two lines of one name for the same child are refused if they overlap, or three
+nights or fewer lie between them, in one calendar or two, unless they have just the same dates or
+are both single days. **Pieces that are further apart are separate breaks,** each with its own year,
+halves and ends.
+
+### Picks
+
+Years go as for odd and even years, and a pick can be for both parents only if one has the odd years
+and the other the even. A year is *open* if it has no `picked:`, and the clause would otherwise
+cover a child's checked night from it.
+
+A whole pick is *risky* if recording it alone brings a stretch that breaks a limit, and wasn't there
+before with the same child, parent and dates. It's *clear* if it isn't risky, and all its nights
+would be checked and settled with its parent, for all the clause's children. None of those nights
+may be listed under NO CALENDAR, for any break, for one of those children.
 
 **A stay that fits two years is the earlier year's,** since `picked:` can't say which is meant. Say
 that a clause has both `winter break` and `January 1 through January 31`, and the break's last night
 is January 2. Then `picked: 2028-01-01 for 2 nights` is 2027's pick, for that year's parent, and is
 refused if 2027 already has one. `for 3 nights` only fits 2028, so it's that year's.
-
-Years go as for odd and even years, and a pick can be for both parents only if one has the odd years
-and the other the even. A year is *open* if it has no `picked:`, and the clause would otherwise
-cover a child's checked night from it. The clause gives nothing then, so the other findings, the
-totals and `--nights` are as though nobody gave notice. The open years follow the totals:
-
-    Still to be picked: "Vacation" in 2027 and 2028.
-
-Every whole pick of every open year is tried. It's *risky* if recording it alone brings a stretch
-that breaks a limit, and wasn't there before with the same child, parent and dates. It's *clear* if
-it isn't risky, and all its nights would be checked and settled with its parent, for all the
-clause's children. None of those nights may be listed under NO CALENDAR, for any break, for one of
-those children. `--picks` counts the clear picks and the possible ones, and lists the clear first
-nights:
-
-    Picks of "Vacation" in 2028, for Sam: 3 of 5 clear
-        Fri 2028-06-23, Fri 2028-07-07, Fri 2028-07-21
 
 `--picks`, RISKY PICK and NO ROOM TO PICK go by whole picks. POSSIBLE CONFLICT also has the nights
 that only a shorter stay could reach, so that no stay brings a conflict without warning.
@@ -261,27 +359,7 @@ a pick reach gets it too. And NO ROOM TO PICK can have a last line:
 It has those of the finding's years in which, for one of the clause's children and one of the breaks
 that the clause names, some date isn't covered by a calendar that lists that break.
 
-**Priorities.** In `A > B, C > D`, each clause wins over all that follow a later `>`. Nothing else
-is a priority: not the order of the clauses, not being a holiday, and not a chain of separate lines.
-
-**Limits** can have `for:` some children, and `except:` some nights, which lets off a stretch that's
-wholly inside them. A limit on time apart can be `from:` one parent.
-
-**Calendars** list each break once for every year, under names of your choice. `covers:` gives the
-dates for which the calendar is known, and `for:` the children at that school, if not all. If a
-stay reaches beyond its break, as `Friday before spring break for 10 nights` does, the calendar has
-to cover that much more than the dates checked, at each end. Spell a break the same way each year,
-since another spelling names another break. A break that a clause or a limit names has to come
-every year. For one that doesn't, write its dates in place of its name. A break can't be named
-`nights`, `with`, `only`, `except`, `pick`, `starting` or `picked`, which belong under a clause.
-
-Write each break as one line, even if it runs past New Year. If it falls in two calendars, put the
-whole line in both. Two lines of one name for the same child are refused if they overlap, or three
-nights or fewer lie between them, in one calendar or two, unless they have just the same dates or
-are both single days. **Pieces that are further apart are separate breaks,** each with its own year,
-halves and ends.
-
-## What it can miss
+### What it can miss
 
 **Limits are tried against one open pick at a time.** Two picks that are each clear can break a
 limit together, or one can take nights from the other. So record each pick as it's made, and run the
@@ -323,63 +401,3 @@ any season. It's taken to be at most five weeks shorter than the shortest listed
 a yearly stay from it to some other day to be at most five weeks longer than its line's longest. If
 your school's breaks vary by more, nights that depend on one may not get NO CALENDAR, so have
 `covers:` reach well past the dates checked.
-
-## What's proved, and what's tested
-
-The proofs start from the plan as it was read, and from the dates that each phrase for nights
-unrolls into. They stop before the findings are put into words. Between those, these are proved:
-- Each child has one ruling for each night checked: one home, a gap or a conflict.
-- That ruling comes from just the clauses that are for that child and have that night, by the
-  child's own calendars and each clause's turns, `only:` and `except:`, or by its recorded stays if
-  it has a pick. It's a gap just when there's no such clause. A parent gets only a night that one of
-  them gives, and loses one to the other home only by a stated priority between two of them.
-- A night is listed under a pair of clauses as a conflict just when they give it to different
-  parents, and no priority sets either aside. It's listed as a gap just when it is one, under just
-  the pairs of clauses on either side. No conflict or gap is left out.
-- A limit's breaches are just the stretches that pass it, for the children and parents that it
-  names, apart from those inside its `except:` and a child with no settled night. Each has the right
-  clauses, and the 12 in "12 to 17 nights" is its longest run that's settled for the other parent.
-  Only the nights checked count, and a short stay only if it and both nights beside it are settled.
-- Swapping the parents in every `with:` and `from:` moves each settled night to the other home. The
-  same pairs are named for the same conflicts and gaps, and the same stretches break each limit, for
-  the other parent. That the findings keep their order is only tested.
-- If there are no findings, there's no gap, conflict or breach, no unclear end was found in a
-  clause, and a calendar covers every night checked for each break that a child's clauses or limits
-  name.
-- Every plan is checked for a split break as it's read. That check fails just when two lines of one
-  name for one child overlap or have at most three nights between them, and aren't the same dates or
-  both single days.
-- The unused names are just those that a calendar lists and no clause or limit uses.
-- A clause with a pick gives no night outside its recorded stays. A stay is never stretched or cut
-  to fit, and is never longer than `pick:` allows.
-- However many picks are recorded, whole or shorter, each conflict was either there before or listed
-  as possible, by pair, child and night.
-- A whole pick is risky for a limit just when recording it alone brings a new breach of that limit.
-- A whole pick is clear just when it isn't risky, none of its nights is listed under NO CALENDAR,
-  and recording it would leave them all checked and with its parent, for all the clause's children.
-
-The proofs about picks hold for the open years and stays that the program found. Finding those is
-only tested. So are reading a `picked:` line, giving its stay to the right clause, year and parent,
-and refusing priorities that run in a circle, which the proof about conflicts relies on.
-
-Only tested:
-- Reading the plan, that no line of it is passed over, and the line numbers in a refusal.
-- The two refusals of a weekday as an end. Random breaks have to keep every night or be refused, and
-  random starts are followed for twenty years to see if they're always on one weekday.
-- Turning phrases into dates, and finding unclear ends. Random phrases of every kind are compared
-  with a walk through the calendar.
-- Finding the covered nights that a break could reach from beyond a calendar's edge. Random
-  calendars are cut short, and every night that changes, or loses a possible conflict, has to be
-  reported. That rests on the five weeks that are assumed above.
-- Finding a missing break, and that no calendar or end is doubted without cause.
-- The open years and their possible picks, NO ROOM TO PICK, that no possible conflict is listed
-  without cause, the findings about picks after a swap of names, and `--picks`. Random plans are
-  compared with a plain checker that tries every pick, and random picks are written into them.
-- Which shorter stays fit, and for which year, and that writing out a whole pick's length gives the
-  same plan as its date alone, and so the same report. Both are tried on random plans.
-- The printed report, with each pair in it once and each unused name once and in order, `--nights`
-  and the exit code. On random plans of up to three years, the report is compared with a separate,
-  plain checker (but for those nights near a calendar's edge), and with the report after the
-  parents' names are swapped.
-
-Checked at run time: arithmetic and indexes. A slip there stops the program with no verdict.
