@@ -41,8 +41,7 @@ Days and ends:
 - Alternate weeks give no nights before their `from` date, which has to fall on a weekday on which
   the clause's nights start.
 - February 29 and a month's fifth Friday are skipped when they don't come, and can't end a stay.
-- `every Monday` as an end counts as a weekday alone, as `Monday` does. One that's moved, as in
-  `1 day after Sunday`, doesn't, and is taken as written.
+- `every Monday` as an end counts as a weekday alone, as `Monday` does.
 - An end can't be a day of the week that's moved by a week or more (`July 4 until 1 week after
   Monday`), unless the start is counted from that same day and comes first.
 - A stay with an UNCLEAR END is taken as written if it runs on to a later end. It gives no nights if

@@ -86,8 +86,9 @@ and 3 if the output was lost.
 ## Writing a plan
 
 A plan is a text file. Details are indented under their heading, headings come in any order, and a
-line that starts with `#` is a comment. **A date stands for the night that begins that evening.**
-`check:` gives the dates to look at. This plan has every kind of heading:
+line that starts with `#` is a comment. A `#` after a value isn't a comment, but part of the value.
+`check:` gives the dates to look at. **A date stands for the night that begins that evening.** This
+plan has every kind of heading:
 
     parents: Alex, Sam
     children: Mia, Leo
@@ -126,6 +127,8 @@ line that starts with `#` is a comment. **A date stands for the night that begin
 | `only:`, `except:` | These are nights to keep to, or to leave out, as in `only: summer break`. |
 | `for:` | This names the children, if the clause isn't for all of them. |
 
+Several `only:` lines add up, so the clause keeps the nights that are in any of them.
+
 **Nights** are written in one of these ways. "Friday to Sunday" is refused, since people read it
 both ways.
 
@@ -152,8 +155,9 @@ of separate lines. Priorities that run in a circle, however long, are refused as
 A limit on time apart can be `from:` one parent.
 
 **Calendars** list each school break once for every year, under names of your choice. `covers:`
-gives the dates for which the calendar is known, and `for:` the children at that school. Write each
-break as one line, and spell it the same way each year, since another spelling names another break.
+gives the dates for which the calendar is known, and `for:` the children at that school. A calendar
+without `for:` is for every child, whatever its name, even if it's `calendar: Mia`. Write each break
+as one line, and spell it the same way each year, since another spelling names another break.
 
 ## Picking vacation weeks
 
@@ -223,9 +227,10 @@ A year has one `picked:`. A shorter stay uses it up, and the unused nights aren'
 
 A year that's still to be picked is *open*. The clause gives nothing then, so the other findings,
 the totals and `--nights` are as though nobody gave notice. Every whole pick of every open year is
-tried. It's *risky* if it would break a limit, and *clear* if it wouldn't, and the parent is sure to
-get all its nights. `--picks` counts the clear picks and the possible ones, and lists the clear first
-nights. [The fine print](#picks) has the exact rules.
+tried by itself. It's *risky* if it would bring a new breach of a limit. It's *clear* if it
+wouldn't, and would give the parent all its nights. `--picks` counts the clear picks and the
+possible ones, and lists the first nights of the clear ones. [The fine print](#picks) has the exact
+rules.
 
 ## What's proved, and what's tested
 
@@ -361,6 +366,17 @@ that the clause names, some date isn't covered by a calendar that lists that bre
 
 ### What it can miss
 
+**A vacation that's lost to a stated priority brings no finding.** With `priority: Home > Vacation`,
+even a recorded stay gives no night that "Home" gives to the other parent. For an open year, only
+`--picks` shows it, by counting no pick as clear.
+
+**A clause that has no nights brings no finding for that,** as when its dates are in the wrong year,
+or its `except:` leaves nothing. Look at `--nights` to see that each clause applies.
+
+**A moved weekday as an end is taken as written, and can cut a break short.**
+`spring break until 1 day after Sunday` gives just two nights of a break that begins on a Saturday,
+though `spring break until Monday` would be refused.
+
 **Limits are tried against one open pick at a time.** Two picks that are each clear can break a
 limit together, or one can take nights from the other. So record each pick as it's made, and run the
 check again before the next.
@@ -383,12 +399,13 @@ So `September 1 through June 15` is a school year, `every Friday until Friday` i
 `July 10 through July 5` is reported. The first two tests are also skipped for these, so they pass
 however close the end comes before the start:
 - fixed dates in different months, such as `July 1 through June 15`,
-- a whole year, such as `August 15 through August 14`,
+- a whole year that's written with `through`, such as `August 15 through August 14`,
 - `first Monday of every month` to a fourth or last weekday of every month, and
 - a stay that keeps its own end, such as `July 4 until 360 days after July 4`.
 
-A stay `for` some nights, or from one full date to a later one, always passes. Any other long stay
-that's meant can be written with `except:`.
+A whole year passes only with `through`, so `August 15 until August 15` is an UNCLEAR END. A stay
+`for` some nights, or from one full date to a later one, always passes. Any other long stay that's
+meant can be written with `except:`.
 
 **MISSING BREAK only notices a whole year without the break:** a run of covered dates that, with the
 shortest break of that name, comes to over 400 days. Otherwise the calendar is trusted. So it

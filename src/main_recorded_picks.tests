@@ -117,3 +117,11 @@ test "a shorter stay uses up its year, and its unused nights aren't carried over
     }
   })
 }
+
+test "a vacation that's lost to a stated priority brings no finding" with scenarios {
+  with_plan(july_plan(each("", "picked: 2028-07-07")) + "priority: Home > Vacation", () => {
+    ran = run_command("plan")
+    expect ran.exit_code == 0
+    expect ran.stdout.contains("Mia: 366 with Alex, 0 with Sam")
+  })
+}

@@ -70,6 +70,11 @@ test "a stay that would be over before its break begins is refused in those word
     .starts_with("these nights would end before the break that begins on 2027-03-29: write")
 }
 
+test "a moved weekday as an end is taken as written, even if it cuts a break short" {
+  expect nights_of("Easter break until 1 day after Tuesday") == "2027-03-29 2027-03-30"
+  expect nights_of("Easter break until Wednesday").starts_with("these nights would end partway")
+}
+
 test "a stretch of dates has at least one night" {
   expect stretch("2027-01-01 until 2027-01-02") == stretch("2027-01-01")
   expect stretch("2027-01-01 through 2027-01-02").size() == 2

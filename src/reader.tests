@@ -25,6 +25,11 @@ test "case, spacing, comments and Windows line endings make no difference" {
   expect read_plan(plain).clauses[0].children == [1]
 }
 
+test "a `#` after a value is part of it" {
+  agreed = read_plan(opening.replace("Kit, Lou", "Kit, Lou # twins, both at Oak"))
+  expect agreed.children == ["Kit", "Lou # twins", "both at Oak"]
+}
+
 test mistake_in {
   ""                    => `the plan needs a "parents:" line`
   "parents: Ann"        => "1: expected two names, with a comma between"

@@ -53,6 +53,11 @@ test "a clause can conflict with itself" {
     """
 }
 
+test "a clause that has no nights brings no finding" {
+  nights = each("2037-03-10", "March 10\n except: March 10")
+  expect findings_in_march("{usually_with_ann}clause: Visit\n nights: {nights}\n with: Bo") == ""
+}
+
 test "a gap is reported under the clauses on either side of it" {
   expect findings_in_march("""
     clause: Weekdays
