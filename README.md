@@ -212,8 +212,8 @@ It prints this report:
     Still to be picked: "Vacation" in 2028.
     1 finding.
 
-Two of the five Fridays would run on into Sam's own weekend, which makes 17 nights away from Alex.
-If Sam picks July 7, add `picked: 2028-07-07` to the clause, and there are no findings.
+A stay from June 30 or July 14 would run on into Sam's own weekend, which makes 17 nights away from
+Alex. If Sam picks July 7, add `picked: 2028-07-07` to the clause, and there are no findings.
 
 | Line | Meaning |
 |-|-|
@@ -235,8 +235,8 @@ rules.
 ## What's proved, and what's tested
 
 In short, it's proved that once a plan has been read and turned into dates, no conflict, gap or
-broken limit is missed, and that neither parent is favored. Reading the plan, working out the dates
-and printing the report are only tested.
+broken limit is missed, and that swapping the parents finds the same ones. Reading the plan, working
+out the dates and printing the report are only tested.
 
 The proofs start from the plan as it was read, and from the dates that each phrase for nights
 unrolls into. They stop before the findings are put into words. Between those, these are proved:
